@@ -1,0 +1,55 @@
+// Who is calling, and which rows they may reach. A statement can only name a table through one of
+// these functions.
+
+import keys
+import sql
+import server/auth
+import server/db { Tx }
+import server/http { Staff }
+import server/row_ids { Id }
+import server/tables
+import server/verbs
+
+// ## Callers
+
+// In order of rank, since the library knows a role by its number.
+pub type Role = teacher | scheduler
+
+// The scheduler's token is a setting.
+pub fn sign_in(request: http.SignInRequest, scheduler_token: keys.Key) -> auth.SignIn<Text> {
+  proof = auth.verify_key("SCHEDULER_TOKEN", request.bearer(), scheduler_token) catch e {
+    return auth.key_unavailable(e)
+  }
+
+  auth.by_proof(proof, Int(Role.scheduler))
+}
+
+// Waits until every earlier write has ended, on any copy of the server, and holds off later ones
+// until this transaction ends. So what a handler reads is still true when it commits. One school
+// writes seldom enough for a single lock.
+fn take_turn(edit tx: Tx) { _ = tx.one<Text>("select pg_advisory_xact_lock(1)::text") }
+
+// The scheduler, whose turn it is to write.
+pub check Scheduler { staff: Staff<Text> }
+
+pub Scheduler is verbs.Caller<Text> {
+  checks = ["scheduler"]
+
+  fn admit(take by: Staff<Text>, _given: (), edit tx: Tx) -> Scheduler {
+    take_turn(edit tx)
+    Scheduler { staff: by }
+  }
+}
+
+// ## The school
+
+pub type Teachers {}
+pub type TeacherId = Id<Teachers>
+Teachers is tables.Shared { name = "teacher" }
+
+pub Teachers is row_ids.Table {
+  Key = Int
+  fn column() -> row_ids.Column { Teachers.whole().ids_in("id") }
+}
+
+pub fn Scheduler.teachers(self) -> sql.Writable<Teachers, sql.Everyone> { Teachers.rows() }

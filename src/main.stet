@@ -1,0 +1,52 @@
+// A service where teachers trade lesson times and a scheduler approves. Any number of copies can
+// share the database. NOTES.md lists the rules that must always hold.
+
+import cores
+import keys
+import settings
+import system
+import server/config
+import server/db { Db }
+import server/http
+import ./access { Role }
+import ./database
+import ./school
+
+fn add_routes(edit router: http.Router<Text>) {
+  school.add_routes(edit router)
+  router.health("/healthz", () => true)
+}
+
+// HOSTS lists the names that the server answers to, and DATABASE_URL names the database.
+fn main() {
+  system.private_file_modes()
+  host = settings.host("HOST") else "127.0.0.1"
+  port = settings.port("PORT") else 8080
+  scheduler_token =
+    Keys.get("SCHEDULER_TOKEN") else fail config.invalid("SCHEDULER_TOKEN", "it isn't set")
+  if not keys.has_min_size(scheduler_token, 16) {
+    fail config.invalid("SCHEDULER_TOKEN", "it's under 16 bytes, so it could be guessed")
+  }
+
+  http_config = http.Config { max_body: 65_536, staff_role: Int(Role.scheduler) }
+
+  // Check the settings first, since a migration can't be undone.
+  http_config.validate(host)
+
+  // Writes take turns (see access.stet). At this level, each then sees all of the earlier ones.
+  var opened = db.open_from_settings(db.all_read_committed())
+  opened.migrate<database.Migrations>()
+
+  cores.each(config.core_count(port), _ => {
+    with Db = opened {
+      http.serve(
+        host,
+        port,
+        http_config,
+        request => access.sign_in(request, scheduler_token),
+        http.json_errors,
+        add_routes,
+      )
+    }
+  })
+}
