@@ -15,13 +15,20 @@ import server/verbs
 // In order of rank, since the library knows a role by its number.
 pub type Role = teacher | scheduler
 
-// The scheduler's token is a setting.
+data TokenOwner is sql.Row { id: Int }
+
+// The scheduler's token is a setting. A teacher's is stored, as its hash.
 pub fn sign_in(request: http.SignInRequest, scheduler_token: keys.Key) -> auth.SignIn<Text> {
   proof = auth.verify_key("SCHEDULER_TOKEN", request.bearer(), scheduler_token) catch e {
     return auth.key_unavailable(e)
   }
 
-  auth.by_proof(proof, Int(Role.scheduler))
+  if proof is not none { return auth.by_proof(proof, Int(Role.scheduler)) }
+
+  auth.by_hash(request.bearer(), hash => {
+    owner = Teachers.whole().find_by_token<TokenOwner>("token_hash", hash) else return :unknown
+    :found("{owner.id}", Int(Role.teacher))
+  })
 }
 
 // Waits until every earlier write has ended, on any copy of the server, and holds off later ones
@@ -42,6 +49,7 @@ pub Scheduler is verbs.Caller<Text> {
 }
 
 // ## The school
+// Anyone who is signed in may read these tables, and only the scheduler may change them.
 
 pub type Teachers {}
 pub type TeacherId = Id<Teachers>
@@ -52,4 +60,29 @@ pub Teachers is row_ids.Table {
   fn column() -> row_ids.Column { Teachers.whole().ids_in("id") }
 }
 
+pub fn teachers() -> sql.Rows<Teachers> { Teachers.rows().read_only() }
 pub fn Scheduler.teachers(self) -> sql.Writable<Teachers, sql.Everyone> { Teachers.rows() }
+
+pub type Classes {}
+pub type ClassId = Id<Classes>
+Classes is tables.Shared { name = "class" }
+
+pub Classes is row_ids.Table {
+  Key = Int
+  fn column() -> row_ids.Column { Classes.whole().ids_in("id") }
+}
+
+pub fn classes() -> sql.Rows<Classes> { Classes.rows().read_only() }
+pub fn Scheduler.classes(self) -> sql.Writable<Classes, sql.Everyone> { Classes.rows() }
+
+pub type Rooms {}
+pub type RoomId = Id<Rooms>
+Rooms is tables.Shared { name = "room" }
+
+pub Rooms is row_ids.Table {
+  Key = Int
+  fn column() -> row_ids.Column { Rooms.whole().ids_in("id") }
+}
+
+pub fn rooms() -> sql.Rows<Rooms> { Rooms.rows().read_only() }
+pub fn Scheduler.rooms(self) -> sql.Writable<Rooms, sql.Everyone> { Rooms.rows() }

@@ -20,5 +20,18 @@ pub Migrations is db.Schema {
           token_hash bytea unique)
         """,
     ),
+    db.step(
+      "create_class_and_room",
+      """
+        create table class (
+          id bigserial primary key,
+          name text not null unique,
+          students integer not null check (students >= 0));
+        create table room (
+          id bigserial primary key,
+          name text not null unique,
+          capacity integer not null check (capacity >= 0))
+        """,
+    ),
   ]
 }

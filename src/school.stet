@@ -1,26 +1,90 @@
-// The routes for the school's teachers.
+// The routes for the school's teachers, classes and rooms.
+import error
 import json { Json }
 import sql { Row }
-import server/db { Tx }
-import server/http { Created }
+import server/auth
+import server/db { Page, Tx }
+import server/http { Created, SignedIn }
+import server/owned
 import server/row
 import server/verbs { Verbs }
-import ./access { Scheduler, TeacherId }
+import ./access { ClassId, RoomId, Scheduler, TeacherId }
 
-pub fn add_routes(edit router: http.Router<Text>) { router.change("POST /teachers", add_teacher) }
+pub fn add_routes(edit router: http.Router<Text>) {
+  router.read("GET /teachers", list_teachers)
+  router.change("POST /teachers", add_teacher)
+
+  // A token is never stored, so a retry can't be sent the same one. It gets a new one.
+  router.change("POST /teachers/:id/token", replace_token, key: :ignored)
+
+  router.read("GET /classes", list_classes)
+  router.change("POST /classes", add_class)
+
+  router.read("GET /rooms", list_rooms)
+  router.change("POST /rooms", add_room)
+}
 
 pub type Name = Text
   where 1 <= it.char_count() <= 100 and not it.is_blank(),
     "must have 1 to 100 characters, and not be blank"
 
 type DailyMinutes = Int where 0 <= it <= 24 * 60
+type HeadCount = Int where 0 <= it <= 100_000
+type Paging = owned.Wanted<500>
+
+// ## Teachers
 
 data Teacher is Json, Row { id: TeacherId, name: Text, daily_minutes: Int }
 data NewTeacher is Json { name: Name, daily_minutes: DailyMinutes }
+
+fn list_teachers(_: SignedIn<Text>, paging: Paging) -> Page<Teacher> {
+  db.page<Teacher>(access.teachers(), "id", paging.page())
+}
 
 fn add_teacher(scheduler: Scheduler, edit tx: Tx, new: NewTeacher) -> Created<Teacher> {
   Created(row.required(tx.execute_one<Teacher>("""
     insert into {scheduler.teachers()} (name, daily_minutes)
     values ({new.name}, {new.daily_minutes}) returning id, name, daily_minutes
     """)))
+}
+
+// The teacher's last token stops working.
+fn replace_token(scheduler: Scheduler, edit tx: Tx, id: TeacherId) -> http.Response {
+  token = auth.new_token()
+  tx.must_change("update {scheduler.teachers()} set token_hash = {token.hash} where id = {id}")
+  http.json_with_token(201, "token", token)
+}
+
+// ## Classes
+
+data Class is Json, Row { id: ClassId, name: Text, students: Int }
+data NewClass is Json { name: Name, students: HeadCount }
+
+fn list_classes(_: SignedIn<Text>, paging: Paging) -> Page<Class> {
+  db.page<Class>(access.classes(), "id", paging.page())
+}
+
+fn add_class(scheduler: Scheduler, edit tx: Tx, new: NewClass) -> Created<Class> {
+  added = tx.execute_one<Class>("""
+    insert into {scheduler.classes()} (name, students) values ({new.name}, {new.students})
+    on conflict (name) do nothing returning *
+    """)
+  Created(added else fail error.conflict("Another class has that name.", code: "name_taken"))
+}
+
+// ## Rooms
+
+data Room is Json, Row { id: RoomId, name: Text, capacity: Int }
+data NewRoom is Json { name: Name, capacity: HeadCount }
+
+fn list_rooms(_: SignedIn<Text>, paging: Paging) -> Page<Room> {
+  db.page<Room>(access.rooms(), "id", paging.page())
+}
+
+fn add_room(scheduler: Scheduler, edit tx: Tx, new: NewRoom) -> Created<Room> {
+  added = tx.execute_one<Room>("""
+    insert into {scheduler.rooms()} (name, capacity) values ({new.name}, {new.capacity})
+    on conflict (name) do nothing returning *
+    """)
+  Created(added else fail error.conflict("Another room has that name.", code: "name_taken"))
 }
