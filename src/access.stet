@@ -86,3 +86,12 @@ pub Rooms is row_ids.Table {
 
 pub fn rooms() -> sql.Rows<Rooms> { Rooms.rows().read_only() }
 pub fn Scheduler.rooms(self) -> sql.Writable<Rooms, sql.Everyone> { Rooms.rows() }
+
+pub type Lessons {}
+pub type LessonId = Id<Lessons>
+Lessons is tables.Shared { name = "lesson" }
+
+pub Lessons is row_ids.Table {
+  Key = Int
+  fn column() -> row_ids.Column { Lessons.whole().ids_in("id") }
+}

@@ -1,0 +1,35 @@
+// Why a change to the timetable is refused, for a program to read and in words.
+import json { Json }
+import time { Date }
+import ./access { LessonId, RoomId, TeacherId }
+
+// What a lesson takes up while it lasts.
+pub type Resource = teacher | class | room
+
+pub type Reason =
+  | double_booked(DoubleBooked)
+  | room_overfull(RoomOverfull)
+  | over_daily_limit(OverDailyLimit)
+
+pub Reason is Json { tag = :member("kind") }
+
+pub data DoubleBooked {
+  resource: Resource,
+  id: Int,
+  lesson_id: LessonId,
+  other_lesson_id: LessonId,
+}
+
+pub data RoomOverfull { lesson_id: LessonId, room_id: RoomId, students: Int, capacity: Int }
+pub data OverDailyLimit { teacher_id: TeacherId, day: Date, minutes: Int, limit: Int }
+
+pub fn Reason.sentence(self) -> Text {
+  match self {
+    :double_booked(DoubleBooked { resource, id, lesson_id, other_lesson_id }) =>
+      "Lessons {lesson_id} and {other_lesson_id} would need {resource.name} {id} at the same time."
+    :room_overfull(RoomOverfull { lesson_id, room_id, students, capacity }) =>
+      "Lesson {lesson_id} would put {students} students in room {room_id}, which holds {capacity}."
+    :over_daily_limit(OverDailyLimit { teacher_id, day, minutes, limit }) =>
+      "Teacher {teacher_id} would teach {minutes} minutes on {day}, over their limit of {limit}."
+  }
+}

@@ -1,0 +1,219 @@
+// The timetable's constraints: no double booking, no overfull room and nobody over their limit.
+import json { Json }
+import sql { Row }
+import time { Date }
+import ./access { ClassId, LessonId, RoomId, TeacherId }
+import ./reasons { DoubleBooked, OverDailyLimit, Reason, Resource, RoomOverfull }
+
+pub const max_minutes = 24 * 60
+pub type Minutes = Int where 1 <= it <= max_minutes
+
+pub data Lesson is Json, Row {
+  id: LessonId,
+  version: Int,  // This goes up with each change to the lesson.
+  subject: Text,
+  teacher_id: TeacherId,
+  class_id: ClassId,
+  room_id: RoomId,
+  day: Date,  // The school's date at the start. All of the lesson counts toward that day's limit.
+  starts_at: Moment,
+  minutes: Minutes,
+}
+
+pub fn Lesson.id_of(self, resource: Resource) -> Int {
+  match resource {
+    :teacher => @teacher_id.value
+    :class => @class_id.value
+    :room => @room_id.value
+  }
+}
+
+pub spec fn Lesson.is_under_way(self, micros: Int) -> Bool {
+  0 <= micros - @starts_at.micros() < @minutes * 60_000_000
+}
+
+// A lesson may start just as another ends.
+pub fn overlap(a: Lesson, b: Lesson) -> Bool {
+  claim result == any micros: Int { a.is_under_way(micros) and b.is_under_way(micros) }
+
+  spec later_start = max(a.starts_at.micros(), b.starts_at.micros())
+  overlaps =
+    a.starts_at - b.starts_at < 1m * b.minutes and b.starts_at - a.starts_at < 1m * a.minutes
+  prove if overlaps { a.is_under_way(later_start) and b.is_under_way(later_start) }
+  overlaps
+}
+
+pub spec fn clash(a: Lesson, b: Lesson) -> Bool {
+  overlap(a, b)
+    and (a.teacher_id == b.teacher_id or a.class_id == b.class_id or a.room_id == b.room_id)
+}
+
+// The part of the timetable that bears on some lessons which are about to be placed in it.
+pub data Timetable {
+  others: List<Lesson>,  // The lessons that stay where they are.
+  daily_limits: Map<TeacherId, Int>,
+  class_sizes: Map<ClassId, Int>,
+  capacities: Map<RoomId, Int>,
+}
+
+pub spec fn Timetable.has_no_clash(self, placed: [Lesson]) -> Bool {
+  every i in 0..placed.size {
+    (every other in @others { not clash(placed[i], other) })
+      and every j in 0..i { not clash(placed[i], placed[j]) }
+  }
+}
+
+pub spec fn Timetable.fits_room(self, lesson: Lesson) -> Bool {
+  @class_sizes.get(lesson.class_id) is some(students)
+    and @capacities.get(lesson.room_id) is some(capacity)
+    and students <= capacity
+}
+
+pub spec fn minutes_taught(lessons: [Lesson], teacher_id: TeacherId, day: Date) -> Int {
+  lessons.sum(lesson => if lesson.teacher_id == teacher_id and lesson.day == day {
+    lesson.minutes
+  } else {
+    0
+  })
+}
+
+pub spec fn Timetable.is_within_limit(
+  self,
+  placed: [Lesson],
+  teacher_id: TeacherId,
+  day: Date,
+) -> Bool {
+  @daily_limits.get(teacher_id) is some(limit)
+    and minutes_taught(@others, teacher_id, day) + minutes_taught(placed, teacher_id, day) <= limit
+}
+
+pub spec fn Timetable.allows(self, placed: [Lesson]) -> Bool {
+  @has_no_clash(placed)
+    and (every lesson in placed { @fits_room(lesson) })
+    and every lesson in placed { @is_within_limit(placed, lesson.teacher_id, lesson.day) }
+}
+
+// Returns each constraint that would be broken by placing all of these lessons at once.
+pub fn Timetable.faults(self, placed: [Lesson]) -> List<Reason> {
+  claim result.is_empty() == @allows(placed)
+
+  @double_bookings(placed) + @overfull_rooms(placed) + @overlong_days(placed)
+}
+
+fn Timetable.double_bookings(self, placed: [Lesson]) -> List<Reason> {
+  claim result.is_empty() == @has_no_clash(placed)
+
+  var found = List<Reason>()
+  for at, lesson in placed {
+    invariant found.is_empty() == @has_no_clash(placed[..at])
+
+    found += clashes(lesson, @others) + clashes(lesson, placed[..at])
+  }
+
+  found
+}
+
+fn clashes(lesson: Lesson, others: [Lesson]) -> List<Reason> {
+  claim result.is_empty() == every other in others { not clash(lesson, other) }
+
+  var found = List<Reason>()
+  for at, other in others {
+    invariant found.is_empty() == every earlier in others[..at] { not clash(lesson, earlier) }
+
+    if not overlap(lesson, other) { continue }
+    for resource in Resource.all {
+      id = lesson.id_of(resource)
+      if id == other.id_of(resource) {
+        found.push(:double_booked(DoubleBooked {
+          resource,
+          id,
+          lesson_id: lesson.id,
+          other_lesson_id: other.id,
+        }))
+      }
+    }
+  }
+
+  found
+}
+
+fn Timetable.overfull_rooms(self, placed: [Lesson]) -> List<Reason> {
+  claim result.is_empty() == every lesson in placed { @fits_room(lesson) }
+
+  var found = List<Reason>()
+  for Lesson { id, class_id, room_id, .. } in placed {
+    students = @class_sizes.get(class_id) else panic("a placed lesson's class is loaded")
+    capacity = @capacities.get(room_id) else panic("a placed lesson's room is loaded")
+    if students > capacity {
+      found.push(:room_overfull(RoomOverfull { lesson_id: id, room_id, students, capacity }))
+    }
+  }
+
+  found
+}
+
+fn Timetable.overlong_days(self, placed: [Lesson]) -> List<Reason> {
+  claim result.is_empty()
+    == every lesson in placed { @is_within_limit(placed, lesson.teacher_id, lesson.day) }
+
+  var found = List<Reason>()
+  for Lesson { teacher_id, day, .. } in placed {
+    limit = @daily_limits.get(teacher_id) else panic("a placed lesson's teacher is loaded")
+    minutes = workload(@others, teacher_id, day) + workload(placed, teacher_id, day)
+    if minutes > limit {
+      _ = found.push_unique(:over_daily_limit(OverDailyLimit { teacher_id, day, minutes, limit }))
+    }
+  }
+
+  found
+}
+
+fn workload(lessons: [Lesson], teacher_id: TeacherId, day: Date) -> Int {
+  claim result == minutes_taught(lessons, teacher_id, day)
+
+  var minutes = 0
+  for lesson in lessons {
+    if lesson.teacher_id == teacher_id and lesson.day == day { minutes += lesson.minutes }
+  }
+
+  minutes
+}
+
+// ## What the constraints are for
+
+// At that instant, no two of these lessons are using the same teacher, class or room.
+spec fn has_one_use_at_a_time(lessons: [Lesson], resource: Resource, micros: Int) -> Bool {
+  every i in 0..lessons.size {
+    every j in 0..i {
+      if lessons[i].is_under_way(micros) and lessons[j].is_under_way(micros) {
+        lessons[i].id_of(resource) != lessons[j].id_of(resource)
+      }
+    }
+  }
+}
+
+pub proof fn nobody_is_in_two_places(
+  around: Timetable,
+  placed: [Lesson],
+  resource: Resource,
+  micros: Int,
+) {
+  require around.allows(placed), has_one_use_at_a_time(around.others, resource, micros)
+
+  claim has_one_use_at_a_time(around.others + placed, resource, micros)
+}
+
+// This is about every teacher and day, and not only those that `allows` looks at.
+pub proof fn nobody_is_pushed_over_their_limit(
+  around: Timetable,
+  placed: [Lesson],
+  teacher_id: TeacherId,
+  day: Date,
+) {
+  require around.allows(placed)
+
+  claim if around.daily_limits.get(teacher_id) is some(limit)
+      and minutes_taught(around.others, teacher_id, day) <= limit {
+    minutes_taught(around.others + placed, teacher_id, day) <= limit
+  }
+}
