@@ -95,3 +95,6 @@ pub Lessons is row_ids.Table {
   Key = Int
   fn column() -> row_ids.Column { Lessons.whole().ids_in("id") }
 }
+
+pub fn lessons() -> sql.Rows<Lessons> { Lessons.rows().read_only() }
+pub fn Scheduler.lessons(self) -> sql.Writable<Lessons, sql.Everyone> { Lessons.rows() }

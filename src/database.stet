@@ -1,5 +1,6 @@
 // The tables, and the rules that the database keeps whichever route or program writes to it.
 import server/db
+import server/db_rules
 import server/idempotency_sql
 
 pub type Migrations {}
@@ -33,5 +34,50 @@ pub Migrations is db.Schema {
           capacity integer not null check (capacity >= 0))
         """,
     ),
+
+    // The handlers check the timetable's constraints first, so that a refusal can say what failed.
+    // These are a second guard. They wait for the commit, since a swap's lessons move one by one.
+    // A range that holds one id stands in for `=`, which would need an extension.
+    db.step(
+      "create_lesson",
+      """
+        create table lesson (
+          id bigserial primary key,
+          version bigint not null default 1,
+          subject text not null,
+          teacher_id bigint not null references teacher,
+          class_id bigint not null references class,
+          room_id bigint not null references room,
+          day date not null,
+          starts_at timestamptz not null,
+          minutes integer not null check (minutes between 1 and 1440),
+          during tsrange generated always as (tsrange(
+            starts_at at time zone 'UTC',
+            starts_at at time zone 'UTC' + minutes * interval '1 minute')) stored,
+          constraint teacher_is_booked_once
+            exclude using gist (int8range(teacher_id, teacher_id, '[]') with &&, during with &&)
+            deferrable initially deferred,
+          constraint class_is_booked_once
+            exclude using gist (int8range(class_id, class_id, '[]') with &&, during with &&)
+            deferrable initially deferred,
+          constraint room_is_booked_once
+            exclude using gist (int8range(room_id, room_id, '[]') with &&, during with &&)
+            deferrable initially deferred);
+        create index lesson_by_start on lesson (starts_at, id);
+        create index lesson_by_teacher on lesson (teacher_id, day);
+        create index lesson_by_class on lesson (class_id, starts_at);
+        create index lesson_by_room on lesson (room_id, starts_at)
+        """,
+    ),
+    db_rules.on_insert("new_lesson_fits", "lesson", lesson_fits),
+    db_rules.on_update("changed_lesson_fits", "lesson", lesson_fits),
   ]
 }
+
+// This is part of two migrations, so it mustn't be edited either.
+const lesson_fits: Literal = """
+  (select students from class where id = new.class_id)
+    <= (select capacity from room where id = new.room_id)
+  and (select sum(minutes) from lesson where teacher_id = new.teacher_id and day = new.day)
+    <= (select daily_minutes from teacher where id = new.teacher_id)
+  """

@@ -5,15 +5,19 @@ import cores
 import keys
 import settings
 import system
+import tzdata
 import server/config
 import server/db { Db }
 import server/http
 import ./access { Role }
 import ./database
+import ./lessons
+import ./refusal
 import ./school
 
 fn add_routes(edit router: http.Router<Text>) {
   school.add_routes(edit router)
+  lessons.add_routes(edit router)
   router.health("/healthz", () => true)
 }
 
@@ -28,6 +32,11 @@ fn main() {
     fail config.invalid("SCHEDULER_TOKEN", "it's under 16 bytes, so it could be guessed")
   }
 
+  // A wrong zone would count lessons toward the wrong day's limit, so there's no default.
+  zone_name = settings.text("TIME_ZONE") else fail config.invalid("TIME_ZONE", "it isn't set")
+  school_zone = tzdata.load(zone_name)
+    else fail config.invalid("TIME_ZONE", "it isn't a name such as Europe/London")
+
   http_config = http.Config { max_body: 65_536, staff_role: Int(Role.scheduler) }
 
   // Check the settings first, since a migration can't be undone.
@@ -38,13 +47,13 @@ fn main() {
   opened.migrate<database.Migrations>()
 
   cores.each(config.core_count(port), _ => {
-    with Db = opened {
+    with Db = opened, settings.Given = settings.give(school_zone) {
       http.serve(
         host,
         port,
         http_config,
         request => access.sign_in(request, scheduler_token),
-        http.json_errors,
+        refusal.respond,
         add_routes,
       )
     }

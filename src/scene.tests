@@ -1,16 +1,19 @@
 // Helpers for the tests that run the real server beside an empty database, on a simulated network
 // and clock. The clock starts on Monday 2027-03-01, just after 09:00 UTC.
 import json
+import sql
 import server/db { Schema }
-import server/scenarios { TestClient, as_user }
+import server/scenarios { Reply, TestClient, as_user }
 import server/test_db
 import ./database
 import ./main
 
 const scheduler_token: Str = "the scheduler's token for tests"
 
-pub fn with_server(scene: fn()) {
-  settings = ["SCHEDULER_TOKEN={scheduler_token}"]
+pub fn with_server(scene: fn()) { with_server_in("UTC", scene) }
+
+pub fn with_server_in(time_zone: Str, scene: fn()) {
+  settings = ["SCHEDULER_TOKEN={scheduler_token}", "TIME_ZONE={time_zone}"]
   test_db.run(main.main, database.Migrations.steps, settings: settings, scene)
 }
 
@@ -37,4 +40,78 @@ pub fn add_class(name: Str, students: Int = 20) -> Int {
 pub fn add_room(name: Str, capacity: Int = 30) -> Int {
   body = json.object().put("name", name).put("capacity", capacity).finish()
   scheduler().post("/rooms", body).int_at("id")
+}
+
+// Teacher n, class n and room n, for each n from 1 to 3. Ann, Bo and Cy may each teach two hours a
+// day, and each class has 20 students. Rooms 1 and 2 hold 30, and room 3 holds 20.
+pub fn add_school() -> (TestClient, TestClient, TestClient) {
+  for name in ["7A", "7B", "7C"] { _ = add_class(name) }
+  for (name, capacity) in [("Hall", 30), ("Studio", 30), ("Lab", 20)] {
+    _ = add_room(name, capacity)
+  }
+
+  (add_teacher("Ann", 120).client, add_teacher("Bo", 120).client, add_teacher("Cy", 120).client)
+}
+
+// `when` is a time in March 2027, such as "02T09:00". The class and the room have the teacher's
+// number, unless they're given.
+pub fn lesson_json(
+  teacher: Int,
+  when: Str,
+  minutes: Int = 60,
+  class: Int? = none,
+  room: Int? = none,
+) -> json.Writer {
+  json.object()
+    .put("subject", "Maths")
+    .put("teacher_id", teacher)
+    .put("class_id", class else teacher)
+    .put("room_id", room else teacher)
+    .put("starts_at", "2027-03-{when}:00Z")
+    .put("minutes", minutes)
+}
+
+pub fn try_publish(
+  teacher: Int,
+  when: Str,
+  minutes: Int = 60,
+  class: Int? = none,
+  room: Int? = none,
+) -> Reply {
+  scheduler().post("/lessons", lesson_json(teacher, when, minutes, class, room).finish())
+}
+
+pub fn publish(
+  teacher: Int,
+  when: Str,
+  minutes: Int = 60,
+  class: Int? = none,
+  room: Int? = none,
+) -> Int {
+  try_publish(teacher, when, minutes, class, room).int_at("id")
+}
+
+// One field of each item in one of the reply's lists.
+pub fn column(reply: Reply, list: Str, field: Str) -> List<Text> {
+  List.filled_by(reply.int_at("{list}.size"), at => reply.text_at("{list}.{at}.{field}"))
+}
+
+// The kind of each reason for a refusal.
+pub fn refused_for(reply: Reply) -> List<Text> {
+  expect reply.status() == 409
+  column(reply, "reasons", "kind")
+}
+
+// Writes to the database as another program could, with none of the handlers' checks. Returns the
+// database's objection, or "saved".
+pub fn write_directly(statements: [Sql]) -> Text {
+  with db.Pool = db.new_pool(), db.Db = test_db.of_scene() {
+    db.transaction(
+      tx => for statement in statements { tx.execute(db.unchecked(statement)) }
+    ) catch e {
+      return e.operator_message()
+    }
+  }
+
+  "saved"
 }

@@ -34,7 +34,7 @@ type Paging = owned.Wanted<500>
 
 // ## Teachers
 
-data Teacher is Json, Row { id: TeacherId, name: Text, daily_minutes: Int }
+pub data Teacher is Json, Row { id: TeacherId, name: Text, daily_minutes: Int }
 data NewTeacher is Json { name: Name, daily_minutes: DailyMinutes }
 
 fn list_teachers(_: SignedIn<Text>, paging: Paging) -> Page<Teacher> {
@@ -57,7 +57,7 @@ fn replace_token(scheduler: Scheduler, edit tx: Tx, id: TeacherId) -> http.Respo
 
 // ## Classes
 
-data Class is Json, Row { id: ClassId, name: Text, students: Int }
+pub data Class is Json, Row { id: ClassId, name: Text, students: Int }
 data NewClass is Json { name: Name, students: HeadCount }
 
 fn list_classes(_: SignedIn<Text>, paging: Paging) -> Page<Class> {
@@ -74,7 +74,7 @@ fn add_class(scheduler: Scheduler, edit tx: Tx, new: NewClass) -> Created<Class>
 
 // ## Rooms
 
-data Room is Json, Row { id: RoomId, name: Text, capacity: Int }
+pub data Room is Json, Row { id: RoomId, name: Text, capacity: Int }
 data NewRoom is Json { name: Name, capacity: HeadCount }
 
 fn list_rooms(_: SignedIn<Text>, paging: Paging) -> Page<Room> {

@@ -1,0 +1,124 @@
+// The routes for published lessons, and the loading of the timetable around them.
+import error
+import json { Json }
+import settings
+import time { Date }
+import zone { Zone }
+import server/db { Page, Tx }
+import server/http { Created, SignedIn }
+import server/owned
+import server/row
+import server/verbs { Verbs }
+import ./access { ClassId, LessonId, RoomId, Scheduler, TeacherId }
+import ./refusal
+import ./school { Class, Name, Room, Teacher }
+import ./timetable { Lesson, Minutes, Timetable }
+
+pub fn add_routes(edit router: http.Router<Text>) {
+  router.read("GET /lessons", list_lessons)
+  router.read("GET /lessons/:id", show_lesson)
+  router.change("POST /lessons", add_lesson)
+}
+
+data Filter is http.Query {
+  day: Date? = none,
+  teacher_id: TeacherId? = none,
+  class_id: ClassId? = none,
+  room_id: RoomId? = none,
+}
+
+fn list_lessons(_: SignedIn<Text>, filter: Filter, paging: owned.Wanted<500>) -> Page<Lesson> {
+  var rows = access.lessons()
+  if filter.day is some(day) { rows = rows.where("day = {day}") }
+  if filter.teacher_id is some(id) { rows = rows.where("teacher_id = {id}") }
+  if filter.class_id is some(id) { rows = rows.where("class_id = {id}") }
+  if filter.room_id is some(id) { rows = rows.where("room_id = {id}") }
+  db.page<Lesson>(rows, "starts_at, id", paging.page())
+}
+
+fn show_lesson(_: SignedIn<Text>, id: LessonId) -> Lesson {
+  error.found(db.find<Lesson>(access.lessons(), id))
+}
+
+// The range leaves a date that can be written in every time zone.
+const first_start = Date { year: 1970, month: 1, day: 1 }.start_of_day()
+const last_start = Date { year: 9999, month: 1, day: 1 }.start_of_day()
+
+type Start = Moment
+  where first_start <= it < last_start and it == it.round_down(1m),
+    "must be a whole minute in the years 1970 to 9998"
+
+data NewLesson is Json {
+  subject: Name,
+  teacher_id: TeacherId,
+  class_id: ClassId,
+  room_id: RoomId,
+  starts_at: Start,
+  minutes: Minutes,
+}
+
+fn NewLesson.day(self) -> Date { settings.Given<Zone>.get().to_local(@starts_at).date }
+
+fn NewLesson.check_ids(self, edit tx: Tx) {
+  teacher = tx.find<Teacher>(access.teachers(), @teacher_id)
+  _ = error.check_field("teacher_id", teacher, "isn't a teacher's id")
+  _ = error.check_field(
+    "class_id",
+    tx.find<Class>(access.classes(), @class_id),
+    "isn't a class's id",
+  )
+  _ = error.check_field("room_id", tx.find<Room>(access.rooms(), @room_id), "isn't a room's id")
+}
+
+fn add_lesson(scheduler: Scheduler, edit tx: Tx, new: NewLesson) -> Created<Lesson> {
+  new.check_ids(edit tx)
+  lesson = row.required(tx.execute_one<Lesson>("""
+    insert into {scheduler.lessons()} (subject, teacher_id, class_id, room_id, day, starts_at, minutes)
+    values ({new.subject}, {new.teacher_id}, {new.class_id}, {new.room_id}, {new.day()},
+      {new.starts_at}, {new.minutes})
+    returning *
+    """))
+  refuse_faults(edit tx, lesson)
+  Created(lesson)
+}
+
+// A refusal undoes the write that came before it.
+fn refuse_faults(edit tx: Tx, lesson: Lesson) {
+  faults = timetable_around(edit tx, [lesson]).faults([lesson])
+  if not faults.is_empty() { fail refusal.because(faults) }
+}
+
+// Loads every other lesson that could clash with one of these or count toward its teacher's day,
+// and the limits that apply to them.
+pub fn timetable_around(edit tx: Tx, placed: [Lesson]) -> Timetable {
+  placed_ids = placed.map(lesson => lesson.id)
+  var others = Map<LessonId, Lesson>()
+  for lesson in placed {
+    nearby = tx.all<Lesson>("""
+      select * from {access.lessons()}
+      where id <> all({placed_ids}) and (
+        teacher_id = {lesson.teacher_id} and day = {lesson.day}
+        or (teacher_id = {lesson.teacher_id} or class_id = {lesson.class_id} or room_id = {lesson.room_id})
+          and starts_at > {lesson.starts_at - 1m * timetable.max_minutes}
+          and starts_at < {lesson.starts_at + 1m * lesson.minutes})
+      order by id
+      """)
+    for other in take nearby { others[other.id] = other }
+  }
+
+  teachers = tx.all<Teacher>(
+    "select * from {access.teachers()} where id = any({placed.map(lesson => lesson.teacher_id)})"
+  )
+  classes = tx.all<Class>(
+    "select * from {access.classes()} where id = any({placed.map(lesson => lesson.class_id)})"
+  )
+  rooms = tx.all<Room>(
+    "select * from {access.rooms()} where id = any({placed.map(lesson => lesson.room_id)})"
+  )
+  Timetable {
+    others: others.values(),
+    daily_limits: Map.of(teachers, teacher => (teacher.id, teacher.daily_minutes)),
+    class_sizes: Map.of(classes, class => (class.id, class.students)),
+    capacities: Map.of(rooms, room => (room.id, room.capacity)),
+  }
+}

@@ -1,0 +1,119 @@
+import sql
+import tasks
+import server/scenarios
+import ./scene {
+  add_school, column, lesson_json, publish, refused_for, scheduler, try_publish, with_server,
+  write_directly,
+}
+
+with scenarios
+
+test "teachers see the lessons that the scheduler publishes, in order of time" {
+  with_server(() => {
+    (ann, _, _) = add_school()
+    expect ann.post("/lessons", lesson_json(1, "02T09:00").finish()).status() == 403
+    _ = [publish(1, "03T09:00"), publish(2, "02T09:00", class: 3), publish(1, "02T10:00", room: 2)]
+    expect ann.get("/lessons/2").body
+      == `{"id":2,"version":1,"subject":"Maths","teacher_id":2,"class_id":3,"room_id":2,`
+        + `"day":"2027-03-02","starts_at":"2027-03-02T09:00:00.000Z","minutes":60}`
+    expect ann.get("/lessons/4").status() == 404
+    for (query, ids) in [
+      ("", "2 3 1"),
+      ("day=2027-03-02", "2 3"),
+      ("teacher_id=1", "3 1"),
+      ("class_id=3", "2"),
+      ("room_id=2&teacher_id=1", "3"),
+    ] {
+      expect column(ann.get("/lessons?{query}"), "items", "id").join(" ") == ids
+    }
+  })
+}
+
+test "a lesson that breaks a constraint is refused, with every reason" {
+  with_server(() => {
+    _ = (add_school(), scene.add_class("Choir", 21), publish(1, "02T09:00"))
+    refused = try_publish(1, "02T09:30", minutes: 61, class: 4, room: 3)
+    expect refused_for(refused) == ["double_booked", "room_overfull", "over_daily_limit"]
+    expect refused.json_at("reasons.0")
+      == `{"kind":"double_booked","resource":"teacher","id":1,"lesson_id":2,"other_lesson_id":1}`
+    expect refused.text_at("error")
+      .starts_with("Lessons 2 and 1 would need teacher 1 at the same time. Lesson 2 would put")
+    expect scheduler().get("/lessons").int_at("items.size") == 1
+  })
+}
+
+test "the longest lesson is found from its last minute" {
+  with_server(() => {
+    _ = (
+      add_school(),
+      scene.add_teacher("Di", 1440),
+      publish(4, "02T09:00", minutes: 1440, class: 1, room: 1),
+    )
+    expect refused_for(try_publish(2, "03T08:59", room: 1)) == ["double_booked"]
+    expect refused_for(try_publish(2, "02T08:01", class: 1)) == ["double_booked"]
+    expect try_publish(1, "03T09:00").status() == 201
+  })
+}
+
+test "a day's limit goes by the school's calendar" {
+  scene.with_server_in("Pacific/Auckland", () => {
+    // These are 09:00 and 14:00 on the 3rd there, and then its last minute and the next.
+    _ = (add_school(), publish(1, "02T20:00"), publish(1, "03T01:00"))
+    expect refused_for(try_publish(1, "03T10:59")) == ["over_daily_limit"]
+    expect try_publish(1, "03T11:00").text_at("day") == "2027-03-04"
+  })
+}
+
+test "a lesson's bad field is named" {
+  with_server(() => {
+    _ = add_school()
+    good = lesson_json(1, "02T09:00").finish()
+    for (field, was, now) in [
+      ("teacher_id", `"teacher_id":1`, `"teacher_id":9`),
+      ("class_id", `"class_id":1`, `"class_id":9`),
+      ("room_id", `"room_id":1`, `"room_id":9`),
+      ("minutes", ":60", ":0"),
+      ("minutes", ":60", ":1441"),
+      ("starts_at", ":00Z", ":01Z"),
+      ("starts_at", "2027", "9999"),
+      ("starts_at", "2027", "0000"),
+    ] {
+      reply = scheduler().post("/lessons", good.replace(was, now))
+      expect reply.status() == 400 and reply.text_at("field") == field
+    }
+  })
+}
+
+test "of lessons that are published together for one room, one gets it" {
+  with_server(() => {
+    _ = add_school()
+    replies =
+      simulate(only: [], () => tasks.map_index(3, at => try_publish(at + 1, "02T09:00", room: 1)))
+    expect replies.count(reply => reply.status() == 201) == 1
+    expect replies.all(reply => reply.status() == 201 or refused_for(reply) == ["double_booked"])
+  })
+}
+
+test "the database itself refuses a lesson that breaks a constraint" {
+  with_server(() => {
+    _ = (add_school(), scene.add_class("Choir", 21), publish(1, "02T09:00"), publish(2, "02T09:30"))
+    attempts: List<(Sql, Text)> = [
+      ("teacher_id = 1", "teacher_is_booked_once"),
+      ("class_id = 1", "class_is_booked_once"),
+      ("room_id = 1", "room_is_booked_once"),
+      ("class_id = 4, room_id = 3", "changed_lesson_fits"),
+      ("minutes = 121", "changed_lesson_fits"),
+      ("minutes = 120", "saved"),
+    ]
+    for (change, rule) in attempts {
+      expect write_directly(["update lesson set version = 2, {change} where id = 2"]).contains(rule)
+    }
+
+    expect write_directly([
+      """
+        insert into lesson (subject, teacher_id, class_id, room_id, day, starts_at, minutes)
+        values ('Art', 1, 1, 1, '2027-03-02', '2027-03-02T14:00Z', 61)
+        """,
+    ]).contains("new_lesson_fits")
+  })
+}

@@ -1,0 +1,23 @@
+// Sends the reasons for a refusal to the caller.
+import error
+import json { Json }
+import server/http
+import ./reasons { Reason }
+
+data Refusal is Json { error: Text, code: Text, reasons: List<Reason> }
+
+const attachment_name: Str = "refusal"
+
+// A 409 that has each reason as data, and all of them in words.
+pub fn because(reasons: [Reason]) -> error.Error {
+  words = reasons.map(reason => reason.sentence()).join(" ")
+  body = json.encode(Refusal { error: words, code: "refused", reasons })
+  error.with_attachment(error.conflict(code: "refused"), attachment_name, body.into_bytes())
+}
+
+// Makes the response for every failure.
+pub fn respond(request: http.Request, failure: error.Error) -> http.Response {
+  (_, body) = failure.attachments().first_where(((name, _)) => name == attachment_name)
+    else return http.json_errors(request, failure)
+  http.json(failure.status, body.utf8() else panic("JSON is text"))
+}
