@@ -71,6 +71,42 @@ pub Migrations is db.Schema {
     ),
     db_rules.on_insert("new_lesson_fits", "lesson", lesson_fits),
     db_rules.on_update("changed_lesson_fits", "lesson", lesson_fits),
+    db_rules.on_update("lesson_version_rises", "lesson", "new.version > old.version"),
+
+    // A limit can't be tightened past what's published. Lessons that are over don't hold it up.
+    db_rules.on_update(
+      "room_holds_its_lessons",
+      "room",
+      """
+        new.capacity >= old.capacity or not exists (
+          select 1 from lesson join class on class.id = lesson.class_id
+          where lesson.room_id = new.id and class.students > new.capacity
+            and upper(lesson.during) > now() at time zone 'UTC')
+        """,
+      message: "A larger class still has a lesson in this room. Move or cancel it first.",
+    ),
+    db_rules.on_update(
+      "class_fits_its_rooms",
+      "class",
+      """
+        new.students <= old.students or not exists (
+          select 1 from lesson join room on room.id = lesson.room_id
+          where lesson.class_id = new.id and new.students > room.capacity
+            and upper(lesson.during) > now() at time zone 'UTC')
+        """,
+      message: "This class still has a lesson in a smaller room. Move or cancel it first.",
+    ),
+    db_rules.on_update(
+      "limit_covers_its_days",
+      "teacher",
+      """
+        new.daily_minutes >= old.daily_minutes or not exists (
+          select 1 from lesson where lesson.teacher_id = new.id group by lesson.day
+          having sum(lesson.minutes) > new.daily_minutes
+            and max(upper(lesson.during)) > now() at time zone 'UTC')
+        """,
+      message: "This teacher still has a longer day than that. Move or cancel a lesson first.",
+    ),
   ]
 }
 

@@ -1,5 +1,6 @@
 // The routes for published lessons, and the loading of the timetable around them.
 import error
+import format
 import json { Json }
 import settings
 import time { Date }
@@ -18,6 +19,8 @@ pub fn add_routes(edit router: http.Router<Text>) {
   router.read("GET /lessons", list_lessons)
   router.read("GET /lessons/:id", show_lesson)
   router.change("POST /lessons", add_lesson)
+  router.change("PUT /lessons/:id", change_lesson)
+  router.change("DELETE /lessons/:id", cancel_lesson)
 }
 
 data Filter is http.Query {
@@ -78,11 +81,46 @@ fn add_lesson(scheduler: Scheduler, edit tx: Tx, new: NewLesson) -> Created<Less
       {new.starts_at}, {new.minutes})
     returning *
     """))
+
+  // The reasons need the new lesson's id. A refusal undoes the insert.
   refuse_faults(edit tx, lesson)
   Created(lesson)
 }
 
-// A refusal undoes the write that came before it.
+// The version is the one that the scheduler last saw. Without it, an edit that was prepared before
+// a swap could put one of its lessons back.
+data ChangedLesson is Json { version: Int, lesson: format.Flat<NewLesson> }
+
+fn change_lesson(scheduler: Scheduler, edit tx: Tx, id: LessonId, change: ChangedLesson) -> Lesson {
+  before = error.found(tx.find<Lesson>(access.lessons(), id))
+  if before.version != change.version {
+    fail error.conflict("The lesson is now at version {before.version}.", code: "wrong_version")
+  }
+
+  new = change.lesson.value
+  new.check_ids(edit tx)
+  NewLesson { subject, teacher_id, class_id, room_id, starts_at, minutes } = new
+  after = Lesson {
+    id,
+    version: before.version + 1,
+    subject,
+    teacher_id,
+    class_id,
+    room_id,
+    day: new.day(),
+    starts_at,
+    minutes,
+  }
+
+  refuse_faults(edit tx, after)
+  tx.save(scheduler.lessons(), before, after)
+  after
+}
+
+fn cancel_lesson(scheduler: Scheduler, edit tx: Tx, id: LessonId) {
+  tx.must_change("delete from {scheduler.lessons()} where id = {id}")
+}
+
 fn refuse_faults(edit tx: Tx, lesson: Lesson) {
   faults = timetable_around(edit tx, [lesson]).faults([lesson])
   if not faults.is_empty() { fail refusal.because(faults) }

@@ -117,3 +117,27 @@ test "the database itself refuses a lesson that breaks a constraint" {
     ]).contains("new_lesson_fits")
   })
 }
+
+test "the scheduler changes a lesson that they've seen as it is, within the constraints" {
+  with_server(() => {
+    (ann, _, _) = add_school()
+    _ = [publish(1, "02T09:00"), publish(2, "03T09:00")]
+    later = lesson_json(1, "02T09:30", minutes: 120).put("version", 1).finish()
+    expect ann.put("/lessons/1", later).status() == 403
+    expect scheduler().put("/lessons/9", later).status() == 404
+
+    // It doesn't clash with itself, or count twice toward the limit.
+    changed = scheduler().put("/lessons/1", later)
+    expect changed.int_at("version") == 2 and changed.int_at("minutes") == 120
+    expect scheduler().put("/lessons/1", later).text_at("code") == "wrong_version"
+
+    clashing = lesson_json(1, "03T09:00", room: 2).put("version", 2).finish()
+    expect refused_for(scheduler().put("/lessons/1", clashing)) == ["double_booked"]
+    expect ann.get("/lessons/1").body == changed.body
+
+    expect ann.delete("/lessons/2").status() == 403
+    expect scheduler().delete("/lessons/2").status() == 204
+    expect scheduler().delete("/lessons/2").status() == 404
+    expect scheduler().put("/lessons/1", clashing).text_at("day") == "2027-03-03"
+  })
+}

@@ -1,4 +1,5 @@
-// The routes for the school's teachers, classes and rooms.
+// The routes for the school's teachers, classes and rooms. If a new limit or size would make a
+// published lesson break a constraint, a rule in database.stet refuses it.
 import error
 import json { Json }
 import sql { Row }
@@ -13,15 +14,18 @@ import ./access { ClassId, RoomId, Scheduler, TeacherId }
 pub fn add_routes(edit router: http.Router<Text>) {
   router.read("GET /teachers", list_teachers)
   router.change("POST /teachers", add_teacher)
+  router.change("PATCH /teachers/:id", set_daily_limit)
 
   // A token is never stored, so a retry can't be sent the same one. It gets a new one.
   router.change("POST /teachers/:id/token", replace_token, key: :ignored)
 
   router.read("GET /classes", list_classes)
   router.change("POST /classes", add_class)
+  router.change("PATCH /classes/:id", set_class_size)
 
   router.read("GET /rooms", list_rooms)
   router.change("POST /rooms", add_room)
+  router.change("PATCH /rooms/:id", set_capacity)
 }
 
 pub type Name = Text
@@ -48,6 +52,15 @@ fn add_teacher(scheduler: Scheduler, edit tx: Tx, new: NewTeacher) -> Created<Te
     """)))
 }
 
+data DailyLimit is Json { daily_minutes: DailyMinutes }
+
+fn set_daily_limit(scheduler: Scheduler, edit tx: Tx, id: TeacherId, new: DailyLimit) -> Teacher {
+  error.found(tx.execute_one<Teacher>("""
+    update {scheduler.teachers()} set daily_minutes = {new.daily_minutes} where id = {id}
+    returning id, name, daily_minutes
+    """))
+}
+
 // The teacher's last token stops working.
 fn replace_token(scheduler: Scheduler, edit tx: Tx, id: TeacherId) -> http.Response {
   token = auth.new_token()
@@ -72,6 +85,16 @@ fn add_class(scheduler: Scheduler, edit tx: Tx, new: NewClass) -> Created<Class>
   Created(added else fail error.conflict("Another class has that name.", code: "name_taken"))
 }
 
+data ClassSize is Json { students: HeadCount }
+
+fn set_class_size(scheduler: Scheduler, edit tx: Tx, id: ClassId, new: ClassSize) -> Class {
+  error.found(
+    tx.execute_one<Class>(
+      "update {scheduler.classes()} set students = {new.students} where id = {id} returning *"
+    )
+  )
+}
+
 // ## Rooms
 
 pub data Room is Json, Row { id: RoomId, name: Text, capacity: Int }
@@ -87,4 +110,14 @@ fn add_room(scheduler: Scheduler, edit tx: Tx, new: NewRoom) -> Created<Room> {
     on conflict (name) do nothing returning *
     """)
   Created(added else fail error.conflict("Another room has that name.", code: "name_taken"))
+}
+
+data Capacity is Json { capacity: HeadCount }
+
+fn set_capacity(scheduler: Scheduler, edit tx: Tx, id: RoomId, new: Capacity) -> Room {
+  error.found(
+    tx.execute_one<Room>(
+      "update {scheduler.rooms()} set capacity = {new.capacity} where id = {id} returning *"
+    )
+  )
 }

@@ -1,4 +1,4 @@
-import server/scenarios { anonymous }
+import server/scenarios { anonymous, move_clock }
 import ./scene { scheduler, with_server, with_token }
 
 with scenarios
@@ -50,5 +50,30 @@ test "teachers see the classes and rooms that the scheduler adds" {
       expect ann.client.get(path).json_at("items") == listed
       expect anonymous().get(path).status() == 401
     }
+  })
+}
+
+test "a limit can be tightened up to what's published, and past it once that's over" {
+  with_server(() => {
+    (ann, _, _) = scene.add_school()
+    _ = [scene.publish(1, "02T09:00"), scene.publish(1, "02T14:00", minutes: 30)]
+    (path, field, tightest, too_tight) = each(
+      ("/teachers", "daily_minutes", 90, 89),
+      ("/classes", "students", 30, 31),
+      ("/rooms", "capacity", 20, 19),
+    )
+    (allowed, refused) =
+      (json.object().put(field, tightest).finish(), json.object().put(field, too_tight).finish())
+    expect ann.patch("{path}/1", allowed).status() == 403
+    expect scheduler().patch("{path}/9", allowed).status() == 404
+    expect scheduler().patch("{path}/1", allowed).int_at(field) == tightest
+
+    move_clock(29h + 28m)  // The last lesson has about two minutes to go.
+    reply = scheduler().patch("{path}/1", refused)
+    expect reply.status() == 409 and reply.text_at("error").contains("Move or cancel")
+    expect ann.get(path).int_at("items.0.{field}") == tightest
+
+    move_clock(2m)
+    expect scheduler().patch("{path}/1", refused).int_at(field) == too_tight
   })
 }
