@@ -1,11 +1,12 @@
 // Who is calling, and which rows they may reach. A statement can only name a table through one of
 // these functions.
 
+import error
 import keys
 import sql
 import server/auth
 import server/db { Tx }
-import server/http { Staff }
+import server/http { MaybeStaff, SignedIn, Staff }
 import server/row_ids { Id }
 import server/tables
 import server/verbs
@@ -46,6 +47,23 @@ pub Scheduler is verbs.Caller<Text> {
     take_turn(edit tx)
     Scheduler { staff: by }
   }
+}
+
+// A teacher, whose turn it is to write.
+pub check Teacher { pub readonly id: TeacherId }
+
+pub Teacher is verbs.Caller<Text> {
+  checks = ["teacher"]
+
+  fn admit(take by: SignedIn<Text>, _given: (), edit tx: Tx) -> Teacher {
+    if by.role != Int(Role.teacher) { fail error.forbidden("Only a teacher can do that.") }
+    take_turn(edit tx)
+    Teacher { id: teacher_id(by) }
+  }
+}
+
+fn teacher_id(teacher: SignedIn<Text>) -> TeacherId {
+  TeacherId(teacher.id.to_int() else panic("sign_in names a teacher by their id"))
 }
 
 // ## The school
@@ -98,3 +116,50 @@ pub Lessons is row_ids.Table {
 
 pub fn lessons() -> sql.Rows<Lessons> { Lessons.rows().read_only() }
 pub fn Scheduler.lessons(self) -> sql.Writable<Lessons, sql.Everyone> { Lessons.rows() }
+
+// ## Proposals
+// The scheduler sees them all, and a teacher sees those that would move a lesson of theirs.
+
+pub type Proposals {}
+pub type ProposalId = Id<Proposals>
+
+Proposals is tables.Shared {
+  name = "proposal"
+  fixed = ["proposed_by", "proposed_at", "expires_at"]
+}
+
+pub Proposals is row_ids.Table {
+  Key = Int
+  fn column() -> row_ids.Column { Proposals.whole().ids_in("id") }
+}
+
+pub type Moves {}
+Moves is tables.Shared { name = "move" }
+
+fn proposals_affecting(teacher_id: TeacherId) -> sql.Rows<Proposals> {
+  Proposals.rows()
+    .where(
+      "id in (select move.proposal_id from {Moves.rows()} where move.teacher_id = {teacher_id})"
+    )
+    .read_only()
+}
+
+pub fn visible_proposals(user: MaybeStaff<Text>) -> sql.Rows<Proposals> {
+  if user.staff is not none { return Proposals.rows().read_only() }
+  proposals_affecting(teacher_id(user.caller))
+}
+
+pub fn Teacher.proposals(self) -> sql.Rows<Proposals> { proposals_affecting(@id) }
+
+pub fn Teacher.own_proposals(self) -> sql.Writable<Proposals, sql.Everyone> {
+  Proposals.rows().restrict_to("proposed_by = {@id}")
+}
+
+// Every proposal's. package.stet keeps this for the module that loads a proposal.
+pub fn moves() -> sql.Rows<Moves> { Moves.rows().read_only() }
+
+pub fn Teacher.own_moves(self) -> sql.Writable<Moves, sql.Everyone> {
+  Moves.rows().restrict_to(
+    "proposal_id in (select proposal.id from {Proposals.rows()} where proposal.proposed_by = {@id})"
+  )
+}

@@ -107,6 +107,42 @@ pub Migrations is db.Schema {
         """,
       message: "This teacher still has a longer day than that. Move or cancel a lesson first.",
     ),
+
+    // A move has its own copy of the lesson, and outlasts it, so it has no key to that table.
+    db.step(
+      "create_proposal",
+      """
+        create table proposal (
+          id bigserial primary key,
+          proposed_by bigint not null references teacher,
+          proposed_at timestamptz not null,
+          expires_at timestamptz not null,
+          decision text check (decision in ('approved', 'rejected', 'canceled')),
+          decided_at timestamptz,
+          check ((decision is null) = (decided_at is null)));
+        create index proposal_by_proposer on proposal (proposed_by, proposed_at);
+        create table move (
+          proposal_id bigint not null references proposal,
+          position integer not null,
+          lesson_id bigint not null,
+          version bigint not null,
+          subject text not null,
+          teacher_id bigint not null references teacher,
+          class_id bigint not null references class,
+          room_id bigint not null references room,
+          day date not null,
+          starts_at timestamptz not null,
+          minutes integer not null,
+          to_day date not null,
+          to_starts_at timestamptz not null,
+          to_room_id bigint not null references room,
+          primary key (proposal_id, position),
+          unique (proposal_id, lesson_id));
+        create index move_by_teacher on move (teacher_id, proposal_id)
+        """,
+    ),
+    db_rules.on_update("terms_never_change", "move", "false"),
+    db_rules.on_delete("terms_are_kept", "move", "false"),
   ]
 }
 

@@ -12,12 +12,14 @@ import server/http
 import ./access { Role }
 import ./database
 import ./lessons
+import ./proposals
 import ./refusal
 import ./school
 
 fn add_routes(edit router: http.Router<Text>) {
   school.add_routes(edit router)
   lessons.add_routes(edit router)
+  proposals.add_routes(edit router)
   router.health("/healthz", () => true)
 }
 

@@ -115,3 +115,15 @@ pub fn write_directly(statements: [Sql]) -> Text {
 
   "saved"
 }
+
+pub fn try_propose(teacher: TestClient, lesson_ids: [Int]) -> Reply {
+  links = lesson_ids.map(id => json.object().put("lesson_id", id).finish())
+  teacher.post("/proposals", `{"cycle":[` + links.join(",") + "]}")
+}
+
+// Returns the proposal's path.
+pub fn propose(teacher: TestClient, lesson_ids: [Int]) -> Text {
+  "/proposals/{try_propose(teacher, lesson_ids).int_at("id")}"
+}
+
+pub fn status_of(proposal: Str) -> Text { scheduler().get(proposal).text_at("status") }

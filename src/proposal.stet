@@ -1,0 +1,21 @@
+// A proposal to swap lessons.
+import json { Json }
+import sql { Row }
+import ./access { ProposalId, TeacherId }
+import ./terms { Move }
+
+// An outdated proposal is one whose lessons have since been changed, swapped or canceled. Only a
+// pending one can still be approved.
+pub type Status = pending | approved | rejected | canceled | expired | outdated
+pub Status is Json
+pub Status is Row
+
+pub data Proposal is Json {
+  id: ProposalId,
+  status: Status,
+  proposed_by: TeacherId,
+  proposed_at: Moment,
+  expires_at: Moment,
+  decided_at: Moment?,
+  moves: List<Move>,
+}

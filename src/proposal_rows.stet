@@ -1,0 +1,97 @@
+// Reads proposals from the database, and adds them to it.
+import error
+import sql { Row }
+import server/db { Page, Tx }
+import server/row
+import ./access { ProposalId, Proposals, Teacher, TeacherId }
+import ./proposal { Proposal, Status }
+import ./terms { Move }
+
+data Header is Row {
+  id: ProposalId,
+  status: Status,
+  proposed_by: TeacherId,
+  proposed_at: Moment,
+  expires_at: Moment,
+  decided_at: Moment?,
+}
+
+// Only a decision is stored. The other statuses are worked out, so no job has to keep them true.
+fn headers(proposals: sql.Rows<Proposals>, now: Moment) -> sql.Rows<Header> {
+  """
+    select id, proposed_by, proposed_at, expires_at, decided_at, case
+      when decision is not null then decision
+      when expires_at <= {now} then 'expired'
+      when exists (
+        select 1 from {access.moves()} where move.proposal_id = proposal.id and not exists (
+          select 1 from {access.lessons()}
+          where lesson.id = move.lesson_id and lesson.version = move.version)
+      ) then 'outdated'
+      else 'pending'
+    end as status
+    from {proposals}
+    """
+}
+
+data MoveRow is Row { proposal_id: ProposalId, move: Move }
+
+fn with_details(edit tx: Tx, found: [Header]) -> List<Proposal> {
+  ids = found.map(header => header.id)
+  moves = tx.all<MoveRow>("""
+    select *, lesson_id as id from {access.moves()} where proposal_id = any({ids}) order by position
+    """)
+    .group_by(stored => stored.proposal_id)
+
+  found.map(header => {
+    Header { id, status, proposed_by, proposed_at, expires_at, decided_at } = header
+    own_moves = moves.get(id) else panic("a proposal is saved with its moves")
+    Proposal {
+      id,
+      status,
+      proposed_by,
+      proposed_at,
+      expires_at,
+      decided_at,
+      moves: own_moves.map(stored => stored.move),
+    }
+  })
+}
+
+// Fails with 404 if it isn't one of `proposals`.
+pub fn find(edit tx: Tx, proposals: sql.Rows<Proposals>, id: ProposalId, now: Moment) -> Proposal {
+  header = error.found(tx.find<Header>(headers(proposals, now), id))
+  with_details(edit tx, [header])[0]
+}
+
+pub fn page(
+  edit tx: Tx,
+  proposals: sql.Rows<Proposals>,
+  status: Status?,
+  now: Moment,
+  wanted: db.PageRequest,
+) -> Page<Proposal> {
+  var rows = headers(proposals, now)
+  if status is some(only) { rows = rows.where("status = {only}") }
+  found = tx.page<Header>(rows, "id", wanted)
+  Page { items: with_details(edit tx, found.items), next: found.next }
+}
+
+pub fn add(edit tx: Tx, teacher: Teacher, moves: [Move], now: Moment) -> ProposalId {
+  id = row.required(tx.execute_one<ProposalId>("""
+    insert into {teacher.own_proposals()} (proposed_by, proposed_at, expires_at)
+    values ({teacher.id}, {now}, {terms.expiry(moves, now)}) returning id
+    """))
+  for position, Move { lesson, to } in moves {
+    tx.execute("""
+      insert into {teacher.own_moves()} (
+        proposal_id, position, lesson_id, version, subject, teacher_id, class_id, room_id,
+        day, starts_at, minutes, to_day, to_starts_at, to_room_id)
+      values (
+        {id}, {position}, {lesson.id}, {lesson.version}, {lesson.subject}, {lesson.teacher_id},
+        {lesson.class_id}, {lesson.room_id}, {lesson.day}, {lesson.starts_at}, {lesson.minutes},
+        {to.day}, {to.starts_at}, {to.room_id})
+      """)
+  }
+
+  id
+}
