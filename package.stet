@@ -7,5 +7,5 @@ limits src/main.stet
 
   // One file says which rows a statement can reach. Plain SQL can reach any (stet doc POSTGRES).
   only src/access may use server/tables
-  only src/proposal_rows may use src/access.moves
+  only src/proposal_rows may use src/access.moves, src/access.consents
   nobody may use db.unchecked

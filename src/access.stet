@@ -136,6 +136,9 @@ pub Proposals is row_ids.Table {
 pub type Moves {}
 Moves is tables.Shared { name = "move" }
 
+pub type Consents {}
+Consents is tables.Shared { name = "consent" }
+
 fn proposals_affecting(teacher_id: TeacherId) -> sql.Rows<Proposals> {
   Proposals.rows()
     .where(
@@ -149,17 +152,24 @@ pub fn visible_proposals(user: MaybeStaff<Text>) -> sql.Rows<Proposals> {
   proposals_affecting(teacher_id(user.caller))
 }
 
+pub fn Scheduler.proposals(self) -> sql.Writable<Proposals, sql.Everyone> { Proposals.rows() }
 pub fn Teacher.proposals(self) -> sql.Rows<Proposals> { proposals_affecting(@id) }
 
 pub fn Teacher.own_proposals(self) -> sql.Writable<Proposals, sql.Everyone> {
   Proposals.rows().restrict_to("proposed_by = {@id}")
 }
 
-// Every proposal's. package.stet keeps this for the module that loads a proposal.
+// These are every proposal's, so package.stet keeps them for the module that loads a proposal.
 pub fn moves() -> sql.Rows<Moves> { Moves.rows().read_only() }
+pub fn consents() -> sql.Rows<Consents> { Consents.rows().read_only() }
 
 pub fn Teacher.own_moves(self) -> sql.Writable<Moves, sql.Everyone> {
   Moves.rows().restrict_to(
     "proposal_id in (select proposal.id from {Proposals.rows()} where proposal.proposed_by = {@id})"
   )
+}
+
+// This is the only way to write a consent, so nobody can give or withdraw another's.
+pub fn Teacher.own_consents(self) -> sql.Writable<Consents, sql.Everyone> {
+  Consents.rows().restrict_to("teacher_id = {@id}")
 }

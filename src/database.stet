@@ -143,6 +143,21 @@ pub Migrations is db.Schema {
     ),
     db_rules.on_update("terms_never_change", "move", "false"),
     db_rules.on_delete("terms_are_kept", "move", "false"),
+    db.step(
+      "create_consent",
+      """
+        create table consent (
+          proposal_id bigint not null references proposal,
+          teacher_id bigint not null references teacher,
+          primary key (proposal_id, teacher_id))
+        """,
+    ),
+    db_rules.on_insert(
+      "terms_come_before_consent",
+      "move",
+      "not exists (select 1 from consent where consent.proposal_id = new.proposal_id)",
+    ),
+    db_rules.on_update("decision_is_final", "proposal", "old.decision is null"),
   ]
 }
 

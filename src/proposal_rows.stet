@@ -1,10 +1,10 @@
-// Reads proposals from the database, and adds them to it.
+// Reads proposals from the database, and saves them and their decisions.
 import error
 import sql { Row }
 import server/db { Page, Tx }
 import server/row
 import ./access { ProposalId, Proposals, Teacher, TeacherId }
-import ./proposal { Proposal, Status }
+import ./proposal { Decision, Proposal, Status }
 import ./terms { Move }
 
 data Header is Row {
@@ -34,17 +34,23 @@ fn headers(proposals: sql.Rows<Proposals>, now: Moment) -> sql.Rows<Header> {
 }
 
 data MoveRow is Row { proposal_id: ProposalId, move: Move }
+data ConsentRow is Row { proposal_id: ProposalId, teacher_id: TeacherId }
 
 fn with_details(edit tx: Tx, found: [Header]) -> List<Proposal> {
   ids = found.map(header => header.id)
-  moves = tx.all<MoveRow>("""
+  move_rows = tx.all<MoveRow>("""
     select *, lesson_id as id from {access.moves()} where proposal_id = any({ids}) order by position
     """)
-    .group_by(stored => stored.proposal_id)
+  consent_rows = tx.all<ConsentRow>(
+    "select * from {access.consents()} where proposal_id = any({ids}) order by teacher_id"
+  )
 
   found.map(header => {
     Header { id, status, proposed_by, proposed_at, expires_at, decided_at } = header
-    own_moves = moves.get(id) else panic("a proposal is saved with its moves")
+    moves = move_rows.filter(stored => stored.proposal_id == id).map(stored => stored.move)
+    consented =
+      consent_rows.filter(stored => stored.proposal_id == id).map(stored => stored.teacher_id)
+    needs_consent_from = terms.missing_consents(moves, consented)
     Proposal {
       id,
       status,
@@ -52,7 +58,9 @@ fn with_details(edit tx: Tx, found: [Header]) -> List<Proposal> {
       proposed_at,
       expires_at,
       decided_at,
-      moves: own_moves.map(stored => stored.move),
+      moves,
+      consented,
+      needs_consent_from,
     }
   })
 }
@@ -94,4 +102,14 @@ pub fn add(edit tx: Tx, teacher: Teacher, moves: [Move], now: Moment) -> Proposa
   }
 
   id
+}
+
+pub fn decide(
+  edit tx: Tx,
+  proposals: sql.Writable<Proposals, sql.Everyone>,
+  id: ProposalId,
+  decision: Decision,
+  now: Moment,
+) {
+  tx.must_change("update {proposals} set decision = {decision}, decided_at = {now} where id = {id}")
 }

@@ -1,4 +1,4 @@
-// The routes by which teachers propose swaps.
+// The routes by which swaps are proposed, consented to and decided.
 import error
 import json { Json }
 import server/db { Page, Tx }
@@ -6,9 +6,11 @@ import server/http { Created, MaybeStaff }
 import server/owned
 import server/row
 import server/verbs { Verbs }
-import ./access { LessonId, ProposalId, RoomId, Teacher }
+import ./access { LessonId, ProposalId, RoomId, Scheduler, Teacher }
 import ./proposal { Proposal, Status }
 import ./proposal_rows
+import ./reasons { NotPending }
+import ./refusal
 import ./school { Room }
 import ./terms { Link }
 import ./timetable { Lesson }
@@ -17,7 +19,13 @@ pub fn add_routes(edit router: http.Router<Text>) {
   router.query("GET /proposals", list_proposals)
   router.query("GET /proposals/:id", show_proposal)
   router.change("POST /proposals", add_proposal)
+  router.change("PUT /proposals/:id/consent", give_consent)
+  router.change("DELETE /proposals/:id/consent", withdraw_consent)
+  router.change("POST /proposals/:id/cancel", cancel)
+  router.change("POST /proposals/:id/reject", reject)
 }
+
+// ## Reading
 
 data Filter is http.Query { status: Status? = none }
 
@@ -40,11 +48,14 @@ fn show_proposal(user: MaybeStaff<Text>, edit tx: Tx, id: ProposalId) -> Proposa
   proposal_rows.find(edit tx, access.visible_proposals(user), id, Clock.now())
 }
 
+// ## Proposing
+
 data NewLink is Json { lesson_id: LessonId, room_id: RoomId? = none }
 type Cycle = List<NewLink> where 2 <= it.size <= 20, "must have 2 to 20 lessons"
 data NewProposal is Json { cycle: Cycle }
 
-// The constraints aren't checked yet, since only the timetable at the approval matters.
+// The constraints aren't checked yet, since only the timetable at the approval matters. And the
+// proposer doesn't consent by this, since a lesson may have changed after they last saw it.
 fn add_proposal(teacher: Teacher, edit tx: Tx, new: NewProposal) -> Created<Proposal> {
   now = Clock.now()
   cycle = load_cycle(edit tx, new.cycle)
@@ -103,4 +114,50 @@ fn check_quota(edit tx: Tx, teacher: Teacher, now: Moment) {
       code: "too_many_proposals",
     )
   }
+}
+
+// ## Consenting
+
+fn not_pending(status: Status) -> error.Error {
+  refusal.because([:not_pending(NotPending { status })])
+}
+
+// A proposal's terms never change, so its id says exactly what the consent is to.
+fn give_consent(teacher: Teacher, edit tx: Tx, id: ProposalId) -> Proposal {
+  now = Clock.now()
+  status = proposal_rows.find(edit tx, teacher.proposals(), id, now).status
+  if status != :pending { fail not_pending(status) }
+  tx.execute("""
+    insert into {teacher.own_consents()} (proposal_id, teacher_id) values ({id}, {teacher.id})
+    on conflict do nothing
+    """)
+  proposal_rows.find(edit tx, teacher.proposals(), id, now)
+}
+
+// This works even on an expired proposal, which a copy with a slower clock may take for pending.
+fn withdraw_consent(teacher: Teacher, edit tx: Tx, id: ProposalId) -> Proposal {
+  now = Clock.now()
+  status = proposal_rows.find(edit tx, teacher.proposals(), id, now).status
+  if status.is_decided() { fail not_pending(status) }
+  tx.execute("delete from {teacher.own_consents()} where proposal_id = {id}")
+  proposal_rows.find(edit tx, teacher.proposals(), id, now)
+}
+
+// ## Deciding
+
+fn cancel(teacher: Teacher, edit tx: Tx, id: ProposalId) -> Proposal {
+  now = Clock.now()
+  found = proposal_rows.find(edit tx, teacher.proposals(), id, now)
+  if found.proposed_by != teacher.id { fail error.forbidden("Only its proposer can cancel it.") }
+  if found.status != :pending { fail not_pending(found.status) }
+  proposal_rows.decide(edit tx, teacher.own_proposals(), id, :canceled, now)
+  proposal_rows.find(edit tx, teacher.proposals(), id, now)
+}
+
+fn reject(scheduler: Scheduler, edit tx: Tx, id: ProposalId) -> Proposal {
+  now = Clock.now()
+  status = proposal_rows.find(edit tx, scheduler.proposals().read_only(), id, now).status
+  if status != :pending { fail not_pending(status) }
+  proposal_rows.decide(edit tx, scheduler.proposals(), id, :rejected, now)
+  proposal_rows.find(edit tx, scheduler.proposals().read_only(), id, now)
 }

@@ -1,6 +1,7 @@
 import server/scenarios { day, move_clock }
 import ./scene {
   add_school, column, lesson_json, propose, publish, scheduler, status_of, try_propose, with_server,
+  write_directly,
 }
 
 with scenarios
@@ -79,5 +80,72 @@ test "a teacher can make 50 proposals in a week" {
     expect try_propose(ann, cycle).status() == 429 and try_propose(bo, cycle).status() == 201
     move_clock(day * 7)
     expect try_propose(ann, cycle).status() == 201
+  })
+}
+
+test "each affected teacher gives and withdraws their own consent" {
+  with_server(() => {
+    (ann, bo, cy) = add_school()
+    swap = propose(ann, [publish(1, "02T09:00"), publish(2, "03T10:00")])
+    expect ann.get(swap).json_at("needs_consent_from") == "[1,2]"
+    expect cy.put("{swap}/consent", "").status() == 404
+      and cy.delete("{swap}/consent").status() == 404
+    expect scheduler().put("{swap}/consent", "").status() == 403
+    expect scheduler().delete("{swap}/consent").status() == 403
+
+    for _ in 0..2 {
+      expect bo.put("{swap}/consent", "").json_at("needs_consent_from") == "[1]"
+    }
+
+    expect ann.put("{swap}/consent", "").json_at("consented") == "[1,2]"
+    for _ in 0..2 {
+      expect bo.delete("{swap}/consent").json_at("needs_consent_from") == "[2]"
+    }
+
+    // It doesn't carry over to another proposal, even with the same terms.
+    expect try_propose(ann, [1, 2]).json_at("consented") == "[]"
+
+    move_clock(day)
+    expect bo.put("{swap}/consent", "").text_at("error") == "The proposal is expired."
+    expect ann.delete("{swap}/consent").json_at("consented") == "[]"
+  })
+}
+
+test "its proposer can cancel a proposal and the scheduler can reject it, and that's final" {
+  with_server(() => {
+    (ann, bo, cy) = add_school()
+    swap = propose(ann, [publish(1, "02T09:00"), publish(2, "03T10:00")])
+    expect bo.post("{swap}/cancel", "").status() == 403
+      and cy.post("{swap}/cancel", "").status() == 404
+    expect ann.post("{swap}/reject", "").status() == 403
+
+    (client, verb, status) = each((ann, "cancel", "canceled"), (scheduler(), "reject", "rejected"))
+    expect client.post("{swap}/{verb}", "").text_at("status") == status
+    for late in [
+      ann.post("{swap}/cancel", ""),
+      scheduler().post("{swap}/reject", ""),
+      bo.put("{swap}/consent", ""),
+      bo.delete("{swap}/consent"),
+    ] {
+      expect late.status() == 409 and late.text_at("reasons.0.status") == status
+    }
+  })
+}
+
+test "the database itself keeps a proposal's terms and its decision" {
+  with_server(() => {
+    (ann, _, _) = add_school()
+    swap = propose(ann, [publish(1, "02T09:00"), publish(2, "03T10:00")])
+    _ = (ann.put("{swap}/consent", ""), ann.post("{swap}/cancel", ""))
+    expect write_directly(["update move set to_room_id = 3"]).contains("terms_never_change")
+    expect write_directly(["delete from move where position = 1"]).contains("terms_are_kept")
+    expect write_directly([
+      """
+        insert into move select proposal_id, 2, 9, version, subject, teacher_id, class_id, room_id,
+          day, starts_at, minutes, to_day, to_starts_at, to_room_id from move where position = 0
+        """,
+    ]).contains("terms_come_before_consent")
+    expect write_directly(["update proposal set decision = 'rejected'"])
+      .contains("decision_is_final")
   })
 }

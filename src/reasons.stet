@@ -1,7 +1,8 @@
-// Why a change to the timetable is refused, for a program to read and in words.
+// Why a change to the timetable or to a proposal is refused, for a program to read and in words.
 import json { Json }
 import time { Date }
 import ./access { LessonId, RoomId, TeacherId }
+import ./proposal { Status }
 
 // What a lesson takes up while it lasts.
 pub type Resource = teacher | class | room
@@ -10,6 +11,7 @@ pub type Reason =
   | double_booked(DoubleBooked)
   | room_overfull(RoomOverfull)
   | over_daily_limit(OverDailyLimit)
+  | not_pending(NotPending)
 
 pub Reason is Json { tag = :member("kind") }
 
@@ -22,6 +24,7 @@ pub data DoubleBooked {
 
 pub data RoomOverfull { lesson_id: LessonId, room_id: RoomId, students: Int, capacity: Int }
 pub data OverDailyLimit { teacher_id: TeacherId, day: Date, minutes: Int, limit: Int }
+pub data NotPending { status: Status }
 
 pub fn Reason.sentence(self) -> Text {
   match self {
@@ -31,5 +34,6 @@ pub fn Reason.sentence(self) -> Text {
       "Lesson {lesson_id} would put {students} students in room {room_id}, which holds {capacity}."
     :over_daily_limit(OverDailyLimit { teacher_id, day, minutes, limit }) =>
       "Teacher {teacher_id} would teach {minutes} minutes on {day}, over their limit of {limit}."
+    :not_pending(NotPending { status }) => "The proposal is {status.name}."
   }
 }

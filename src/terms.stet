@@ -99,3 +99,11 @@ pub fn affected_teachers(moves: [Move]) -> List<TeacherId> {
   for move in moves { _ = teachers.push_unique(move.lesson.teacher_id) }
   teachers
 }
+
+pub fn missing_consents(moves: [Move], consented: [TeacherId]) -> List<TeacherId> {
+  claim every id: TeacherId {
+    result.has(id) == (not consented.has(id) and any move in moves { move.lesson.teacher_id == id })
+  }
+
+  affected_teachers(moves).filter(id => not consented.has(id))
+}
