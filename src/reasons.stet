@@ -12,6 +12,8 @@ pub type Reason =
   | room_overfull(RoomOverfull)
   | over_daily_limit(OverDailyLimit)
   | not_pending(NotPending)
+  | lesson_changed(LessonChanged)
+  | consent_missing(ConsentMissing)
 
 pub Reason is Json { tag = :member("kind") }
 
@@ -25,6 +27,8 @@ pub data DoubleBooked {
 pub data RoomOverfull { lesson_id: LessonId, room_id: RoomId, students: Int, capacity: Int }
 pub data OverDailyLimit { teacher_id: TeacherId, day: Date, minutes: Int, limit: Int }
 pub data NotPending { status: Status }
+pub data LessonChanged { lesson_id: LessonId }
+pub data ConsentMissing { teacher_id: TeacherId }
 
 pub fn Reason.sentence(self) -> Text {
   match self {
@@ -35,5 +39,8 @@ pub fn Reason.sentence(self) -> Text {
     :over_daily_limit(OverDailyLimit { teacher_id, day, minutes, limit }) =>
       "Teacher {teacher_id} would teach {minutes} minutes on {day}, over their limit of {limit}."
     :not_pending(NotPending { status }) => "The proposal is {status.name}."
+    :lesson_changed(LessonChanged { lesson_id }) =>
+      "Lesson {lesson_id} has been changed or canceled since the proposal."
+    :consent_missing(ConsentMissing { teacher_id }) => "Teacher {teacher_id} doesn't consent."
   }
 }
