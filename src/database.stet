@@ -158,6 +158,18 @@ pub Migrations is db.Schema {
       "not exists (select 1 from consent where consent.proposal_id = new.proposal_id)",
     ),
     db_rules.on_update("decision_is_final", "proposal", "old.decision is null"),
+    db_rules.on_update(
+      "approval_is_agreed_and_whole",
+      "proposal",
+      """
+        new.decision is distinct from 'approved' or not exists (
+          select 1 from move where move.proposal_id = new.id and not exists (
+            select 1 from lesson join consent on consent.teacher_id = lesson.teacher_id
+            where lesson.id = move.lesson_id and consent.proposal_id = new.id
+              and lesson.version = move.version + 1
+              and lesson.starts_at = move.to_starts_at and lesson.room_id = move.to_room_id))
+        """,
+    ),
   ]
 }
 

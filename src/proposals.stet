@@ -7,9 +7,11 @@ import server/owned
 import server/row
 import server/verbs { Verbs }
 import ./access { LessonId, ProposalId, RoomId, Scheduler, Teacher }
+import ./approval { Approval, Situation }
+import ./lessons
 import ./proposal { Proposal, Status }
 import ./proposal_rows
-import ./reasons { NotPending }
+import ./reasons { NotPending, Reason }
 import ./refusal
 import ./school { Room }
 import ./terms { Link }
@@ -23,6 +25,8 @@ pub fn add_routes(edit router: http.Router<Text>) {
   router.change("DELETE /proposals/:id/consent", withdraw_consent)
   router.change("POST /proposals/:id/cancel", cancel)
   router.change("POST /proposals/:id/reject", reject)
+  router.query("GET /proposals/:id/obstacles", show_obstacles)
+  router.change("POST /proposals/:id/approve", approve)
 }
 
 // ## Reading
@@ -160,4 +164,36 @@ fn reject(scheduler: Scheduler, edit tx: Tx, id: ProposalId) -> Proposal {
   if status != :pending { fail not_pending(status) }
   proposal_rows.decide(edit tx, scheduler.proposals(), id, :rejected, now)
   proposal_rows.find(edit tx, scheduler.proposals().read_only(), id, now)
+}
+
+fn load_situation(edit tx: Tx, take proposal: Proposal, now: Moment) -> Situation {
+  ids = proposal.moves.map(move => move.lesson.id)
+  published = tx.all<Lesson>("select * from {access.lessons()} where id = any({ids})")
+  around = lessons.timetable_around(edit tx, proposal.moves.map(move => move.moved()))
+  Situation { proposal, published, around, now }
+}
+
+data Obstacles is Json { reasons: List<Reason> }
+
+// What an approval would be refused for, if it came now.
+fn show_obstacles(user: MaybeStaff<Text>, edit tx: Tx, id: ProposalId) -> Obstacles {
+  now = Clock.now()
+  found = proposal_rows.find(edit tx, access.visible_proposals(user), id, now)
+  Obstacles { reasons: load_situation(edit tx, found, now).obstacles() }
+}
+
+// A refusal leaves the proposal as it was, so it can be approved once the obstacles are gone.
+fn approve(scheduler: Scheduler, edit tx: Tx, id: ProposalId) -> Proposal {
+  now = Clock.now()
+  found = proposal_rows.find(edit tx, scheduler.proposals().read_only(), id, now)
+  situation = load_situation(edit tx, found, now)
+  approved = approval.approve(situation) catch refused { fail refusal.because(refused.reasons) }
+  save_swap(edit tx, scheduler, approved)
+  proposal_rows.find(edit tx, scheduler.proposals().read_only(), id, now)
+}
+
+fn save_swap(edit tx: Tx, scheduler: Scheduler, approved: Approval) {
+  Situation { proposal, now, .. } = approved.situation
+  for move in proposal.moves { tx.save(scheduler.lessons(), move.lesson, move.moved()) }
+  proposal_rows.decide(edit tx, scheduler.proposals(), proposal.id, :approved, now)
 }

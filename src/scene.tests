@@ -127,3 +127,21 @@ pub fn propose(teacher: TestClient, lesson_ids: [Int]) -> Text {
 }
 
 pub fn status_of(proposal: Str) -> Text { scheduler().get(proposal).text_at("status") }
+
+// The first of the teachers proposes the swap, and they all consent.
+pub fn agree(teachers: [TestClient], lesson_ids: [Int]) -> Text {
+  swap = propose(teachers[0], lesson_ids)
+  for teacher in teachers { expect teacher.put("{swap}/consent", "").status() == 200 }
+  swap
+}
+
+pub fn approve(proposal: Str) -> Reply { scheduler().post("{proposal}/approve", "") }
+
+// Each lesson's time and room, in order of id, as in "02T09:00 in 1".
+pub fn slots() -> List<Text> {
+  test_db.rows("""
+    select to_char(starts_at at time zone 'UTC', 'DD"T"HH24:MI') || ' in ' || room_id
+    from lesson order by id
+    """)
+    .map(row => row[0] else panic("these columns can't be null"))
+}
