@@ -10,11 +10,20 @@ import server/config
 import server/db { Db }
 import server/http
 import ./access { Role }
+import ./approval
 import ./database
 import ./lessons
+import ./proposal_rows
 import ./proposals
 import ./refusal
 import ./school
+
+// A proposal is only marked as approved in a transaction whose check of that proposal has passed.
+claim before proposal_rows.decide(_, _, id, decision, _) inside db.change {
+  if decision == :approved {
+    any approval.approve(_) returned approved { approved.situation.proposal.id == id }
+  }
+}
 
 fn add_routes(edit router: http.Router<Text>) {
   school.add_routes(edit router)
