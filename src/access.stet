@@ -147,8 +147,12 @@ fn proposals_affecting(teacher_id: TeacherId) -> sql.Rows<Proposals> {
     .read_only()
 }
 
+pub fn all_proposals(_scheduler: Staff<Text>) -> sql.Rows<Proposals> {
+  Proposals.rows().read_only()
+}
+
 pub fn visible_proposals(user: MaybeStaff<Text>) -> sql.Rows<Proposals> {
-  if user.staff is not none { return Proposals.rows().read_only() }
+  if user.staff is some(scheduler) { return all_proposals(scheduler) }
   proposals_affecting(teacher_id(user.caller))
 }
 

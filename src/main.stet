@@ -11,6 +11,7 @@ import server/db { Db }
 import server/http
 import ./access { Role }
 import ./approval
+import ./competition
 import ./database
 import ./lessons
 import ./proposal_rows
@@ -29,6 +30,7 @@ fn add_routes(edit router: http.Router<Text>) {
   school.add_routes(edit router)
   lessons.add_routes(edit router)
   proposals.add_routes(edit router)
+  competition.add_routes(edit router)
   router.health("/healthz", () => true)
 }
 

@@ -4,6 +4,7 @@ import sql { Row }
 import server/db { Page, Tx }
 import server/row
 import ./access { ProposalId, Proposals, Teacher, TeacherId }
+import ./contests { Bid }
 import ./proposal { Decision, Proposal, Status }
 import ./terms { Move }
 
@@ -82,6 +83,15 @@ pub fn page(
   if status is some(only) { rows = rows.where("status = {only}") }
   found = tx.page<Header>(rows, "id", wanted)
   Page { items: with_details(edit tx, found.items), next: found.next }
+}
+
+pub fn pending_bids(edit tx: Tx, proposals: sql.Rows<Proposals>, now: Moment) -> List<Bid> {
+  found = tx.all<MoveRow>("""
+    select *, lesson_id as id from {access.moves()}
+    where proposal_id in (select id from {headers(proposals, now)} header where status = 'pending')
+    order by proposal_id
+    """)
+  found.map(stored => Bid { proposal_id: stored.proposal_id, lesson: stored.move.moved() })
 }
 
 pub fn add(edit tx: Tx, teacher: Teacher, moves: [Move], now: Moment) -> ProposalId {

@@ -1,0 +1,43 @@
+// The scheduler's report on the pending swaps.
+import json { Json }
+import server/db { Page }
+import server/http { Staff }
+import server/owned
+import server/verbs { Verbs }
+import ./access { ProposalId, TeacherId }
+import ./contests { Contest }
+import ./proposal_rows
+
+pub fn add_routes(edit router: http.Router<Text>) { router.read("GET /competition", report) }
+
+data Standing is Json {
+  proposal_id: ProposalId,
+  expires_at: Moment,
+  needs_consent_from: List<TeacherId>,
+  contests: List<Contest>,
+}
+
+// Each swap on the page is compared with all that are pending, and not only with those on the page.
+fn report(
+  scheduler: Staff<Text>,
+  request: http.Request,
+  paging: owned.Wanted<20>,
+) -> Page<Standing> {
+  now = Clock.now()
+  (pending, bids) = db.snapshot(tx => {
+    proposals = access.all_proposals(scheduler)
+    (
+      proposal_rows.page(edit tx, proposals, :pending, now, paging.page()),
+      proposal_rows.pending_bids(edit tx, proposals, now),
+    )
+  })
+
+  items = request.compute(() => pending.items.map(proposal => Standing {
+    proposal_id: proposal.id,
+    expires_at: proposal.expires_at,
+    needs_consent_from: proposal.needs_consent_from,
+    contests: contests.contests_of(proposal.id, bids),
+  }))
+
+  Page { items, next: pending.next }
+}
