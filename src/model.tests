@@ -3,7 +3,6 @@
 import json
 import random
 import server/scenarios { Reply }
-import server/test_db
 import ./scene { scheduler }
 
 with scenarios

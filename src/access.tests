@@ -1,0 +1,54 @@
+// These tests find each route by themselves, including any that's added later.
+import json
+import sim
+import server/access_test { Customer }
+import server/request_search
+import server/scenarios
+import ./scene { agree, publish, scheduler, with_server }
+
+with scenarios
+
+// Two teachers who have agreed on a swap, which is no business of any other teacher's.
+fn set_up_pair(name: Str) -> Customer {
+  pair = [scene.add_teacher(name), scene.add_teacher("{name}'s colleague")]
+  (class, room) = (scene.add_class(name), scene.add_room(name))
+  cycle = [
+    publish(pair[0].id, "02T09:00", 60, class, room),
+    publish(pair[1].id, "03T09:00", 60, class, room),
+  ]
+  people = pair.map(teacher => teacher.client)
+  for _ in 0..2 { _ = agree(people, cycle) }
+  links = cycle.map(id => json.object().put("lesson_id", id).put("room_id", room).finish())
+  _ = people[0].post("/proposals", `{"cycle":[` + links.join(",") + "]}")
+  _ = people[0].get("/proposals?after={people[0].get("/proposals?limit=1").text_at("next")}")
+  Customer {
+    people,
+    staff: [scheduler()],
+    staff_only: [
+      "POST PUT PATCH DELETE /teachers/*",
+      "POST PUT PATCH DELETE /classes/*",
+      "POST PUT PATCH DELETE /rooms/*",
+      "POST PUT PATCH DELETE /lessons/*",
+      "/proposals/:id/approve",
+      "/proposals/:id/reject",
+      "/competition",
+    ],
+  }
+}
+
+test "no route lets a teacher into another's swap, or act as the scheduler" {
+  set_time_limit(5m)
+  access_test.run(with_server, set_up_pair, [
+    :shared("GET /teachers"),
+    :shared("GET /classes"),
+    :shared("GET /rooms"),
+    :shared("GET /lessons/*"),
+    :shared_input("POST /proposals", "lesson_id"),  // A teacher may ask to trade with anyone.
+    :shared_input("POST /proposals", "room_id"),
+  ])
+}
+
+test "no run of requests causes a panic or a 500" (seed: sim.Seed) {
+  set_time_limit(5m)
+  request_search.run(with_server, seed, set_up_pair, requests: 300)
+}
