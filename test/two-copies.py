@@ -1,0 +1,155 @@
+#!/usr/bin/env python3
+"""Runs two copies of the built server on one database, with racing approvals and the largest swaps."""
+import json
+import os
+import socket
+import subprocess
+import time
+import urllib.error
+import urllib.request
+from concurrent.futures import ThreadPoolExecutor
+from datetime import datetime, timedelta, timezone
+
+SCHEDULER = "the-scheduler-token-for-this-script"
+PORTS = [int(os.environ["PORT"]), int(os.environ["PORT"]) + 1]
+FIRST_DAY = datetime.now(timezone.utc).replace(hour=0, minute=0, second=0, microsecond=0) + timedelta(days=2)
+LONGEST_CYCLE = 20
+WEEKLY_QUOTA = 50
+
+
+def call(method, path, body=None, token=SCHEDULER, copy=0):
+    request = urllib.request.Request(
+        f"http://127.0.0.1:{PORTS[copy]}{path}",
+        method=method,
+        data=None if body is None else json.dumps(body).encode(),
+        headers={"authorization": f"Bearer {token}", "content-type": "application/json"},
+    )
+    try:
+        with urllib.request.urlopen(request, timeout=60) as reply:
+            return reply.status, json.load(reply)
+    except urllib.error.HTTPError as refusal:
+        return refusal.code, json.load(refusal)
+
+
+def ok(method, path, body=None, token=SCHEDULER):
+    status, reply = call(method, path, body, token)
+    assert status < 300, (method, path, status, reply)
+    return reply
+
+
+def wait_for(port):
+    for _ in range(600):
+        try:
+            return urllib.request.urlopen(f"http://127.0.0.1:{port}/healthz", timeout=5).close()
+        except OSError:
+            time.sleep(0.1)
+    raise AssertionError("the server didn't start")
+
+
+def add_teacher(name):
+    """Each teacher has a class and a room of their own."""
+    teacher = ok("POST", "/teachers", {"name": name, "daily_minutes": 120})
+    teacher["token"] = ok("POST", f"/teachers/{teacher['id']}/token")["token"]
+    teacher["class"] = ok("POST", "/classes", {"name": name, "students": 20})["id"]
+    teacher["room"] = ok("POST", "/rooms", {"name": name, "capacity": 20})["id"]
+    return teacher
+
+
+def publish(teacher, day, hour):
+    return ok("POST", "/lessons", {
+        "subject": "\N{ABACUS}" * 100,
+        "teacher_id": teacher["id"],
+        "class_id": teacher["class"],
+        "room_id": teacher["room"],
+        "starts_at": (FIRST_DAY + timedelta(days=day, hours=hour)).isoformat(),
+        "minutes": 60,
+    })
+
+
+def propose(teacher, lessons):
+    cycle = [{"lesson_id": lesson["id"]} for lesson in lessons]
+    return f"/proposals/{ok('POST', '/proposals', {'cycle': cycle}, teacher['token'])['id']}"
+
+
+def agree(teachers, lessons):
+    swap = propose(teachers[0], lessons)
+    for teacher in teachers:
+        ok("PUT", f"{swap}/consent", token=teacher["token"])
+    return swap
+
+
+def approve_together(swaps):
+    with ThreadPoolExecutor(len(swaps)) as pool:
+        return list(pool.map(lambda at: call("POST", f"{swaps[at]}/approve", copy=at % 2), range(len(swaps))))
+
+
+def race_for_one_day(teachers):
+    """Nineteen swaps share no lesson, and each adds an hour to one teacher's day that has room for two."""
+    first, others = teachers[0], teachers[1:]
+    cycles = [[publish(first, 1 + at, 9), publish(other, 0, at)] for at, other in enumerate(others)]
+    replies = approve_together([agree([first, other], cycle) for other, cycle in zip(others, cycles)])
+    assert sorted(status for status, _ in replies) == [200] * 2 + [409] * 17, replies
+    for (status, reply), cycle in zip(replies, cycles):
+        if status == 409:
+            assert [reason["kind"] for reason in reply["reasons"]] == ["over_daily_limit"], reply
+        expected = cycle[::-1] if status == 200 else cycle
+        for lesson, slot in zip(cycle, expected):
+            assert ok("GET", f"/lessons/{lesson['id']}")["starts_at"] == slot["starts_at"]
+
+
+def largest_swaps(teachers):
+    """Four teachers spend their quota on the longest cycle, so every swap competes with every other."""
+    lessons = [publish(teacher, 30 + at, 9) for at, teacher in enumerate(teachers)]
+    swaps = [propose(teacher, lessons) for teacher in teachers[1:5] for _ in range(WEEKLY_QUOTA)]
+    agreed = [agree(teachers[5:] + teachers[:5], lessons) for _ in range(4)]
+    assert len(ok("GET", "/proposals?status=pending")["items"]) == 100
+
+    report = ok("GET", "/competition")["items"][-1]
+    assert len(report["needs_consent_from"]) == LONGEST_CYCLE
+    assert {len(contest["proposal_ids"]) for contest in report["contests"]} == {len(swaps + agreed) - 1}
+
+    assert sorted(status for status, _ in approve_together(agreed)) == [200, 409, 409, 409]
+    for lesson, slot in zip(lessons, lessons[1:] + lessons[:1]):
+        moved = ok("GET", f"/lessons/{lesson['id']}")
+        assert (moved["starts_at"], moved["room_id"]) == (slot["starts_at"], slot["room_id"])
+
+
+def slow_client_holds_nobody_up(teacher):
+    """Writes take turns, so one mustn't get its turn while its body is still on the way."""
+    with socket.create_connection(("127.0.0.1", PORTS[0])) as slow:
+        slow.sendall((
+            f"POST /proposals HTTP/1.1\r\nhost: 127.0.0.1\r\nauthorization: Bearer {teacher['token']}\r\n"
+            "content-type: application/json\r\ncontent-length: 60000\r\n\r\n{"
+        ).encode())
+        time.sleep(0.3)
+        ok("PATCH", f"/rooms/{teacher['room']}", {"capacity": 21})
+
+        # It's still waiting, so the other write didn't get in by its timing out.
+        slow.setblocking(False)
+        try:
+            raise AssertionError(slow.recv(100))
+        except BlockingIOError:
+            pass
+
+
+def main():
+    settings = {**os.environ, "SCHEDULER_TOKEN": SCHEDULER, "TIME_ZONE": "UTC"}
+    with open("servers.log", "w") as log:
+        servers = [
+            subprocess.Popen([os.environ["PROGRAM"]], env={**settings, "PORT": str(port)}, stdout=log, stderr=log)
+            for port in PORTS
+        ]
+    try:
+        for port in PORTS:
+            wait_for(port)
+        teachers = [add_teacher(f"Teacher {n}") for n in range(LONGEST_CYCLE)]
+        race_for_one_day(teachers)
+        largest_swaps(teachers)
+        slow_client_holds_nobody_up(teachers[0])
+    finally:
+        for server in servers:
+            server.terminate()
+            server.wait()
+
+
+main()
