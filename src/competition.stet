@@ -8,7 +8,12 @@ import ./access { ProposalId, TeacherId }
 import ./contests { Contest }
 import ./proposal_rows
 
-pub fn add_routes(edit router: http.Router<Text>) { router.read("GET /competition", report) }
+pub fn add_routes(edit router: http.Router<Text>) {
+  // The report reads every pending swap. If 200 teachers all spend their quota on the longest
+  // cycles, that takes seconds, and more memory than a request usually gets.
+  options = http.Options { cpu: 5s, memory: 1 << 30, slow: :finish }
+  router.with(options, group => group.read("GET /competition", report))
+}
 
 data Standing is Json {
   proposal_id: ProposalId,
