@@ -15,3 +15,16 @@
 5. A swap never moves my lesson unless, at that moment, I consent to exactly those terms.
 6. Only the scheduler approves a swap or sets a limit, and only I give or withdraw my consent.
 7. A refusal says what failed, and a swap that breaks no rule isn't refused.
+
+## Other rules
+- A lesson is one dated occurrence, not a weekly series. It starts on a whole minute, lasts 1 to 1,440 minutes, and may start just as another ends.
+- All of a lesson counts toward the day on which it starts, in `TIME_ZONE` as that was set when the time was published.
+- Publishing or changing a lesson is refused for the same constraints as a swap. The scheduler needs no consent for it, and may do it to a past lesson.
+- A cycle has 2 to 20 different lessons, none of which has started. They may all be one teacher's.
+- A proposal is accepted even if it couldn't be approved yet, and a refused approval leaves it as it was.
+- Proposing isn't consenting. The proposer consents like anyone else, after seeing the terms as they were saved.
+- A proposal can't be edited. Any change to one of its lessons outdates it for good, even if the lesson is changed back. A change to a capacity, a class's size or a limit doesn't.
+- Consent can be withdrawn until the proposal is approved, rejected or canceled.
+- A teacher can make 50 proposals in any seven days, counting those that were canceled.
+- `same_day` in the competition report is a warning. It's given even if the teacher's limit has room for both swaps.
+- Classes and rooms have unique names. Teachers, classes and rooms can't be renamed or removed. To lock a teacher out, issue a new token and discard it. The consents that they gave still stand.

@@ -1,3 +1,69 @@
 # Timetable swaps
 
-An HTTP service on Postgres, where teachers agree to trade lesson times and a scheduler approves.
+An HTTP service on Postgres, written in Stet. A teacher proposes a cycle of lessons in which each takes the next one's slot, every affected teacher consents, and the scheduler approves. The swap then takes effect whole, but only if every consent and every constraint holds at that moment. Otherwise nothing changes, and the reply says what failed.
+
+## Running it
+Postgres 14 or later has to be installed. This starts the server on a development database, at http://127.0.0.1:8080:
+
+    export SCHEDULER_TOKEN=$(openssl rand -hex 16) TIME_ZONE=Europe/London
+    stet build
+    kit/bin/with-database tmp/main &
+
+To use your own database, set `DATABASE_URL` and run the program by itself. Any number of copies can share one. `HOST` and `PORT` say where it listens, and `HOSTS` lists the names that it answers to.
+
+Once it's up, this swaps two lessons. It needs curl, jq and GNU date.
+
+    send() { curl -s -X "$2" "127.0.0.1:8080$3" -H "Authorization: Bearer $1" ${4:+--json "$4"}; echo; }
+    S=$SCHEDULER_TOKEN DAY=$(date -d '+2 days' +%F)
+    send $S POST /teachers '{"name": "Ann", "daily_minutes": 300}'
+    send $S POST /teachers '{"name": "Bo", "daily_minutes": 300}'
+    ANN=$(send $S POST /teachers/1/token | jq -r .token) BO=$(send $S POST /teachers/2/token | jq -r .token)
+    send $S POST /classes '{"name": "7A", "students": 25}'
+    send $S POST /rooms '{"name": "Hall", "capacity": 30}'
+    send $S POST /lessons '{"subject": "Maths", "teacher_id": 1, "class_id": 1, "room_id": 1, "starts_at": "'$DAY'T09:00:00Z", "minutes": 60}'
+    send $S POST /lessons '{"subject": "Art", "teacher_id": 2, "class_id": 1, "room_id": 1, "starts_at": "'$DAY'T10:00:00Z", "minutes": 60}'
+
+    send $ANN POST /proposals '{"cycle": [{"lesson_id": 1}, {"lesson_id": 2}]}'
+    send $ANN PUT /proposals/1/consent
+    send $S GET /competition               # It still needs teacher 2.
+    send $S POST /proposals/1/approve      # 409: "Teacher 2 doesn't consent."
+    send $BO PUT /proposals/1/consent
+    send $S POST /proposals/1/approve
+    send $BO GET "/lessons?day=$DAY"       # Art now comes first.
+
+## Routes
+Callers send `Authorization: Bearer TOKEN`. A list is `{"items": […], "next": …}`, and takes `limit`, and `after` with the last page's `next`. A write that's repeated with the same `Idempotency-Key` header takes effect once, except that a token is always new.
+
+| Route | Who | What |
+|-|-|-|
+| `GET /teachers`, `/classes`, `/rooms` | anyone signed in | Lists them |
+| `POST /teachers`, `/classes`, `/rooms` | scheduler | Adds one, with a `name` and its `daily_minutes`, `students` or `capacity` |
+| `PATCH /teachers/:id`, `/classes/:id`, `/rooms/:id` | scheduler | Sets that number |
+| `POST /teachers/:id/token` | scheduler | Issues a token, which ends the teacher's last one |
+| `GET /lessons`, `/lessons/:id` | anyone signed in | Filters by `day`, `teacher_id`, `class_id` and `room_id` |
+| `POST /lessons` | scheduler | Publishes a lesson |
+| `PUT /lessons/:id` | scheduler | Replaces one. The body also has the `version` that it replaces |
+| `DELETE /lessons/:id` | scheduler | Cancels one |
+| `POST /proposals` | a teacher in the cycle | Each lesson gets the next one's start and room, or the `room_id` beside its `lesson_id` |
+| `GET /proposals`, `/proposals/:id` | scheduler, affected teachers | The terms, the consents and the `status`, by which the list filters |
+| `GET /proposals/:id/obstacles` | scheduler, affected teachers | What an approval would be refused for now |
+| `PUT`, `DELETE /proposals/:id/consent` | affected teachers | Gives or withdraws their own consent |
+| `POST /proposals/:id/cancel` | its proposer | Ends it |
+| `POST /proposals/:id/approve`, `/reject` | scheduler | Decides it |
+| `GET /competition` | scheduler | Each pending swap's `needs_consent_from` and `contests` |
+
+A proposal is `pending` until it's `approved`, `rejected`, `canceled`, `expired` (after a week, or when its earliest lesson starts) or `outdated` (one of its lessons was changed, swapped or canceled).
+
+A refused swap gets 409, with sentences in `error` and the same facts in `reasons`. A reason's `kind` is `consent_missing`, `double_booked`, `room_overfull`, `over_daily_limit`, `lesson_changed` or `not_pending`.
+
+A contest names a teacher, a class or a room, the rival `proposal_ids`, and a `cause`. That's `same_lesson` if both swaps move one lesson, `same_time` if both would need it at once, or `same_day` if both draw on a teacher's limit for one day.
+
+## What's proved, and what isn't
+**Proved,** of the rows that the server has loaded:
+- The check of a swap passes exactly when the proposal is undecided and unexpired, its lessons are as they were proposed, all of their teachers consent, and the moved lessons double-book nobody, fit their rooms and keep within their teachers' limits. No route marks a proposal approved unless that check passed in the same transaction.
+- Lessons that pass never put a teacher, class or room in two places at one instant, or push anyone over their limit on any day.
+- Each lesson in a cycle gets the next one's slot, and keeps its teacher, class, subject and length. The expiry that's worked out is never after one of them starts.
+
+**Checked by the database at each commit,** as a second guard: no double booking, no lesson placed in too small a room or over a limit, no change to a proposal's terms or decision, and no approval without every move and every consent. The database alone refuses a limit that's tightened past what's published.
+
+**Only tested:** loading and saving the right rows, writes taking turns, who may call each route, the details of each reason, and the competition report. The tests race requests, inject crashes and lost replies, compare the server with a plain model, and run two real copies on one database.
