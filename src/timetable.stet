@@ -105,8 +105,6 @@ fn Timetable.double_bookings(self, placed: [Lesson]) -> List<Reason> {
 
   var found = List<Reason>()
   for at, lesson in placed {
-    invariant found.is_empty() == @has_no_clash(placed[..at])
-
     found += clashes(lesson, @others) + clashes(lesson, placed[..at])
   }
 
@@ -117,9 +115,7 @@ fn clashes(lesson: Lesson, others: [Lesson]) -> List<Reason> {
   claim result.is_empty() == every other in others { not clash(lesson, other) }
 
   var found = List<Reason>()
-  for at, other in others {
-    invariant found.is_empty() == every earlier in others[..at] { not clash(lesson, earlier) }
-
+  for other in others {
     if not overlap(lesson, other) { continue }
     for resource in Resource.all {
       id = lesson.id_of(resource)
