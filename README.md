@@ -32,7 +32,7 @@ Once it's up, this swaps two lessons. It needs curl, jq and GNU date.
     send $BO GET "/lessons?day=$DAY"       # Art now comes first.
 
 ## Routes
-Callers send `Authorization: Bearer TOKEN`. A list is `{"items": […], "next": …}`, and takes `limit`, and `after` with the last page's `next`. A write that's repeated with the same `Idempotency-Key` header takes effect once, except that a token is always new.
+Callers send `Authorization: Bearer TOKEN`. A list is `{"items": […], "next": …}`, and takes `limit`, and `after` with the last page's `next`. A write that's repeated with the same `Idempotency-Key` header within a day takes effect once, except that a token is always new.
 
 | Route | Who | What |
 |-|-|-|
@@ -60,7 +60,7 @@ A contest names a teacher, a class or a room, the rival `proposal_ids`, and a `c
 
 ## What's proved, and what isn't
 **Proved,** of the rows that the server has loaded:
-- The check of a swap passes exactly when the proposal is undecided and unexpired, its lessons are as they were proposed, all of their teachers consent, and the moved lessons double-book nobody, fit their rooms and keep within their teachers' limits. No route marks a proposal approved unless that check passed in the same transaction.
+- The check of a swap passes exactly when the proposal is undecided and unexpired, its lessons are as they were proposed, all of their teachers consent, and the moved lessons double-book nobody, fit their rooms and keep within their teachers' limits. The function that records decisions is never given an approval unless that check passed in the same transaction.
 - Lessons that pass never put a teacher, class or room in two places at one instant, or push anyone over their limit on any day.
 - Each lesson in a cycle gets the next one's slot, and keeps its teacher, class, subject and length. The expiry that's worked out is never after one of them starts.
 
