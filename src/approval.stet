@@ -1,5 +1,5 @@
 // Decides whether a swap may take effect, from how things stand at that moment.
-import ./proposal { Proposal }
+import ./proposal { Proposal, Status }
 import ./reasons { ConsentMissing, LessonChanged, NotPending, Reason }
 import ./terms
 import ./timetable { Lesson, Timetable }
@@ -30,9 +30,35 @@ spec fn Situation.permits_swap(self) -> Bool {
     and @around.allows(@proposal.moves.map(move => move.moved()))
 }
 
+spec fn Situation.is_closed_as(self, status: Status) -> Bool {
+  match @proposal.status {
+    :approved | :rejected | :canceled => status == @proposal.status
+    :pending | :expired | :outdated => status == :expired and @now >= @proposal.expires_at
+  }
+}
+
+// The reason is true of this swap. If the swap never can take effect, only the reasons for that
+// count.
+spec fn Situation.is_obstacle(self, reason: Reason) -> Bool {
+  match reason {
+    :not_pending(closed) => @is_closed_as(closed.status)
+    :lesson_changed(changed) => @is_open() and any move in @proposal.moves {
+      move.lesson.id == changed.lesson_id and not @published.has(move.lesson)
+    }
+    :consent_missing(missing) => @is_open()
+      and @has_same_terms()
+      and not @proposal.consented.has(missing.teacher_id)
+      and any move in @proposal.moves { move.lesson.teacher_id == missing.teacher_id }
+    :double_booked(_) | :room_overfull(_) | :over_daily_limit(_) => @is_open()
+      and @has_same_terms()
+      and @around.has_fault(@proposal.moves.map(move => move.moved()), reason)
+  }
+}
+
 // Returns why the swap can't take effect now. If it never can, that's all that this says.
 pub fn Situation.obstacles(self) -> List<Reason> {
   claim result.is_empty() == @permits_swap()
+  claim every reason: Reason { result.has(reason) == @is_obstacle(reason) }
 
   Proposal { status, expires_at, moves, consented, .. } = @proposal
   if status.is_decided() { return [:not_pending(NotPending { status })] }
@@ -57,6 +83,11 @@ pub data Refused { reasons: List<Reason> }
 pub fn approve(take situation: Situation) -> Approval {
   claim succeeds == (old situation).permits_swap()
   claim if succeeds { identical(result.situation, old situation) }
+  claim if fails Refused(refused) {
+    every reason: Reason {
+      refused.reasons.has(reason) == (old situation).is_obstacle(reason)
+    }
+  }
 
   reasons = situation.obstacles()
   if not reasons.is_empty() { fail Refused { reasons } }

@@ -1,4 +1,4 @@
-import ./access { ProposalId, TeacherId }
+import ./access { ClassId, ProposalId, TeacherId }
 import ./samples { lesson, march, timetable_with }
 import ./terms { Link }
 
@@ -41,4 +41,20 @@ test "consent doesn't cover a lesson that has changed, even if it has changed ba
   var situation = agreed()
   situation.published[1].version += 2
   expect situation.explain() == ["Lesson 2 has been changed or canceled since the proposal."]
+}
+
+test "every reason names its own lesson, teacher or room" {
+  var situation = agreed()
+  situation.proposal.consented = []
+  situation.around =
+    timetable_with([lesson(7, "02T09:30", minutes: 61, teacher: 2, class: 4, room: 1)])
+  situation.around.class_sizes[ClassId(1)] = 25
+  expect situation.explain() == [
+    "Teacher 1 doesn't consent.",
+    "Teacher 2 doesn't consent.",
+    "Lessons 2 and 7 would need teacher 2 at the same time.",
+    "Lessons 2 and 7 would need room 1 at the same time.",
+    "Lesson 1 would put 25 students in room 2, which holds 20.",
+    "Teacher 2 would teach 121 minutes on 2027-03-02, over their limit of 120.",
+  ]
 }

@@ -7,7 +7,7 @@ import server/owned
 import server/row
 import server/verbs { Verbs }
 import ./access { LessonId, ProposalId, RoomId, Scheduler, Teacher }
-import ./approval { Approval, Situation }
+import ./approval { Approval, Refused, Situation }
 import ./lessons
 import ./proposal { Proposal, Status }
 import ./proposal_rows
@@ -184,6 +184,10 @@ fn show_obstacles(user: MaybeStaff<Text>, edit tx: Tx, id: ProposalId) -> Obstac
 
 // A refusal leaves the proposal as it was, so it can be approved once the obstacles are gone.
 fn approve(scheduler: Scheduler, edit tx: Tx, id: ProposalId) -> Proposal {
+  claim after approval.approve(_) failed Refused(refused) {
+    refusal.because(refused.reasons) called
+  }
+
   now = Clock.now()
   found = proposal_rows.find(edit tx, scheduler.proposals().read_only(), id, now)
   situation = load_situation(edit tx, found, now)

@@ -10,9 +10,15 @@ const attachment_name: Str = "refusal"
 
 // A 409 that has each reason as data, and all of them in words.
 pub fn because(reasons: [Reason]) -> error.Error {
-  words = reasons.map(reason => reason.sentence()).join(" ")
-  body = json.encode(Refusal { error: words, code: "refused", reasons })
+  body = body_for(reasons)
   error.with_attachment(error.conflict(code: "refused"), attachment_name, body.into_bytes())
+}
+
+fn body_for(reasons: [Reason]) -> Text {
+  claim json.try_decode<Refusal>(result) is some(refusal) and refusal.reasons == reasons
+
+  words = reasons.map(reason => reason.sentence()).join(" ")
+  json.encode(Refusal { error: words, code: "refused", reasons })
 }
 
 // Makes the response for every failure.

@@ -93,15 +93,76 @@ pub spec fn Timetable.allows(self, placed: [Lesson]) -> Bool {
     and every lesson in placed { @is_within_limit(placed, lesson.teacher_id, lesson.day) }
 }
 
+// ## What a refusal may say
+
+spec fn is_booking_of(booking: DoubleBooked, lesson: Lesson, other: Lesson) -> Bool {
+  booking.lesson_id == lesson.id
+    and booking.other_lesson_id == other.id
+    and overlap(lesson, other)
+    and match booking.resource {
+      :teacher => booking.id == lesson.teacher_id.value == other.teacher_id.value
+      :class => booking.id == lesson.class_id.value == other.class_id.value
+      :room => booking.id == lesson.room_id.value == other.room_id.value
+    }
+}
+
+// If two placed lessons clash, the later one in the list is named first.
+spec fn Timetable.is_double_booked(self, placed: [Lesson], booking: DoubleBooked) -> Bool {
+  any i in 0..placed.size {
+    (any other in @others { is_booking_of(booking, placed[i], other) })
+      or any j in 0..i { is_booking_of(booking, placed[i], placed[j]) }
+  }
+}
+
+spec fn Timetable.is_overfull(self, placed: [Lesson], room: RoomOverfull) -> Bool {
+  room.students > room.capacity
+    and @capacities.get(room.room_id) == some(room.capacity)
+    and any lesson in placed {
+      lesson.id == room.lesson_id
+        and lesson.room_id == room.room_id
+        and @class_sizes.get(lesson.class_id) == some(room.students)
+    }
+}
+
+spec fn Timetable.exceeds_limit(self, placed: [Lesson], over: OverDailyLimit) -> Bool {
+  over.minutes > over.limit
+    and @daily_limits.get(over.teacher_id) == some(over.limit)
+    and over.minutes
+      == minutes_taught(@others, over.teacher_id, over.day)
+        + minutes_taught(placed, over.teacher_id, over.day)
+}
+
+spec fn Timetable.is_overlong(self, placed: [Lesson], over: OverDailyLimit) -> Bool {
+  @exceeds_limit(placed, over) and any lesson in placed {
+    lesson.teacher_id == over.teacher_id and lesson.day == over.day
+  }
+}
+
+// Placing these lessons would break a constraint just as the reason says, in every id and number.
+pub spec fn Timetable.has_fault(self, placed: [Lesson], reason: Reason) -> Bool {
+  match reason {
+    :double_booked(booking) => @is_double_booked(placed, booking)
+    :room_overfull(room) => @is_overfull(placed, room)
+    :over_daily_limit(over) => @is_overlong(placed, over)
+    :not_pending(_) | :lesson_changed(_) | :consent_missing(_) => false
+  }
+}
+
+// ## The check
+
 // Returns each constraint that would be broken by placing all of these lessons at once.
 pub fn Timetable.faults(self, placed: [Lesson]) -> List<Reason> {
   claim result.is_empty() == @allows(placed)
+  claim every reason: Reason { result.has(reason) == @has_fault(placed, reason) }
 
   @double_bookings(placed) + @overfull_rooms(placed) + @overlong_days(placed)
 }
 
 fn Timetable.double_bookings(self, placed: [Lesson]) -> List<Reason> {
   claim result.is_empty() == @has_no_clash(placed)
+  claim every reason: Reason {
+    result.has(reason) == (reason is :double_booked(booking) and @is_double_booked(placed, booking))
+  }
 
   var found = List<Reason>()
   for at, lesson in placed {
@@ -113,6 +174,11 @@ fn Timetable.double_bookings(self, placed: [Lesson]) -> List<Reason> {
 
 fn clashes(lesson: Lesson, others: [Lesson]) -> List<Reason> {
   claim result.is_empty() == every other in others { not clash(lesson, other) }
+  claim every reason: Reason {
+    result.has(reason)
+      == (reason is :double_booked(booking)
+        and any other in others { is_booking_of(booking, lesson, other) })
+  }
 
   var found = List<Reason>()
   for other in others {
@@ -135,6 +201,9 @@ fn clashes(lesson: Lesson, others: [Lesson]) -> List<Reason> {
 
 fn Timetable.overfull_rooms(self, placed: [Lesson]) -> List<Reason> {
   claim result.is_empty() == every lesson in placed { @fits_room(lesson) }
+  claim every reason: Reason {
+    result.has(reason) == (reason is :room_overfull(room) and @is_overfull(placed, room))
+  }
 
   var found = List<Reason>()
   for Lesson { id, class_id, room_id, .. } in placed {
@@ -151,9 +220,19 @@ fn Timetable.overfull_rooms(self, placed: [Lesson]) -> List<Reason> {
 fn Timetable.overlong_days(self, placed: [Lesson]) -> List<Reason> {
   claim result.is_empty()
     == every lesson in placed { @is_within_limit(placed, lesson.teacher_id, lesson.day) }
+  claim every reason: Reason {
+    result.has(reason) == (reason is :over_daily_limit(over) and @is_overlong(placed, over))
+  }
 
   var found = List<Reason>()
-  for Lesson { teacher_id, day, .. } in placed {
+  for at, Lesson { teacher_id, day, .. } in placed {
+    invariant every over: OverDailyLimit {
+      found.has(:over_daily_limit(over))
+        == (@exceeds_limit(placed, over) and any lesson in placed[..at] {
+          lesson.teacher_id == over.teacher_id and lesson.day == over.day
+        })
+    }
+
     limit = @daily_limits.get(teacher_id) else panic("a placed lesson's teacher is loaded")
     minutes = workload(@others, teacher_id, day) + workload(placed, teacher_id, day)
     if minutes > limit {
