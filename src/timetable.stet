@@ -28,6 +28,14 @@ pub fn Lesson.id_of(self, resource: Resource) -> Int {
   }
 }
 
+pub spec fn Lesson.takes_up(self, resource: Resource, id: Int) -> Bool {
+  match resource {
+    :teacher => id == @teacher_id.value
+    :class => id == @class_id.value
+    :room => id == @room_id.value
+  }
+}
+
 pub spec fn Lesson.is_under_way(self, micros: Int) -> Bool {
   0 <= micros - @starts_at.micros() < @minutes * 60_000_000
 }
@@ -99,11 +107,8 @@ spec fn is_booking_of(booking: DoubleBooked, lesson: Lesson, other: Lesson) -> B
   booking.lesson_id == lesson.id
     and booking.other_lesson_id == other.id
     and overlap(lesson, other)
-    and match booking.resource {
-      :teacher => booking.id == lesson.teacher_id.value == other.teacher_id.value
-      :class => booking.id == lesson.class_id.value == other.class_id.value
-      :room => booking.id == lesson.room_id.value == other.room_id.value
-    }
+    and lesson.takes_up(booking.resource, booking.id)
+    and other.takes_up(booking.resource, booking.id)
 }
 
 // If two placed lessons clash, the later one in the list is named first.
