@@ -297,3 +297,54 @@ pub proof fn nobody_is_pushed_over_their_limit(
     minutes_taught(around.others + placed, teacher_id, day) <= limit
   }
 }
+
+// ## How much of the timetable the check needs
+
+spec fn bears_on(other: Lesson, placed: [Lesson]) -> Bool {
+  any lesson in placed {
+    clash(lesson, other) or (other.teacher_id == lesson.teacher_id and other.day == lesson.day)
+  }
+}
+
+spec fn Timetable.bearing_on(self, placed: [Lesson]) -> [Lesson] {
+  @others.filter(other => bears_on(other, placed))
+}
+
+spec fn Timetable.has_limits_of(self, whole: Timetable, lesson: Lesson) -> Bool {
+  @daily_limits.get(lesson.teacher_id) == whole.daily_limits.get(lesson.teacher_id)
+    and @class_sizes.get(lesson.class_id) == whole.class_sizes.get(lesson.class_id)
+    and @capacities.get(lesson.room_id) == whole.capacities.get(lesson.room_id)
+}
+
+// A part gives the same answer as the whole timetable, if it has each lesson that bears on the
+// placed ones, once, and their limits. around.tests checks that the server loads such a part.
+pub proof fn a_part_is_enough(part: Timetable, whole: Timetable, placed: [Lesson]) {
+  require is_permutation(part.bearing_on(placed), whole.bearing_on(placed))
+  require every lesson in placed { part.has_limits_of(whole, lesson) }
+
+  claim part.allows(placed) == whole.allows(placed)
+  claim every reason: Reason {
+    part.has_fault(placed, reason) == whole.has_fault(placed, reason)
+  }
+
+  prove every other: Lesson {
+    if bears_on(other, placed) { part.others.has(other) == whole.others.has(other) }
+  } by {
+    prove part.bearing_on(placed).has(other) == whole.bearing_on(placed).has(other)
+  }
+
+  prove every lesson in placed {
+    minutes_taught(part.others, lesson.teacher_id, lesson.day)
+      == minutes_taught(whole.others, lesson.teacher_id, lesson.day)
+  } by {
+    the_rest_add_no_minutes(part, placed, lesson)
+    the_rest_add_no_minutes(whole, placed, lesson)
+  }
+}
+
+proof fn the_rest_add_no_minutes(around: Timetable, placed: [Lesson], lesson: Lesson) {
+  require placed.has(lesson)
+
+  claim minutes_taught(around.bearing_on(placed), lesson.teacher_id, lesson.day)
+    == minutes_taught(around.others, lesson.teacher_id, lesson.day)
+}
