@@ -113,8 +113,13 @@ fn change_lesson(scheduler: Scheduler, edit tx: Tx, id: LessonId, change: Change
   }
 
   refuse_faults(edit tx, after)
-  tx.save(scheduler.lessons(), before, after)
+  save(edit tx, scheduler, before, after)
   after
+}
+
+// Every change to a published lesson goes through here, so that main's claims cover it.
+pub fn save(edit tx: Tx, scheduler: Scheduler, before: Lesson, after: Lesson) {
+  tx.save(scheduler.lessons(), before, after)
 }
 
 fn cancel_lesson(scheduler: Scheduler, edit tx: Tx, id: LessonId) {

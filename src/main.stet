@@ -19,12 +19,31 @@ import ./proposals
 import ./refusal
 import ./school
 
-// A proposal is only marked as approved in a transaction whose check of that proposal has passed.
+// A proposal is only marked as approved in a transaction whose check of that proposal has passed,
+// and which has saved each of its lessons just as the terms say.
 claim before proposal_rows.decide(_, _, id, decision, _) inside db.change {
   if decision == :approved {
-    any approval.approve(_) returned approved { approved.situation.proposal.id == id }
+    any approval.approve(_) returned approved {
+      approved.situation.proposal.id == id and every move in approved.situation.proposal.moves {
+        lessons.save(_, _, move.lesson, move.moved()) returned _
+      }
+    }
   }
 }
+
+// A lesson is only changed by an approved swap's terms, or by the scheduler's edit that was
+// checked.
+claim before lessons.save(_, _, was, saved) inside db.change {
+  (any approval.approve(_) returned approved {
+    any move in approved.situation.proposal.moves { was == move.lesson and saved == move.moved() }
+  }) or lessons.refuse_faults(_, saved) returned _
+}
+
+claim never uses access.Scheduler.lessons except [
+  lessons.add_lesson,
+  lessons.save,
+  lessons.cancel_lesson,
+]
 
 fn add_routes(edit router: http.Router<Text>) {
   school.add_routes(edit router)

@@ -184,6 +184,10 @@ fn show_obstacles(user: MaybeStaff<Text>, edit tx: Tx, id: ProposalId) -> Obstac
 
 // A refusal leaves the proposal as it was, so it can be approved once the obstacles are gone.
 fn approve(scheduler: Scheduler, edit tx: Tx, id: ProposalId) -> Proposal {
+  // A swap that passes the check isn't turned down, or left half done.
+  claim before refusal.because(_) { approval.approve failed _ }
+  claim if succeeds { proposal_rows.decide(decision: :approved) returned _ }
+
   claim after approval.approve(_) failed Refused(refused) {
     refusal.because(refused.reasons) called
   }
@@ -198,6 +202,13 @@ fn approve(scheduler: Scheduler, edit tx: Tx, id: ProposalId) -> Proposal {
 
 fn save_swap(edit tx: Tx, scheduler: Scheduler, approved: Approval) {
   Situation { proposal, now, .. } = approved.situation
-  for move in proposal.moves { tx.save(scheduler.lessons(), move.lesson, move.moved()) }
+  for at, move in proposal.moves {
+    invariant every done in proposal.moves[..at] {
+      lessons.save(_, _, done.lesson, done.moved()) returned _
+    }
+
+    lessons.save(edit tx, scheduler, move.lesson, move.moved())
+  }
+
   proposal_rows.decide(edit tx, scheduler.proposals(), proposal.id, :approved, now)
 }

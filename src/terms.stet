@@ -24,6 +24,7 @@ pub fn Move.moved(self) -> Lesson {
   claim result.id == @lesson.id
     and result.subject == @lesson.subject
     and result.minutes == @lesson.minutes
+  claim result.version == @lesson.version + 1
   claim result.teacher_id == @lesson.teacher_id and result.class_id == @lesson.class_id
 
   Lesson {
