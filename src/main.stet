@@ -45,6 +45,15 @@ claim never uses access.Scheduler.lessons except [
   lessons.cancel_lesson,
 ]
 
+// What's checked was loaded in the same transaction, once its turn had come.
+claim before approval.approve(situation) inside db.change {
+  access.take_turn returned _
+    and any proposals.load_situation(_, _, _) returned loaded { identical(loaded, situation) }
+}
+
+// No route writes before its turn has come.
+claim before db.Db.write inside db.change { access.take_turn returned _ }
+
 fn add_routes(edit router: http.Router<Text>) {
   school.add_routes(edit router)
   lessons.add_routes(edit router)
