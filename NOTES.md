@@ -27,4 +27,4 @@
 - Consent can be withdrawn until the proposal is approved, rejected or canceled.
 - A teacher can make 50 proposals in any seven days, counting those that were canceled.
 - `same_day` in the competition report is a warning. It's given even if the teacher's limit has room for both swaps.
-- Classes and rooms have unique names. Teachers, classes and rooms can't be renamed or removed. To lock a teacher out, issue a new token and discard it. The consents that they gave still stand.
+- Classes and rooms have unique names. Teachers, classes and rooms can't be renamed or removed. To lock a teacher out, issue a new token and discard it. The consents that they gave still stand, but a write that was on its way gets 401.

@@ -16,20 +16,36 @@ import server/verbs
 // In order of rank, since the library knows a role by its number.
 pub type Role = teacher | scheduler
 
+// A teacher's token is kept with them, so that a write can check it again once its turn has come.
+pub type User = scheduler | teacher(id: TeacherId, token_hash: [u8; 32])
+
+fn User.account_id(self) -> Text {
+  match self {
+    :scheduler => "SCHEDULER_TOKEN"
+    :teacher(id, _) => "{id.value}"
+  }
+}
+
 data TokenOwner is sql.Row { id: Int }
 
 // The scheduler's token is a setting. A teacher's is stored, as its hash.
-pub fn sign_in(request: http.SignInRequest, scheduler_token: keys.Key) -> auth.SignIn<Text> {
+pub fn sign_in(request: http.SignInRequest, scheduler_token: keys.Key) -> auth.SignIn<User> {
   proof = auth.verify_key("SCHEDULER_TOKEN", request.bearer(), scheduler_token) catch e {
     return auth.key_unavailable(e)
   }
 
-  if proof is not none { return auth.by_proof(proof, Int(Role.scheduler)) }
+  if proof is not none {
+    return auth.by_proof_lookup_with_id(
+      proof,
+      _ => :found(User.scheduler, Int(Role.scheduler)),
+      User.account_id,
+    )
+  }
 
-  auth.by_hash(request.bearer(), hash => {
+  auth.by_hash_with_id(request.bearer(), hash => {
     owner = Teachers.whole().find_by_token<TokenOwner>("token_hash", hash) else return :unknown
-    :found("{owner.id}", Int(Role.teacher))
-  })
+    :found(User.teacher(TeacherId(owner.id), hash), Int(Role.teacher))
+  }, User.account_id)
 }
 
 // Waits until every earlier write has ended, on any copy of the server, and holds off later ones
@@ -38,12 +54,12 @@ pub fn sign_in(request: http.SignInRequest, scheduler_token: keys.Key) -> auth.S
 fn take_turn(edit tx: Tx) { _ = tx.one<Text>("select pg_advisory_xact_lock(1)::text") }
 
 // The scheduler, whose turn it is to write.
-pub check Scheduler { staff: Staff<Text> }
+pub check Scheduler { staff: Staff<User> }
 
-pub Scheduler is verbs.Caller<Text> {
+pub Scheduler is verbs.Caller<User> {
   checks = ["scheduler"]
 
-  fn admit(take by: Staff<Text>, _given: (), edit tx: Tx) -> Scheduler {
+  fn admit(take by: Staff<User>, _given: (), edit tx: Tx) -> Scheduler {
     take_turn(edit tx)
     Scheduler { staff: by }
   }
@@ -52,18 +68,22 @@ pub Scheduler is verbs.Caller<Text> {
 // A teacher, whose turn it is to write.
 pub check Teacher { pub readonly id: TeacherId }
 
-pub Teacher is verbs.Caller<Text> {
+pub Teacher is verbs.Caller<User> {
   checks = ["teacher"]
 
-  fn admit(take by: SignedIn<Text>, _given: (), edit tx: Tx) -> Teacher {
-    if by.role != Int(Role.teacher) { fail error.forbidden("Only a teacher can do that.") }
+  fn admit(take by: SignedIn<User>, _given: (), edit tx: Tx) -> Teacher {
+    :teacher(id, token_hash) = by.id else fail error.forbidden("Only a teacher can do that.")
     take_turn(edit tx)
-    Teacher { id: teacher_id(by) }
-  }
-}
 
-fn teacher_id(teacher: SignedIn<Text>) -> TeacherId {
-  TeacherId(teacher.id.to_int() else panic("sign_in names a teacher by their id"))
+    // The token may have been replaced while this request was arriving, or waiting for its turn.
+    holder =
+      tx.one<Int>("select id from {Teachers.rows()} where id = {id} and token_hash = {token_hash}")
+    if holder is none {
+      fail error.new(401, "That token has been replaced.", code: "token_replaced")
+    }
+
+    Teacher { id }
+  }
 }
 
 // ## The school
@@ -147,13 +167,14 @@ fn proposals_affecting(teacher_id: TeacherId) -> sql.Rows<Proposals> {
     .read_only()
 }
 
-pub fn all_proposals(_scheduler: Staff<Text>) -> sql.Rows<Proposals> {
+pub fn all_proposals(_scheduler: Staff<User>) -> sql.Rows<Proposals> {
   Proposals.rows().read_only()
 }
 
-pub fn visible_proposals(user: MaybeStaff<Text>) -> sql.Rows<Proposals> {
+pub fn visible_proposals(user: MaybeStaff<User>) -> sql.Rows<Proposals> {
   if user.staff is some(scheduler) { return all_proposals(scheduler) }
-  proposals_affecting(teacher_id(user.caller))
+  :teacher(id, _) = user.caller.id else panic("the scheduler is staff")
+  proposals_affecting(id)
 }
 
 pub fn Scheduler.proposals(self) -> sql.Writable<Proposals, sql.Everyone> { Proposals.rows() }

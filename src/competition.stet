@@ -4,11 +4,11 @@ import server/db { Page }
 import server/http { Staff }
 import server/owned
 import server/verbs { Verbs }
-import ./access { ProposalId, TeacherId }
+import ./access { ProposalId, TeacherId, User }
 import ./contests { Contest }
 import ./proposal_rows
 
-pub fn add_routes(edit router: http.Router<Text>) {
+pub fn add_routes(edit router: http.Router<User>) {
   // The report reads every pending swap. If 200 teachers all spend their quota on the longest
   // cycles, that takes seconds, and more memory than a request usually gets.
   options = http.Options { cpu: 5s, memory: 1 << 30, slow: :finish }
@@ -24,7 +24,7 @@ data Standing is Json {
 
 // Each swap on the page is compared with all that are pending, and not only with those on the page.
 fn report(
-  scheduler: Staff<Text>,
+  scheduler: Staff<User>,
   request: http.Request,
   paging: owned.Wanted<20>,
 ) -> Page<Standing> {

@@ -10,12 +10,12 @@ import server/http { Created, SignedIn }
 import server/owned
 import server/row
 import server/verbs { Verbs }
-import ./access { ClassId, LessonId, RoomId, Scheduler, TeacherId }
+import ./access { ClassId, LessonId, RoomId, Scheduler, TeacherId, User }
 import ./refusal
 import ./school { Class, Name, Room, Teacher }
 import ./timetable { Lesson, Minutes, Timetable }
 
-pub fn add_routes(edit router: http.Router<Text>) {
+pub fn add_routes(edit router: http.Router<User>) {
   router.read("GET /lessons", list_lessons)
   router.read("GET /lessons/:id", show_lesson)
   router.change("POST /lessons", add_lesson)
@@ -30,7 +30,7 @@ data Filter is http.Query {
   room_id: RoomId? = none,
 }
 
-fn list_lessons(_: SignedIn<Text>, filter: Filter, paging: owned.Wanted<500>) -> Page<Lesson> {
+fn list_lessons(_: SignedIn<User>, filter: Filter, paging: owned.Wanted<500>) -> Page<Lesson> {
   var rows = access.lessons()
   if filter.day is some(day) { rows = rows.where("day = {day}") }
   if filter.teacher_id is some(id) { rows = rows.where("teacher_id = {id}") }
@@ -39,7 +39,7 @@ fn list_lessons(_: SignedIn<Text>, filter: Filter, paging: owned.Wanted<500>) ->
   db.page<Lesson>(rows, "starts_at, id", paging.page())
 }
 
-fn show_lesson(_: SignedIn<Text>, id: LessonId) -> Lesson {
+fn show_lesson(_: SignedIn<User>, id: LessonId) -> Lesson {
   error.found(db.find<Lesson>(access.lessons(), id))
 }
 

@@ -9,7 +9,7 @@ import tzdata
 import server/config
 import server/db { Db }
 import server/http
-import ./access { Role }
+import ./access { Role, User }
 import ./approval
 import ./competition
 import ./database
@@ -54,7 +54,7 @@ claim before approval.approve(situation) inside db.change {
 // No route writes before its turn has come.
 claim before db.Db.write inside db.change { access.take_turn returned _ }
 
-fn add_routes(edit router: http.Router<Text>) {
+fn add_routes(edit router: http.Router<User>) {
   school.add_routes(edit router)
   lessons.add_routes(edit router)
   proposals.add_routes(edit router)

@@ -6,7 +6,7 @@ import server/http { Created, MaybeStaff }
 import server/owned
 import server/row
 import server/verbs { Verbs }
-import ./access { LessonId, ProposalId, RoomId, Scheduler, Teacher }
+import ./access { LessonId, ProposalId, RoomId, Scheduler, Teacher, User }
 import ./approval { Approval, Refused, Situation }
 import ./lessons
 import ./proposal { Proposal, Status }
@@ -17,7 +17,7 @@ import ./school { Room }
 import ./terms { Link }
 import ./timetable { Lesson }
 
-pub fn add_routes(edit router: http.Router<Text>) {
+pub fn add_routes(edit router: http.Router<User>) {
   router.query("GET /proposals", list_proposals)
   router.query("GET /proposals/:id", show_proposal)
   router.change("POST /proposals", add_proposal)
@@ -34,7 +34,7 @@ pub fn add_routes(edit router: http.Router<Text>) {
 data Filter is http.Query { status: Status? = none }
 
 fn list_proposals(
-  user: MaybeStaff<Text>,
+  user: MaybeStaff<User>,
   edit tx: Tx,
   filter: Filter,
   paging: owned.Wanted<100>,
@@ -48,7 +48,7 @@ fn list_proposals(
   )
 }
 
-fn show_proposal(user: MaybeStaff<Text>, edit tx: Tx, id: ProposalId) -> Proposal {
+fn show_proposal(user: MaybeStaff<User>, edit tx: Tx, id: ProposalId) -> Proposal {
   proposal_rows.find(edit tx, access.visible_proposals(user), id, Clock.now())
 }
 
@@ -176,7 +176,7 @@ fn load_situation(edit tx: Tx, take proposal: Proposal, now: Moment) -> Situatio
 data Obstacles is Json { reasons: List<Reason> }
 
 // What an approval would be refused for, if it came now.
-fn show_obstacles(user: MaybeStaff<Text>, edit tx: Tx, id: ProposalId) -> Obstacles {
+fn show_obstacles(user: MaybeStaff<User>, edit tx: Tx, id: ProposalId) -> Obstacles {
   now = Clock.now()
   found = proposal_rows.find(edit tx, access.visible_proposals(user), id, now)
   Obstacles { reasons: load_situation(edit tx, found, now).obstacles() }

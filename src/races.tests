@@ -1,6 +1,6 @@
 // Requests that arrive together, and failures in the middle of an approval.
 import tasks
-import server/scenarios
+import server/scenarios { wait }
 import ./scene {
   add_school, agree, approve, publish, refused_for, scheduler, slots, status_of, with_server,
 }
@@ -99,5 +99,25 @@ test "whatever fails, a swap is all or nothing, and a retry finishes it once" {
 
     expect retrying.post("{swap}/approve", "").status() == 200
     expect slots() == after
+  })
+}
+
+test "a request that's on its way when a teacher is locked out changes nothing" {
+  with_server(() => {
+    (ann, bo, _) = add_school()
+    swap = agree([ann], [publish(1, "02T09:00"), publish(2, "03T10:00")])
+    (late, _) = tasks.all(
+      () => bo.with_slow_body(2s).put("{swap}/consent", "\{          }"),
+      () => {
+        wait(1s)
+        expect scheduler().post("/teachers/2/token", "").status() == 201
+      },
+    )
+
+    expect late.status() == 401
+
+    // A consent that was given in time still stands.
+    _ = scheduler().post("/teachers/1/token", "")
+    expect scheduler().get(swap).json_at("consented") == "[1]"
   })
 }

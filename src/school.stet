@@ -9,9 +9,9 @@ import server/http { Created, SignedIn }
 import server/owned
 import server/row
 import server/verbs { Verbs }
-import ./access { ClassId, RoomId, Scheduler, TeacherId }
+import ./access { ClassId, RoomId, Scheduler, TeacherId, User }
 
-pub fn add_routes(edit router: http.Router<Text>) {
+pub fn add_routes(edit router: http.Router<User>) {
   router.read("GET /teachers", list_teachers)
   router.change("POST /teachers", add_teacher)
   router.change("PATCH /teachers/:id", set_daily_limit)
@@ -41,7 +41,7 @@ type Paging = owned.Wanted<500>
 pub data Teacher is Json, Row { id: TeacherId, name: Text, daily_minutes: Int }
 data NewTeacher is Json { name: Name, daily_minutes: DailyMinutes }
 
-fn list_teachers(_: SignedIn<Text>, paging: Paging) -> Page<Teacher> {
+fn list_teachers(_: SignedIn<User>, paging: Paging) -> Page<Teacher> {
   db.page<Teacher>(access.teachers(), "id", paging.page())
 }
 
@@ -73,7 +73,7 @@ fn replace_token(scheduler: Scheduler, edit tx: Tx, id: TeacherId) -> http.Respo
 pub data Class is Json, Row { id: ClassId, name: Text, students: Int }
 data NewClass is Json { name: Name, students: HeadCount }
 
-fn list_classes(_: SignedIn<Text>, paging: Paging) -> Page<Class> {
+fn list_classes(_: SignedIn<User>, paging: Paging) -> Page<Class> {
   db.page<Class>(access.classes(), "id", paging.page())
 }
 
@@ -100,7 +100,7 @@ fn set_class_size(scheduler: Scheduler, edit tx: Tx, id: ClassId, new: ClassSize
 pub data Room is Json, Row { id: RoomId, name: Text, capacity: Int }
 data NewRoom is Json { name: Name, capacity: HeadCount }
 
-fn list_rooms(_: SignedIn<Text>, paging: Paging) -> Page<Room> {
+fn list_rooms(_: SignedIn<User>, paging: Paging) -> Page<Room> {
   db.page<Room>(access.rooms(), "id", paging.page())
 }
 
