@@ -24,6 +24,7 @@
 - A proposal is accepted even if it couldn't be approved yet, and a refused approval leaves it as it was.
 - Proposing isn't consenting. The proposer consents like anyone else, after seeing the terms as they were saved.
 - A proposal can't be edited. Any change to one of its lessons outdates it for good, even if the lesson is changed back. A change to a capacity, a class's size or a limit doesn't.
+- An approval has to come before the expiry by the database's clock as well as the server's. If only the database's has passed it, the 409 has no `reasons`.
 - Consent can be withdrawn until the proposal is approved, rejected or canceled.
 - A teacher can make 50 proposals in any seven days, counting those that were canceled.
 - `same_day` in the competition report is a warning. It's given even if the teacher's limit has room for both swaps.

@@ -170,6 +170,40 @@ pub Migrations is db.Schema {
               and lesson.starts_at = move.to_starts_at and lesson.room_id = move.to_room_id))
         """,
     ),
+    db_rules.on_update(
+      "approval_changes_nothing_else",
+      "proposal",
+      """
+        new.decision is distinct from 'approved' or not exists (
+          select 1 from move join lesson on lesson.id = move.lesson_id
+          where move.proposal_id = new.id and (
+            lesson.day <> move.to_day or lesson.minutes <> move.minutes
+            or lesson.class_id <> move.class_id or lesson.teacher_id <> move.teacher_id
+            or lesson.subject <> move.subject))
+        """,
+    ),
+
+    // A copy of the server whose clock is slow can break this honestly, so it has a message.
+    db_rules.on_update(
+      "approval_is_in_time",
+      "proposal",
+      """
+        new.decision is distinct from 'approved'
+          or (new.decided_at < new.expires_at and now() < new.expires_at)
+        """,
+      message: "The proposal is expired.",
+    ),
+    db_rules.on_update(
+      "only_the_decision_changes",
+      "proposal",
+      """
+        new.proposed_by = old.proposed_by and new.proposed_at = old.proposed_at
+          and new.expires_at = old.expires_at
+        """,
+    ),
+
+    // Otherwise a proposal could get past the rules above by being added as approved.
+    db_rules.on_insert("proposal_starts_undecided", "proposal", "new.decision is null"),
   ]
 }
 
