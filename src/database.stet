@@ -204,6 +204,27 @@ pub Migrations is db.Schema {
 
     // Otherwise a proposal could get past the rules above by being added as approved.
     db_rules.on_insert("proposal_starts_undecided", "proposal", "new.decision is null"),
+
+    // A decided proposal keeps the consents that it had, and a consent never passes to other terms.
+    db_rules.on_insert(
+      "consent_comes_before_decision",
+      "consent",
+      "exists (select 1 from proposal where proposal.id = new.proposal_id and proposal.decision is null)",
+    ),
+    db_rules.on_delete(
+      "decision_keeps_its_consents",
+      "consent",
+      "exists (select 1 from proposal where proposal.id = old.proposal_id and proposal.decision is null)",
+    ),
+    db_rules.on_update("consent_never_changes", "consent", "false"),
+
+    // A teacher may have read the terms before anyone consents, so a move can't be added even then.
+    // `xmin` is the transaction that wrote a row.
+    db_rules.on_insert(
+      "terms_are_written_at_once",
+      "move",
+      "not exists (select 1 from move where move.proposal_id = new.proposal_id and move.xmin <> new.xmin)",
+    ),
   ]
 }
 

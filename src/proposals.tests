@@ -1,3 +1,4 @@
+import sql
 import server/scenarios { day, move_clock }
 import ./scene {
   add_school, column, lesson_json, propose, publish, scheduler, status_of, try_propose, with_server,
@@ -132,6 +133,11 @@ test "its proposer can cancel a proposal and the scheduler can reject it, and th
   })
 }
 
+const add_a_move: Sql = """
+  insert into move select proposal_id, 2, 9, version, subject, teacher_id, class_id, room_id,
+    day, starts_at, minutes, to_day, to_starts_at, to_room_id from move where position = 0
+  """
+
 test "the database itself keeps a proposal's terms and its decision" {
   with_server(() => {
     (ann, _, _) = add_school()
@@ -139,13 +145,37 @@ test "the database itself keeps a proposal's terms and its decision" {
     _ = (ann.put("{swap}/consent", ""), ann.post("{swap}/cancel", ""))
     expect write_directly(["update move set to_room_id = 3"]).contains("terms_never_change")
     expect write_directly(["delete from move where position = 1"]).contains("terms_are_kept")
-    expect write_directly([
-      """
-        insert into move select proposal_id, 2, 9, version, subject, teacher_id, class_id, room_id,
-          day, starts_at, minutes, to_day, to_starts_at, to_room_id from move where position = 0
-        """,
-    ]).contains("terms_come_before_consent")
+    expect write_directly([add_a_move]).contains("terms_come_before_consent")
     expect write_directly(["update proposal set decision = 'rejected'"])
       .contains("decision_is_final")
+  })
+}
+
+test "the database itself refuses to add to the terms, even before anyone consents" {
+  with_server(() => {
+    (ann, _, _) = add_school()
+    _ = propose(ann, [publish(1, "02T09:00"), publish(2, "03T10:00")])
+    expect write_directly([add_a_move]).contains("terms_are_written_at_once")
+  })
+}
+
+test "the database itself keeps the consents that a proposal was decided on" {
+  with_server(() => {
+    (ann, bo, _) = add_school()
+    cycle = [publish(1, "02T09:00"), publish(2, "03T10:00")]
+    (swap, _) = (scene.agree([ann, bo], cycle), propose(ann, cycle))
+    expect write_directly(["update consent set proposal_id = 2"]).contains("consent_never_changes")
+
+    (client, verb) = each((scheduler(), "approve"), (scheduler(), "reject"), (ann, "cancel"))
+    expect client.post("{swap}/{verb}", "").status() == 200
+    attempts: List<(Sql, Text)> = [
+      ("delete from consent where teacher_id = 2", "decision_keeps_its_consents"),
+      ("update consent set teacher_id = 3 where teacher_id = 2", "consent_never_changes"),
+      ("insert into consent values (1, 3)", "consent_comes_before_decision"),
+      ("insert into consent values (2, 1)", "saved"),
+      ("delete from consent where proposal_id = 2", "saved"),
+    ]
+    for (statement, rule) in attempts { expect write_directly([statement]).contains(rule) }
+    expect ann.get(swap).json_at("consented") == "[1,2]"
   })
 }
