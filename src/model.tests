@@ -2,28 +2,21 @@
 // shares no code with the server, and checks the whole timetable, half an hour at a time.
 import json
 import random
-import server/scenarios { Reply }
+import server/scenarios { Reply, move_clock }
 import ./scene { scheduler }
 
 with scenarios
 
-// Teachers, classes and rooms are numbered from 0. Times are half hours from 09:00.
-data Entry {
-  teacher: Int,
-  class: Int,
-  room: Int,
-  day: Int,
-  start: Int,
-  length: Int,
-  edits: Int = 0,
-}
+// Teachers, classes and rooms are numbered from 0. Times are half hours from 19:00 on 2 March, so
+// midnight falls among them.
+data Entry { id: Int, teacher: Int, class: Int, room: Int, start: Int, length: Int, edits: Int = 0 }
 
 data Swap {
-  lessons: List<Int>,
+  proposer: Int,
   was: List<Entry>,
   to_be: List<Entry>,
   consents: Set<Int>,
-  is_done: Bool = false,
+  decision: Text? = none,
 }
 
 data School {
@@ -32,10 +25,32 @@ data School {
   sizes: List<Int> = [20, 20, 20],
   capacities: List<Int> = [30, 30, 20],
   swaps: List<Swap> = [],
+  now: Int = -1,
 }
 
+const resources: List<Text> = ["teacher", "class", "room"]
+
+fn Entry.user_of(self, resource: Str) -> Int {
+  match resource {
+    "teacher" => @teacher
+    "class" => @class
+    else => @room
+  }
+}
+
+fn Entry.day(self) -> Int { @start / 10 }
+fn Entry.date(self) -> Text { "2027-03-0{@day() + 2}" }
+fn Entry.times(self) -> List<Int> { List.filled_by(@length, at => @start + at) }
+fn Entry.meets(self, other: Entry) -> Bool { @times().any(time => other.times().has(time)) }
+
 fn Entry.when(self) -> Text {
-  "0{@day + 2}T{(9 + @start / 2).zero_pad(2)}:{(@start % 2 * 30).zero_pad(2)}"
+  "0{@day() + 2}T{((19 + @start / 2) % 24).zero_pad(2)}:{(@start % 2 * 30).zero_pad(2)}"
+}
+
+fn School.taught(self, teacher: Int, day: Int) -> Int {
+  @lessons
+    .filter(lesson => lesson.teacher == teacher and lesson.day() == day)
+    .sum(lesson => lesson.length)
 }
 
 fn School.broken_rules(self) -> Set<Text> {
@@ -44,20 +59,15 @@ fn School.broken_rules(self) -> Set<Text> {
     broken.add("room_overfull")
   }
 
-  for day in 0..2 {
-    for n in 0..3 {
-      taught = @lessons.filter(lesson => lesson.day == day and lesson.teacher == n)
-      if taught.sum(lesson => lesson.length) > @limits[n] { broken.add("over_daily_limit") }
-      for time in 0..12 {
-        under_way = @lessons.filter(
-          lesson => lesson.day == day and lesson.start <= time < lesson.start + lesson.length
-        )
-        uses = [
-          under_way.count(lesson => lesson.teacher == n),
-          under_way.count(lesson => lesson.class == n),
-          under_way.count(lesson => lesson.room == n),
-        ]
-        if uses.any(count => count > 1) { broken.add("double_booked") }
+  for n in 0..3 {
+    for day in 0..2 {
+      if @taught(n, day) > @limits[n] { broken.add("over_daily_limit") }
+    }
+
+    for time in 0..22 {
+      under_way = @lessons.filter(lesson => lesson.times().has(time))
+      if resources.any(resource => under_way.count(lesson => lesson.user_of(resource) == n) > 1) {
+        broken.add("double_booked")
       }
     }
   }
@@ -65,40 +75,110 @@ fn School.broken_rules(self) -> Set<Text> {
   broken
 }
 
-fn School.after(self, swap: Swap) -> School {
-  var next = copy self
-  for at, lesson in swap.lessons { next.lessons[lesson] = swap.to_be[at] }
-  next
+fn School.with_placed(self, placed: [Entry]) -> School {
+  others = @lessons.filter(lesson => not placed.any(new => new.id == lesson.id))
+  School { ..self, lessons: (others + placed).sorted_by(lesson => lesson.id) }
 }
 
-fn School.objections(self, swap: Swap) -> Set<Text> {
-  if swap.is_done { return Set.of(["not_pending"]) }
-  if swap.lessons.map(lesson => @lessons[lesson]) != swap.was { return Set.of(["lesson_changed"]) }
-  var objections = @after(swap).broken_rules()
-  if swap.was.any(lesson => not swap.consents.has(lesson.teacher)) {
-    objections.add("consent_missing")
+fn reason(kind: Str) -> json.Writer { json.object().put("kind", kind) }
+
+// The reasons, as JSON, for which these lessons can't be placed.
+fn School.faults(self, placed: [Entry]) -> List<Text> {
+  next = @with_placed(placed)
+  var found = List<Text>()
+  for at, lesson in placed {
+    for other in next.lessons {
+      if placed[at..].has(other) or not lesson.meets(other) { continue }
+      for resource in resources {
+        if lesson.user_of(resource) != other.user_of(resource) { continue }
+        found.push(
+          reason("double_booked")
+            .put("resource", resource)
+            .put("id", lesson.user_of(resource) + 1)
+            .put("lesson_id", lesson.id)
+            .put("other_lesson_id", other.id)
+            .finish()
+        )
+      }
+    }
+
+    (students, capacity) = (@sizes[lesson.class], @capacities[lesson.room])
+    if students > capacity {
+      found.push(
+        reason("room_overfull")
+          .put("lesson_id", lesson.id)
+          .put("room_id", lesson.room + 1)
+          .put("students", students)
+          .put("capacity", capacity)
+          .finish()
+      )
+    }
+
+    (taught, limit) = (next.taught(lesson.teacher, lesson.day()), @limits[lesson.teacher])
+    if taught > limit {
+      _ = found.push_unique(
+        reason("over_daily_limit")
+          .put("teacher_id", lesson.teacher + 1)
+          .put("day", lesson.date())
+          .put("minutes", taught * 30)
+          .put("limit", limit * 30)
+          .finish()
+      )
+    }
   }
 
-  objections
+  // Looking at just these lessons has to agree with looking at the whole timetable.
+  expect Set.of(found.map(text => json.parse(text).at("kind").text())) == next.broken_rules()
+  found
 }
 
-// The server has to have accepted the scheduler's change exactly if it leaves the rules unbroken.
-fn School.change_to(edit self, take next: School, reply: Reply) {
-  if next.broken_rules().is_empty() {
+fn Swap.affects(self, teacher: Int) -> Bool { @was.any(lesson => lesson.teacher == teacher) }
+
+// The ids of the teachers who have yet to consent.
+fn Swap.awaits(self) -> List<Int> {
+  [1, 2, 3].filter(id => @affects(id - 1) and not @consents.has(id - 1))
+}
+
+fn School.status(self, swap: Swap) -> Text {
+  if swap.decision is some(decision) { return decision }
+  if swap.was.any(lesson => lesson.start <= @now) { return "expired" }
+  if swap.was.all(lesson => @lessons.has(lesson)) { "pending" } else { "outdated" }
+}
+
+fn School.objections(self, swap: Swap) -> List<Text> {
+  match @status(swap) {
+    "pending" => swap.awaits().map(id => reason("consent_missing").put("teacher_id", id).finish())
+      + @faults(swap.to_be)
+    "outdated" => swap.was
+      .filter(lesson => not @lessons.has(lesson))
+      .map(lesson => reason("lesson_changed").put("lesson_id", lesson.id).finish())
+    else => [reason("not_pending").put("status", @status(swap)).finish()]
+  }
+}
+
+fn expect_reasons(reply: Reply, expected: [Text]) {
+  given = List.filled_by(reply.int_at("reasons.size"), at => reply.json_at("reasons.{at}"))
+  expect given.sorted() == expected.sorted()
+}
+
+// The server has to have accepted these lessons exactly if nothing stands in their way.
+fn School.place(edit self, placed: [Entry], objections: [Text], reply: Reply) {
+  if objections.is_empty() {
     expect reply.status() is 200 | 201
-    self = next
+    self = @with_placed(placed)
   } else {
     expect reply.status() == 409
+    expect_reasons(reply, objections)
   }
 }
 
-fn random_entry(edit rng: random.Rng) -> Entry {
+fn random_entry(edit rng: random.Rng, id: Int) -> Entry {
   Entry {
+    id,
     teacher: rng.below(3),
     class: rng.below(3),
     room: rng.below(3),
-    day: rng.below(2),
-    start: rng.below(10),
+    start: rng.below(20),
     length: 1 + rng.below(2),
   }
 }
@@ -107,28 +187,31 @@ fn Entry.body(self) -> json.Writer {
   scene.lesson_json(@teacher + 1, @when(), @length * 30, @class + 1, @room + 1)
 }
 
-// A refused lesson uses up an id, so the server's ids are kept beside the model.
 data Run {
   school: School = School {},
-  lesson_ids: List<Int> = [],
+  last_lesson_id: Int = 0,  // A refused lesson uses up an id too.
   teachers: List<scenarios.TestClient>,
   rng: random.Rng,
 }
 
 fn Run.publish(edit self) {
-  entry = random_entry(edit @rng)
+  @last_lesson_id += 1
+  entry = random_entry(edit @rng, @last_lesson_id)
   reply = scheduler().post("/lessons", entry.body().finish())
-  @school.change_to(School { ..@school, lessons: @school.lessons + [entry] }, reply)
-  if reply.status() == 201 { @lesson_ids.push(reply.int_at("id")) }
+  @school.place([entry], @school.faults([entry]), reply)
 }
 
 fn Run.edit_lesson(edit self) {
-  at = @rng.below(@lesson_ids.size)
-  var next = copy @school
-  version = next.lessons[at].edits + 1
-  next.lessons[at] = Entry { ..random_entry(edit @rng), edits: version }
-  body = next.lessons[at].body().put("version", version).finish()
-  @school.change_to(next, scheduler().put("/lessons/{@lesson_ids[at]}", body))
+  Entry { id, edits, .. } = @school.lessons[@rng.below(@school.lessons.size)]
+  entry = Entry { ..random_entry(edit @rng, id), edits: edits + 1 }
+  reply = scheduler().put("/lessons/{id}", entry.body().put("version", edits + 1).finish())
+  @school.place([entry], @school.faults([entry]), reply)
+}
+
+fn Run.replace_lesson(edit self) {
+  canceled = @school.lessons.remove(@rng.below(@school.lessons.size))
+  expect scheduler().delete("/lessons/{canceled.id}").status() == 204
+  while @school.lessons.size < 8 { @publish() }
 }
 
 fn Run.change_limit(edit self) {
@@ -149,31 +232,28 @@ fn Run.change_limit(edit self) {
     }
   }
 
-  @school.change_to(
-    next,
-    scheduler().patch("/{path}/{n + 1}", json.object().put(field, value).finish()),
-  )
+  reply = scheduler().patch("/{path}/{n + 1}", json.object().put(field, value).finish())
+  expect reply.status() == if next.broken_rules().is_empty() { 200 } else { 409 }
+  if reply.status() == 200 { @school = next }
 }
 
 // Everyone consents at once, and some withdraw later.
 fn Run.propose(edit self) {
-  var lessons = List.filled_by(@lesson_ids.size, at => at)
-  @rng.shuffle(edit lessons)
-  lessons.truncate(2 + @rng.below(2))
-  was = lessons.map(lesson => @school.lessons[lesson])
+  var was = copy @school.lessons
+  @rng.shuffle(edit was)
+  was.truncate(2 + @rng.below(2))
   var to_be = List<Entry>(), links = List<Text>()
   for at, lesson in was {
     next = was[(at + 1) % was.size]
     kept_room = if @rng.below(3) == 0 { some(lesson.room) } else { none }
     to_be.push(Entry {
       ..lesson,
-      day: next.day,
       start: next.start,
       room: kept_room else next.room,
       edits: lesson.edits + 1,
     })
 
-    link = json.object().put("lesson_id", @lesson_ids[lessons[at]])
+    link = json.object().put("lesson_id", lesson.id)
     links.push(link.put("room_id", kept_room.map(room => room + 1)).finish())
   }
 
@@ -183,32 +263,57 @@ fn Run.propose(edit self) {
   }
 
   consents = Set.of(was.map(lesson => lesson.teacher))
-  @school.swaps.push(Swap { lessons, was, to_be, consents })
+  @school.swaps.push(Swap { proposer: was[0].teacher, was, to_be, consents })
 }
 
-fn Run.withdraw(edit self) {
+type Act = consent | withdraw | cancel | reject
+
+// Any teacher tries this on any swap, except that it's the scheduler who rejects.
+fn Run.act(edit self, act: Act) {
   (at, teacher) = (@rng.below(@school.swaps.size), @rng.below(3))
-  edit swap = @school.swaps[at]
-  is_affected = swap.was.any(lesson => lesson.teacher == teacher)
-  expected = if not is_affected { 404 } else if swap.is_done { 409 } else { 200 }
-  expect @teachers[teacher].delete("/proposals/{at + 1}/consent").status() == expected
-  _ = swap.consents.swap_remove(teacher)
-}
-
-fn Run.approve(edit self) {
-  at = @rng.below(@school.swaps.size)
-  before = copy @school
-  report = json.parse(scheduler().get("/competition").body)
-  reply = scene.approve("/proposals/{at + 1}")
-  objections = before.objections(before.swaps[at])
-  if not objections.is_empty() {
-    expect Set.of(scene.refused_for(reply)) == objections
-    return
+  (path, client) = ("/proposals/{at + 1}", @teachers[teacher])
+  reply = match act {
+    :consent => client.put("{path}/consent", "")
+    :withdraw => client.delete("{path}/consent")
+    :cancel => client.post("{path}/cancel", "")
+    :reject => scheduler().post("{path}/reject", "")
   }
 
-  expect reply.status() == 200
-  @school = before.after(before.swaps[at])
-  @school.swaps[at].is_done = true
+  status = @school.status(@school.swaps[at])
+  edit swap = @school.swaps[at]
+  is_in_time = if act == :withdraw { swap.decision is none } else { status == "pending" }
+  expected = if act != :reject and not swap.affects(teacher) {
+    404
+  } else if act == :cancel and teacher != swap.proposer {
+    403
+  } else if is_in_time {
+    200
+  } else {
+    409
+  }
+
+  expect reply.status() == expected
+  if expected == 409 {
+    expect_reasons(reply, [reason("not_pending").put("status", status).finish()])
+  }
+
+  if expected != 200 { return }
+  match act {
+    :consent => _ = swap.consents.add(teacher)
+    :withdraw => _ = swap.consents.swap_remove(teacher)
+    :cancel => swap.decision = "canceled"
+    :reject => swap.decision = "rejected"
+  }
+}
+
+fn Run.approve(edit self, at: Int) {
+  before = copy @school
+  objections = before.objections(before.swaps[at])
+  expect_reasons(scheduler().get("/proposals/{at + 1}/obstacles"), objections)
+  report = json.parse(scheduler().get("/competition").body)
+  @school.place(before.swaps[at].to_be, objections, scene.approve("/proposals/{at + 1}"))
+  if not objections.is_empty() { return }
+  @school.swaps[at].decision = "approved"
 
   // The report warned of every swap that this one has blocked.
   for other, swap in before.swaps {
@@ -232,26 +337,41 @@ fn rivals(report: json.Doc, proposal_id: Int) -> List<Int> {
   ids
 }
 
+fn Run.expect_agreement(self) {
+  expect scene.slots() == @school.lessons.map(lesson => "{lesson.when()} in {lesson.room + 1}")
+  expect scene.column(scheduler().get("/proposals"), "items", "status")
+    == @school.swaps.map(swap => @school.status(swap))
+}
+
 test "the server agrees with a plain model of the spec" (seed: u64) {
   set_time_limit(5m)
   scene.with_server(() => {
     (ann, bo, cy) = scene.add_school()
     var run = Run { teachers: [ann, bo, cy], rng: random.new(seed) }
-    while run.lesson_ids.size < 8 { run.publish() }
+    while run.school.lessons.size < 8 { run.publish() }
     for _ in 0..4 { run.propose() }
 
     // With those four, this makes no more than the 20 proposals that fit on a page of the report.
     for _ in 0..16 {
-      match run.rng.below(10) {
+      match run.rng.below(12) {
         0 => run.edit_lesson()
-        1 | 2 => run.change_limit()
-        3 | 4 => run.propose()
-        5 => run.withdraw()
-        else => run.approve()
+        1 => run.replace_lesson()
+        2 | 3 => run.change_limit()
+        4 | 5 => run.propose()
+        6 => run.act(:withdraw)
+        7 => run.act(Act.all[run.rng.below(4)])
+        else => run.approve(run.rng.below(run.school.swaps.size))
       }
 
-      expect scene.slots()
-        == run.school.lessons.map(lesson => "{lesson.when()} in {lesson.room + 1}")
+      run.expect_agreement()
     }
+
+    // Some of the lessons begin. The clock is at 09:00 on the day before them, and a little more.
+    run.school.now = run.rng.below(10)
+    move_clock(34h + 30m * run.school.now)
+    for act in Act.all { run.act(act) }
+    run.expect_agreement()
+    for at in 0..run.school.swaps.size { run.approve(at) }
+    run.expect_agreement()
   })
 }
