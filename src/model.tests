@@ -156,6 +156,52 @@ fn School.objections(self, swap: Swap) -> List<Text> {
   }
 }
 
+// Why these two lessons compete for that teacher, class or room.
+fn causes(ours: Entry, theirs: Entry, resource: Str) -> List<Text> {
+  if ours.id == theirs.id {
+    return if resource == "room" { [] } else { ["same_lesson"] }
+  }
+
+  var found = List<Text>()
+  if ours.user_of(resource) != theirs.user_of(resource) { return found }
+  if ours.meets(theirs) { found.push("same_time") }
+  if resource == "teacher" and ours.day() == theirs.day() { found.push("same_day") }
+  found
+}
+
+fn School.pending_ids(self) -> List<Int> {
+  List.filled_by(@swaps.size, at => at + 1).filter(id => @status(@swaps[id - 1]) == "pending")
+}
+
+// This proposal's contests as JSON, in the report's order.
+fn School.contests(self, id: Int) -> Text {
+  others = @pending_ids().filter(other => other != id)
+  var found = List<Text>()
+  for resource in resources {
+    for n in 0..3 {
+      ours = @swaps[id - 1].to_be.filter(lesson => lesson.user_of(resource) == n)
+      for cause in ["same_lesson", "same_time", "same_day"] {
+        ids = others.filter(
+          other => @swaps[other - 1].to_be.any(
+            theirs => ours.any(lesson => causes(lesson, theirs, resource).has(cause))
+          )
+        )
+        if ids.is_empty() { continue }
+        found.push(
+          json.object()
+            .put("resource", resource)
+            .put("id", n + 1)
+            .put("cause", cause)
+            .put("proposal_ids", ids)
+            .finish()
+        )
+      }
+    }
+  }
+
+  "[{found.join(",")}]"
+}
+
 fn expect_reasons(reply: Reply, expected: [Text]) {
   given = List.filled_by(reply.int_at("reasons.size"), at => reply.json_at("reasons.{at}"))
   expect given.sorted() == expected.sorted()
@@ -341,6 +387,15 @@ fn Run.expect_agreement(self) {
   expect scene.slots() == @school.lessons.map(lesson => "{lesson.when()} in {lesson.room + 1}")
   expect scene.column(scheduler().get("/proposals"), "items", "status")
     == @school.swaps.map(swap => @school.status(swap))
+
+  (report, pending) = (scheduler().get("/competition"), @school.pending_ids())
+  expect report.int_at("items.size") == pending.size
+  for at, id in pending {
+    expect report.int_at("items.{at}.proposal_id") == id
+    expect report.json_at("items.{at}.needs_consent_from")
+      == json.encode(@school.swaps[id - 1].awaits())
+    expect report.json_at("items.{at}.contests") == @school.contests(id)
+  }
 }
 
 test "the server agrees with a plain model of the spec" (seed: u64) {
