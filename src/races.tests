@@ -1,6 +1,9 @@
 // Requests that arrive together, and failures in the middle of an approval.
 import tasks
-import server/scenarios { wait }
+import server/db
+import server/scenarios { move_clock, wait }
+import server/test_db
+import ./samples
 import ./scene {
   add_school, agree, approve, publish, refused_for, scheduler, slots, status_of, with_server,
 }
@@ -55,7 +58,7 @@ test "two swaps that are each fine don't together double-book a teacher or break
   })
 }
 
-type Objection = withdraw | cancel | shrink_room | cut_limit
+type Objection = withdraw | cancel | reject | shrink_room | cut_limit | edit_lesson | take_slot
 
 test "an approval and a change that rules it out never both succeed" {
   with_server(() => {
@@ -71,13 +74,18 @@ test "an approval and a change that rules it out never both succeed" {
         () => match objection {
           :withdraw => bo.delete("{swap}/consent")
           :cancel => ann.post("{swap}/cancel", "")
+          :reject => scheduler().post("{swap}/reject", "")
+          :edit_lesson => scheduler()
+            .put("/lessons/2", scene.lesson_json(2, "05T09:00").put("version", 1).finish())
+          :take_slot => scene.try_publish(3, "03T09:30", class: 1)
           :shrink_room => scheduler().patch("/rooms/2", `{"capacity":10}`)
           :cut_limit => scheduler().patch("/teachers/1", `{"daily_minutes":60}`)
         },
       ),
     )
 
-    expect (approval.status(), objected.status()) is (200, 409) | (409, 200)
+    accepted = if objection == :take_slot { 201 } else { 200 }
+    expect [(200, 409), (409, accepted)].has((approval.status(), objected.status()))
     expect slots()[0] == if approval.status() == 200 { "03T09:00 in 2" } else { "02T09:00 in 1" }
   })
 }
@@ -119,5 +127,76 @@ test "a request that's on its way when a teacher is locked out changes nothing" 
     // A consent that was given in time still stands.
     _ = scheduler().post("/teachers/1/token", "")
     expect scheduler().get(swap).json_at("consented") == "[1]"
+  })
+}
+
+// Takes the turn to write, as a slow request on another copy would, and keeps it for this long.
+fn hold_up_writes(duration: Duration) {
+  until = Clock.now() + duration
+  with db.Pool = db.new_pool(), db.Db = test_db.of_scene() {
+    // A transaction can't sleep, but each statement spends some time on the network.
+    db.transaction(
+      tx => while Clock.now() < until { _ = tx.one<Text>("select pg_advisory_xact_lock(1)::text") }
+    )
+  }
+}
+
+test "an approval that waits for its turn until after the expiry is refused" {
+  with_server(() => {
+    (ann, bo, _) = add_school()
+    swap = agree([ann, bo], [publish(1, "02T09:00"), publish(2, "03T10:00")])
+    move_clock(samples.march("02T09:00") - 400ms - Clock.now())
+    (_, late) = tasks.all(
+      () => hold_up_writes(600ms),
+      () => {
+        wait(100ms)
+        expect status_of(swap) == "pending"
+        approve(swap)
+      },
+    )
+
+    expect late.json_at("reasons") == `[{"kind":"not_pending","status":"expired"}]`
+  })
+}
+
+test "a lesson and a limit that it would break never both get in" {
+  with_server(() => {
+    _ = add_school()
+    (path, body) = each(
+      ("/teachers/1", `{"daily_minutes":59}`),
+      ("/classes/1", `{"students":31}`),
+      ("/rooms/1", `{"capacity":19}`),
+    )
+    (lesson, limit) = simulate(
+      only: [],
+      () => tasks.all(() => scene.try_publish(1, "02T09:00"), () => scheduler().patch(path, body)),
+    )
+    expect (lesson.status(), limit.status()) is (201, 409) | (409, 200)
+  })
+}
+
+test "of proposals that are made together, only one gets the last of the quota" {
+  with_server(() => {
+    (ann, _, _) = add_school()
+    cycle = [publish(1, "02T09:00"), publish(2, "03T10:00")]
+    for _ in 0..49 { _ = scene.propose(ann, cycle) }
+    _ = ann.post("/proposals/1/cancel", "")  // It still counts.
+    statuses = tasks.map_index(3, _ => scene.try_propose(ann, cycle).status())
+    expect statuses.sorted() == [201, 429, 429]
+  })
+}
+
+test "a consent that's sent again by a retry doesn't undo its withdrawal" {
+  with_server(() => {
+    (ann, bo, _) = add_school()
+    cycle = [publish(1, "02T09:00"), publish(2, "03T10:00")]
+    swap = scene.propose(ann.with_header("idempotency-key", "mine"), cycle)
+
+    // Bo's key happens to be the same as Ann's.
+    retrying = bo.with_header("idempotency-key", "mine")
+    _ = ann.put("{swap}/consent", "")
+    expect retrying.put("{swap}/consent", "").json_at("consented") == "[1,2]"
+    _ = (bo.delete("{swap}/consent"), retrying.put("{swap}/consent", ""))
+    expect approve(swap).text_at("error") == "Teacher 2 doesn't consent."
   })
 }
