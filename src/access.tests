@@ -4,7 +4,8 @@ import sim
 import server/access_test { Customer }
 import server/request_search
 import server/scenarios
-import ./scene { agree, publish, scheduler, with_server }
+import server/two_worlds
+import ./scene { agree, publish, scheduler, try_propose, with_server }
 
 with scenarios
 
@@ -51,4 +52,37 @@ test "no route lets a teacher into another's swap, or act as the scheduler" {
 test "no run of requests causes a panic or a 500" (seed: sim.Seed) {
   set_time_limit(5m)
   request_search.run(with_server, seed, set_up_pair, requests: 300)
+}
+
+type Secret = terms | consent | cancellation | rejection
+
+// Proposals are numbered in order, so Cy can tell that another was made, but nothing about it.
+test "no reply to another teacher depends on a swap's terms, consents or refusal" {
+  set_time_limit(5m)
+  secret = each(Secret.all)
+  two_worlds.run(with_server, worlds => {
+    (ann, bo, cy) = scene.add_school()
+    _ = [
+      publish(1, "02T09:00"),
+      publish(2, "03T09:00"),
+      publish(3, "04T09:00"),
+      publish(2, "05T09:00"),
+    ]
+    swap = agree([ann], [1, 2])
+    _ = match secret {
+      :terms => worlds.secretly_either(
+        ann,
+        [cy],
+        () => try_propose(ann, [1, 2]),
+        () => try_propose(ann, [4, 1]),
+      )
+      :consent => worlds.secretly(bo, [cy], () => bo.put("{swap}/consent", ""))
+      :cancellation => worlds.secretly(ann, [cy], () => ann.post("{swap}/cancel", ""))
+      :rejection => worlds.secretly(ann, [cy], () => scheduler().post("{swap}/reject", ""))
+    }
+
+    // Cy's own swap competes with it.
+    own = agree([cy], [3, 2])
+    worlds.also_get(["{own}/obstacles", "/proposals?limit=1", "/proposals?status=pending"])
+  })
 }
