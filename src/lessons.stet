@@ -11,6 +11,7 @@ import server/owned
 import server/row
 import server/verbs { Verbs }
 import ./access { ClassId, LessonId, RoomId, Scheduler, TeacherId, User }
+import ./reasons { Reason }
 import ./refusal
 import ./school { Class, Name, Room, Teacher }
 import ./timetable { Lesson, Minutes, Timetable }
@@ -74,6 +75,8 @@ fn NewLesson.check_ids(self, edit tx: Tx) {
 }
 
 fn add_lesson(scheduler: Scheduler, edit tx: Tx, new: NewLesson) -> Created<Lesson> {
+  claim if succeeds { refuse_faults(_, result.value) returned _ }
+
   new.check_ids(edit tx)
   lesson = row.required(tx.execute_one<Lesson>("""
     insert into {scheduler.lessons()} (subject, teacher_id, class_id, room_id, day, starts_at, minutes)
@@ -127,6 +130,19 @@ fn cancel_lesson(scheduler: Scheduler, edit tx: Tx, id: LessonId) {
 }
 
 fn refuse_faults(edit tx: Tx, lesson: Lesson) {
+  claim if succeeds {
+    any timetable_around(_, placed) returned around {
+      placed == [lesson] and around.allows([lesson])
+    }
+  }
+
+  claim before refusal.because(given) {
+    any timetable_around(_, _) returned around {
+      not around.allows([lesson])
+        and every reason: Reason { given.has(reason) == around.has_fault([lesson], reason) }
+    }
+  }
+
   faults = timetable_around(edit tx, [lesson]).faults([lesson])
   if not faults.is_empty() { fail refusal.because(faults) }
 }
