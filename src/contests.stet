@@ -126,7 +126,6 @@ fn rivals_of(proposal_id: ProposalId, bids: [Bid]) -> Rivals {
   ours = bids.filter(bid => bid.proposal_id == proposal_id)
   var rivals = Rivals()
   for done, theirs in bids {
-    invariant has_no_empty_entry(rivals)
     invariant every at_stake: Stake {
       every rival: ProposalId {
         lists(rivals, at_stake, rival)
@@ -139,7 +138,6 @@ fn rivals_of(proposal_id: ProposalId, bids: [Bid]) -> Rivals {
     if theirs.proposal_id == proposal_id { continue }
     spec before = rivals
     for at, bid in ours {
-      invariant has_no_empty_entry(rivals)
       invariant every at_stake: Stake {
         every rival: ProposalId {
           lists(rivals, at_stake, rival)
@@ -213,11 +211,9 @@ pub proof fn only_a_listed_rival_can_block(
 
   claim if before.allows(ours) { after.allows(ours) }
 
-  prove every at_stake: Stake { not is_rival(bids, our_id, their_id, at_stake) }
   prove every a in ours {
     every b in theirs { are_apart(a, b) }
   } by {
-    prove every at_stake: Stake { not compete_for(at_stake, a, b) }
     apart_without_a_stake(a, b)
   }
 

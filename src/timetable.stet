@@ -329,8 +329,6 @@ pub proof fn a_part_is_enough(part: Timetable, whole: Timetable, placed: [Lesson
 
   prove every other: Lesson {
     if bears_on(other, placed) { part.others.has(other) == whole.others.has(other) }
-  } by {
-    prove part.bearing_on(placed).has(other) == whole.bearing_on(placed).has(other)
   }
 
   prove every lesson in placed {
@@ -338,7 +336,7 @@ pub proof fn a_part_is_enough(part: Timetable, whole: Timetable, placed: [Lesson
       == minutes_taught(whole.others, lesson.teacher_id, lesson.day)
   } by {
     the_rest_add_no_minutes(part, placed, lesson)
-    the_rest_add_no_minutes(whole, placed, lesson)
+    the_rest_add_no_minutes(whole, placed, lesson)  // Both totals come from the same lessons.
   }
 }
 
