@@ -54,16 +54,32 @@ Callers send `Authorization: Bearer TOKEN`. A list is `{"items": […], "next": 
 
 A proposal is `pending` until it's `approved`, `rejected`, `canceled`, `expired` (after a week, or when its earliest lesson starts) or `outdated` (one of its lessons was changed, swapped or canceled).
 
-A refused swap gets 409, with sentences in `error` and the same facts in `reasons`. A reason's `kind` is `consent_missing`, `double_booked`, `room_overfull`, `over_daily_limit`, `lesson_changed` or `not_pending`.
+A refused swap gets 409, with sentences in `error` and the same facts in `reasons` (NOTES.md has one exception). A reason's `kind` is `consent_missing`, `double_booked`, `room_overfull`, `over_daily_limit`, `lesson_changed` or `not_pending`.
 
 A contest names a teacher, a class or a room, the rival `proposal_ids`, and a `cause`. That's `same_lesson` if both swaps move one lesson, `same_time` if both would need it at once, or `same_day` if both draw on a teacher's limit for one day.
 
 ## What's proved, and what isn't
-**Proved,** of the rows that the server has loaded:
-- The check of a swap passes exactly when the proposal is undecided and unexpired, its lessons are as they were proposed, all of their teachers consent, and the moved lessons double-book nobody, fit their rooms and keep within their teachers' limits. The function that records decisions is never given an approval unless that check passed in the same transaction.
+A proof sees which functions are called, and with what, but not what a SQL statement does. So each is about the rows that the server has loaded, and the values that it hands over to be saved. They assume that a lesson's version number doesn't overflow.
+
+**Proved:**
+- The check of a swap passes exactly when the proposal is undecided and unexpired, its lessons are as they were proposed, all of their teachers consent, and the moved lessons double-book nobody, fit their rooms and keep within their teachers' limits.
 - Lessons that pass never put a teacher, class or room in two places at one instant, or push anyone over their limit on any day.
+- When the check refuses, each of its `reasons` is true in every id and number, and none is left out. But a proposal that's decided or expired gets just that reason, and an outdated one just its changed lessons. The JSON that's written for the refusal has those same reasons.
+- A proposal is only marked as approved in a transaction that has loaded and checked it, and has saved each of its lessons just as the terms say. Any other lesson that's added or changed is checked for the same constraints, in its own transaction.
+- No route writes until it has taken the lock by which writes take turns.
+- The check gives the same answer on a part of the timetable as on all of it, if that part has the lessons that clash with the moved ones or share their teachers' days, and their limits. That the query finds those is only tested.
+- A swap's `contests` list every rival for each teacher, class or room and each cause, and no others. Approving a swap that isn't listed can't move one of this swap's lessons, or make it break a constraint. The list of missing consents has exactly the affected teachers who haven't consented. Finding the pending swaps is only tested.
 - Each lesson in a cycle gets the next one's slot, and keeps its teacher, class, subject and length. The expiry that's worked out is never after one of them starts.
 
-**Checked by the database at each commit,** as a second guard: no double booking, no lesson placed in too small a room or over a limit, no change to a proposal's terms or decision, and no approval without every move and every consent. The database alone refuses a limit that's tightened past what's published.
+**Checked by the database at each commit,** whichever program writes:
+- There's no double booking, and no lesson is placed in too small a room or over a limit. The database alone refuses a limit that's tightened past what's published.
+- A proposal's terms, expiry and decision never change, and nor do its consents once it's decided.
+- An approval comes before the expiry, with every consent, and with every lesson as the terms say in all of its fields.
 
-**Only tested:** loading and saving the right rows, writes taking turns, who may call each route, the details of each reason, and the competition report. The tests race requests, inject crashes and lost replies, compare the server with a plain model, and run two real copies on one database.
+**Only tested:**
+- Loading and saving the right rows, and working out a lesson's day. The query for a swap's surroundings is tried a minute either side of each of its edges.
+- That the lock keeps writes apart, and that a swap is all or nothing. The tests race requests, inject crashes and lost replies, and run two real copies on one database.
+- Who may call each route, and that a replaced token can't write.
+- That a teacher who isn't affected learns nothing of a proposal's terms, consents, cancellation or rejection. They can tell from the ids how many proposals have been made, and everyone sees an approved swap in the timetable.
+- A refusal's sentences, the order of reasons and contests, and that none is given twice.
+- The routes as a whole. Random requests are compared with a plain model of the spec, on every reason, every status and the report's contests and missing consents.
