@@ -1,7 +1,8 @@
 // How much one teacher can make the server keep. A write that has an Idempotency-Key saves its
 // reply for a day, even if it changes nothing else.
 import server/scenarios { TestClient }
-import ./scene { add_school, propose, publish, with_server }
+import server/test_db
+import ./scene { add_school, propose, publish, try_propose, with_server }
 
 with scenarios
 
@@ -16,5 +17,39 @@ test "a teacher can send 1,000 writes with a key in a day" {
     consent = "{propose(ann, [publish(1, "20T09:00"), publish(2, "21T09:00")])}/consent"
     for n in 0..1000 { expect with_key(ann, n).put(consent, "").status() == 200 }
     expect with_key(ann, 1000).put(consent, "").status() == 429
+  })
+}
+
+// The number of rows in each table, including the library's and any that's added later.
+fn table_sizes() -> List<List<Text?>> {
+  test_db.rows("""
+    select tablename, (xpath('//count/text()',
+      query_to_xml(format('select count(*) from %I', tablename), true, false, '')))[1]::text
+    from pg_tables where schemaname = 'public' order by tablename
+    """)
+}
+
+// Sends each kind of write that a teacher has. The first proposal stays pending.
+fn write_everything(client: fn(Int) -> TestClient, round: Int) {
+  _ = try_propose(client(4 * round), [1, 2])
+  _ = client(4 * round + 1).put("/proposals/1/consent", "")
+  _ = client(4 * round + 2).delete("/proposals/1/consent")
+  _ = client(4 * round + 3).post("/proposals/{round + 2}/cancel", "")
+}
+
+test "however long a teacher keeps writing, every table stops growing" {
+  set_time_limit(5m)
+  with_server(() => {
+    (ann, _, _) = add_school()
+    _ = propose(ann, [publish(1, "20T09:00"), publish(2, "21T09:00")])
+    for round in 0..250 { write_everything(n => with_key(ann, n), round) }
+
+    before = table_sizes()
+    for round in 250..255 {
+      write_everything(n => with_key(ann, n), round)
+      write_everything(_ => ann, round)
+    }
+
+    expect table_sizes() == before
   })
 }
