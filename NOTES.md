@@ -27,5 +27,6 @@
 - An approval has to come before the expiry by the database's clock as well as the server's. If only the database's has passed it, the 409 has no `reasons`.
 - Consent can be withdrawn until the proposal is approved, rejected or canceled.
 - A teacher can make 50 proposals in any seven days, counting those that were canceled.
+- A teacher's token can send 1,000 writes with an `Idempotency-Key` in any 24 hours, counting repeats and refusals, and then gets 429. Each copy of the server counts for itself, from when it started. Writes without a key aren't limited.
 - `same_day` in the competition report is a warning. It's given even if the teacher's limit has room for both swaps.
 - Classes and rooms have unique names. Teachers, classes and rooms can't be renamed or removed. To lock a teacher out, issue a new token and discard it. The consents that they gave still stand, but a write that was on its way gets 401.

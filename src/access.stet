@@ -1,12 +1,14 @@
 // Who is calling, and which rows they may reach. A statement can only name a table through one of
 // these functions.
 
+import codec
 import error
 import keys
 import sql
 import server/auth
 import server/db { Tx }
 import server/http { MaybeStaff, SignedIn, Staff }
+import server/rate
 import server/row_ids { Id }
 import server/tables
 import server/verbs
@@ -65,11 +67,22 @@ pub Scheduler is verbs.Caller<User> {
   }
 }
 
+// A write with a key saves its reply for a day, so this limits what one teacher can store. A write
+// without one isn't counted, so a consent can always be withdrawn.
+const keyed_writes = rate.Rate { name: "keyed_writes", n: 1000, per: 24h }
+
 // A teacher, whose turn it is to write.
 pub check Teacher { pub readonly id: TeacherId }
 
 pub Teacher is verbs.Caller<User> {
   checks = ["teacher"]
+
+  // The count goes by the token, so a teacher with a new one doesn't pay for a thief's writes.
+  fn enter(by: SignedIn<User>, request: http.Request) {
+    if by.id is :teacher(_, token_hash) and request.header("idempotency-key") is not none {
+      rate.enforce(keyed_writes, codec.hex(token_hash))
+    }
+  }
 
   fn admit(take by: SignedIn<User>, _given: (), edit tx: Tx) -> Teacher {
     :teacher(id, token_hash) = by.id else fail error.forbidden("Only a teacher can do that.")

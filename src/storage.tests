@@ -2,7 +2,7 @@
 // reply for a day, even if it changes nothing else.
 import server/scenarios { TestClient }
 import server/test_db
-import ./scene { add_school, propose, publish, try_propose, with_server }
+import ./scene { add_school, propose, publish, scheduler, try_propose, with_server, with_token }
 
 with scenarios
 
@@ -13,10 +13,17 @@ fn with_key(teacher: TestClient, n: Int) -> TestClient {
 test "a teacher can send 1,000 writes with a key in a day" {
   set_time_limit(5m)
   with_server(() => {
-    (ann, _, _) = add_school()
+    (ann, bo, _) = add_school()
     consent = "{propose(ann, [publish(1, "20T09:00"), publish(2, "21T09:00")])}/consent"
     for n in 0..1000 { expect with_key(ann, n).put(consent, "").status() == 200 }
     expect with_key(ann, 1000).put(consent, "").status() == 429
+
+    // That holds up nobody else, and Ann can still withdraw.
+    expect with_key(bo, 0).put(consent, "").status() == 200
+    expect ann.delete(consent).json_at("consented") == "[2]"
+
+    token = scheduler().post("/teachers/1/token", "").text_at("token")
+    expect with_key(with_token("Ann", token), 1000).put(consent, "").json_at("consented") == "[1,2]"
   })
 }
 
