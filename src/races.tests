@@ -1,11 +1,10 @@
 // Requests that arrive together, and failures in the middle of an approval.
 import tasks
-import server/db
 import server/scenarios { move_clock, wait }
-import server/test_db
 import ./samples
 import ./scene {
-  add_school, agree, approve, publish, refused_for, scheduler, slots, status_of, with_server,
+  add_school, agree, approve, hold_up_writes, publish, refused_for, scheduler, slots, status_of,
+  with_server,
 }
 
 with scenarios
@@ -128,17 +127,6 @@ test "a request that's on its way when a teacher is locked out changes nothing" 
     _ = scheduler().post("/teachers/1/token", "")
     expect scheduler().get(swap).json_at("consented") == "[1]"
   })
-}
-
-// Takes the turn to write, as a slow request on another copy would, and keeps it for this long.
-fn hold_up_writes(duration: Duration) {
-  until = Clock.now() + duration
-  with db.Pool = db.new_pool(), db.Db = test_db.of_scene() {
-    // A transaction can't sleep, but each statement spends some time on the network.
-    db.transaction(
-      tx => while Clock.now() < until { _ = tx.one<Text>("select pg_advisory_xact_lock(1)::text") }
-    )
-  }
 }
 
 test "an approval that waits for its turn until after the expiry is refused" {

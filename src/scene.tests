@@ -3,18 +3,29 @@
 import json
 import sql
 import server/db { Schema }
-import server/scenarios { Reply, TestClient, as_user }
+import server/scenarios { Reply, TestClient, as_user, host }
 import server/test_db
 import ./database
 import ./main
 
-const scheduler_token: Str = "the scheduler's token for tests"
+const scheduler_token: Str = "the-scheduler-token-for-tests"
 
 pub fn with_server(scene: fn()) { with_server_in("UTC", scene) }
 
 pub fn with_server_in(time_zone: Str, scene: fn()) {
   settings = ["SCHEDULER_TOKEN={scheduler_token}", "TIME_ZONE={time_zone}"]
   test_db.run(main.main, database.Migrations.steps, settings: settings, scene)
+}
+
+// Starts a second copy of the server, on a machine whose clock is this far ahead. Call it by
+// `client.with_host("copy")`.
+pub fn start_copy(clock_ahead: Duration) {
+  host("copy").move_clock(clock_ahead)
+  settings = [
+    "HOST=0.0.0.0 PORT=8090 TIME_ZONE=UTC SCHEDULER_TOKEN={scheduler_token}",
+    "DATABASE_URL=postgres://app@server:5432/app?sslmode=disable",
+  ]
+  host("copy").start_service(settings.join(" "))
 }
 
 pub fn with_token(name: Str, token: Str) -> TestClient {
@@ -114,6 +125,17 @@ pub fn write_directly(statements: [Sql]) -> Text {
   }
 
   "saved"
+}
+
+// Takes the turn to write, as a slow request on another copy would, and keeps it for this long.
+pub fn hold_up_writes(duration: Duration) {
+  until = Clock.now() + duration
+  with db.Pool = db.new_pool(), db.Db = test_db.of_scene() {
+    // A transaction can't sleep, but each statement spends some time on the network.
+    db.transaction(
+      tx => while Clock.now() < until { _ = tx.one<Text>("select pg_advisory_xact_lock(1)::text") }
+    )
+  }
 }
 
 pub fn try_propose(teacher: TestClient, lesson_ids: [Int]) -> Reply {
