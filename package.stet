@@ -9,3 +9,6 @@ limits src/main.stet
   only src/access may use server/tables
   only src/proposal_rows may use src/access.moves, src/access.consents
   nobody may use db.unchecked
+
+  // Copies' clocks differ, so the time comes from the database.
+  only deps/server may use Clock.now

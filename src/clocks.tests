@@ -3,7 +3,8 @@ import tasks
 import server/scenarios { move_clock, wait }
 import ./samples
 import ./scene {
-  add_school, agree, hold_up_writes, publish, scheduler, slots, start_copy, with_server,
+  add_school, agree, hold_up_writes, publish, scheduler, slots, start_copy, try_propose,
+  with_server,
 }
 
 with scenarios
@@ -37,5 +38,31 @@ test "a server whose clock is slow doesn't move a lesson that started while it w
 
     expect late.status() == 409
     expect slots() == ["02T09:00 in 1", "03T10:00 in 2"]
+  })
+}
+
+test "every route goes by the database's time, however wrong the server's clock is" {
+  with_server(() => {
+    (ann, bo, _) = add_school()
+    _ = [publish(1, "20T09:00"), publish(2, "21T09:00"), publish(2, "01T09:00")]
+    start_copy(each(-1, 1) * 24h * 30)
+    [ann_there, bo_there, scheduler_there] =
+      [ann, bo, scheduler()].map(client => client.with_host("copy")) else panic("there are three")
+
+    expect try_propose(ann_there, [1, 3]).text_at("code") == "lesson_started"
+    made = try_propose(ann_there, [1, 2])
+    expect made.text_at("expires_at").starts_with("2027-03-08T09:00")
+    for teacher in [ann_there, bo_there] {
+      expect teacher.delete("/proposals/1/consent").text_at("status") == "pending"
+      expect teacher.put("/proposals/1/consent", "").text_at("status") == "pending"
+    }
+
+    for path in ["/proposals", "/proposals/1", "/proposals/1/obstacles", "/competition"] {
+      expect scheduler_there.get(path).body == scheduler().get(path).body
+    }
+
+    (client, verb) =
+      each((ann_there, "cancel"), (scheduler_there, "reject"), (scheduler_there, "approve"))
+    expect client.post("/proposals/1/{verb}", "").text_at("decided_at").starts_with("2027-03-01T09")
   })
 }
