@@ -24,7 +24,7 @@
 - A proposal is accepted even if it couldn't be approved yet, and a refused approval leaves it as it was.
 - Proposing isn't consenting. The proposer consents like anyone else, after seeing the terms as they were saved.
 - A proposal can't be edited. Any change to one of its lessons outdates it for good, even if the lesson is changed back. A change to a capacity, a class's size or a limit doesn't.
-- An approval has to come before the expiry by the database's clock as well as the server's. If only the database's has passed it, the 409 has no `reasons`.
+- Every time goes by the database's clock. An approval has to be checked before the expiry, once it has waited for its turn.
 - Consent can be withdrawn until the proposal is approved, rejected or canceled.
 - A teacher can make 50 proposals in any seven days, counting those that were canceled.
 - A teacher's token can send 1,000 writes with an `Idempotency-Key` in any 24 hours, counting repeats and refusals, and then gets 429. Each copy of the server counts for itself, from when it started. Writes without a key aren't limited.

@@ -6,6 +6,7 @@ import server/owned
 import server/verbs { Verbs }
 import ./access { ProposalId, TeacherId, User }
 import ./contests { Contest }
+import ./database
 import ./proposal_rows
 
 pub fn add_routes(edit router: http.Router<User>) {
@@ -28,8 +29,8 @@ fn report(
   request: http.Request,
   paging: owned.Wanted<20>,
 ) -> Page<Standing> {
-  now = Clock.now()
   (pending, bids) = db.snapshot(tx => {
+    now = database.now(edit tx)
     proposals = access.all_proposals(scheduler)
     (
       proposal_rows.page(edit tx, proposals, :pending, now, paging.page()),

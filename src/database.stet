@@ -1,7 +1,12 @@
-// The tables, and the rules that the database keeps whichever route or program writes to it.
-import server/db
+// The database's clock, its tables, and the rules that it keeps whichever program writes to it.
+import server/db { Tx }
 import server/db_rules
 import server/idempotency_sql
+import server/row
+
+// Every copy of the server goes by this one clock. SQL's `now()` wouldn't do, since a transaction
+// begins before it waits for its turn.
+pub fn now(edit tx: Tx) -> Moment { row.required(tx.one<Moment>("select clock_timestamp()")) }
 
 pub type Migrations {}
 
@@ -183,7 +188,7 @@ pub Migrations is db.Schema {
         """,
     ),
 
-    // A copy of the server whose clock is slow can break this honestly, so it has a message.
+    // This goes by when the transaction began, so it never refuses what the server's check passed.
     db_rules.on_update(
       "approval_is_in_time",
       "proposal",

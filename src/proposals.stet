@@ -8,6 +8,7 @@ import server/row
 import server/verbs { Verbs }
 import ./access { LessonId, ProposalId, RoomId, Scheduler, Teacher, User }
 import ./approval { Approval, Refused, Situation }
+import ./database
 import ./lessons
 import ./proposal { Proposal, Status }
 import ./proposal_rows
@@ -39,17 +40,13 @@ fn list_proposals(
   filter: Filter,
   paging: owned.Wanted<100>,
 ) -> Page<Proposal> {
-  proposal_rows.page(
-    edit tx,
-    access.visible_proposals(user),
-    filter.status,
-    Clock.now(),
-    paging.page(),
-  )
+  now = database.now(edit tx)
+  proposal_rows.page(edit tx, access.visible_proposals(user), filter.status, now, paging.page())
 }
 
 fn show_proposal(user: MaybeStaff<User>, edit tx: Tx, id: ProposalId) -> Proposal {
-  proposal_rows.find(edit tx, access.visible_proposals(user), id, Clock.now())
+  now = database.now(edit tx)
+  proposal_rows.find(edit tx, access.visible_proposals(user), id, now)
 }
 
 // ## Proposing
@@ -61,7 +58,7 @@ data NewProposal is Json { cycle: Cycle }
 // The constraints aren't checked yet, since only the timetable at the approval matters. And the
 // proposer doesn't consent by this, since a lesson may have changed after they last saw it.
 fn add_proposal(teacher: Teacher, edit tx: Tx, new: NewProposal) -> Created<Proposal> {
-  now = Clock.now()
+  now = database.now(edit tx)
   cycle = load_cycle(edit tx, new.cycle)
   if not cycle.any(link => link.lesson.teacher_id == teacher.id) {
     fail error.forbidden("One of the lessons has to be yours.", code: "not_your_lesson")
@@ -128,7 +125,7 @@ fn not_pending(status: Status) -> error.Error {
 
 // A proposal's terms never change, so its id says exactly what the consent is to.
 fn give_consent(teacher: Teacher, edit tx: Tx, id: ProposalId) -> Proposal {
-  now = Clock.now()
+  now = database.now(edit tx)
   status = proposal_rows.find(edit tx, teacher.proposals(), id, now).status
   if status != :pending { fail not_pending(status) }
   tx.execute("""
@@ -138,9 +135,9 @@ fn give_consent(teacher: Teacher, edit tx: Tx, id: ProposalId) -> Proposal {
   proposal_rows.find(edit tx, teacher.proposals(), id, now)
 }
 
-// This works even on an expired proposal, which a copy with a slower clock may take for pending.
+// This works even on an expired proposal, which would be pending again if the clock went back.
 fn withdraw_consent(teacher: Teacher, edit tx: Tx, id: ProposalId) -> Proposal {
-  now = Clock.now()
+  now = database.now(edit tx)
   status = proposal_rows.find(edit tx, teacher.proposals(), id, now).status
   if status.is_decided() { fail not_pending(status) }
   tx.execute("delete from {teacher.own_consents()} where proposal_id = {id}")
@@ -150,7 +147,7 @@ fn withdraw_consent(teacher: Teacher, edit tx: Tx, id: ProposalId) -> Proposal {
 // ## Deciding
 
 fn cancel(teacher: Teacher, edit tx: Tx, id: ProposalId) -> Proposal {
-  now = Clock.now()
+  now = database.now(edit tx)
   found = proposal_rows.find(edit tx, teacher.proposals(), id, now)
   if found.proposed_by != teacher.id { fail error.forbidden("Only its proposer can cancel it.") }
   if found.status != :pending { fail not_pending(found.status) }
@@ -159,7 +156,7 @@ fn cancel(teacher: Teacher, edit tx: Tx, id: ProposalId) -> Proposal {
 }
 
 fn reject(scheduler: Scheduler, edit tx: Tx, id: ProposalId) -> Proposal {
-  now = Clock.now()
+  now = database.now(edit tx)
   status = proposal_rows.find(edit tx, scheduler.proposals().read_only(), id, now).status
   if status != :pending { fail not_pending(status) }
   proposal_rows.decide(edit tx, scheduler.proposals(), id, :rejected, now)
@@ -177,7 +174,7 @@ data Obstacles is Json { reasons: List<Reason> }
 
 // What an approval would be refused for, if it came now.
 fn show_obstacles(user: MaybeStaff<User>, edit tx: Tx, id: ProposalId) -> Obstacles {
-  now = Clock.now()
+  now = database.now(edit tx)
   found = proposal_rows.find(edit tx, access.visible_proposals(user), id, now)
   Obstacles { reasons: load_situation(edit tx, found, now).obstacles() }
 }
@@ -192,7 +189,7 @@ fn approve(scheduler: Scheduler, edit tx: Tx, id: ProposalId) -> Proposal {
     refusal.because(refused.reasons) called
   }
 
-  now = Clock.now()
+  now = database.now(edit tx)
   found = proposal_rows.find(edit tx, scheduler.proposals().read_only(), id, now)
   situation = load_situation(edit tx, found, now)
   approved = approval.approve(situation) catch refused { fail refusal.because(refused.reasons) }
