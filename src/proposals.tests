@@ -179,3 +179,20 @@ test "the database itself keeps the consents that a proposal was decided on" {
     expect ann.get(swap).json_at("consented") == "[1,2]"
   })
 }
+
+test "the database itself refuses to approve a proposal first, and give it terms afterward" {
+  with_server(() => {
+    (ann, _, _) = add_school()
+    _ = propose(ann, [publish(1, "02T09:00"), publish(2, "03T10:00")])
+    steps: List<Sql> = [
+      "insert into proposal select 2, proposed_by, proposed_at, expires_at from proposal",
+      "update proposal set decision = 'approved', decided_at = now() where id = 2",
+      """
+        insert into move select 2, position, lesson_id, version, subject, teacher_id, class_id,
+          room_id, day, starts_at, minutes, to_day, to_starts_at, to_room_id from move
+        """,
+    ]
+    for step in steps { _ = write_directly([step]) }
+    expect column(ann.get("/proposals?status=approved"), "items", "id").is_empty()
+  })
+}
