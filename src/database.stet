@@ -230,6 +230,13 @@ pub Migrations is db.Schema {
       "move",
       "not exists (select 1 from move where move.proposal_id = new.proposal_id and move.xmin <> new.xmin)",
     ),
+
+    // Without this, a proposal with no moves would pass each rule above, and could get them later.
+    db_rules.on_insert(
+      "proposal_comes_with_its_terms",
+      "proposal",
+      "(select count(*) from move where move.proposal_id = new.id) >= 2",
+    ).ignorable(),
   ]
 }
 
