@@ -51,6 +51,17 @@ claim before approval.approve(situation) inside db.change {
     and any proposals.load_situation(_, _, _) returned loaded { identical(loaded, situation) }
 }
 
+// The check is given the proposal and the time just as they were read, and the timetable around the
+// places that its lessons would move to.
+claim before approval.approve(situation) inside db.change {
+  database.now(_) returned situation.now
+    and (any proposal_rows.find(_, _, _, _) returned found { identical(found, situation.proposal) })
+    and any lessons.timetable_around(_, placed) returned around {
+      placed == situation.proposal.moves.map(move => move.moved())
+        and identical(around, situation.around)
+    }
+}
+
 // No route writes before its turn has come.
 claim before db.Db.write inside db.change { access.take_turn returned _ }
 
