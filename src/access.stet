@@ -79,8 +79,14 @@ pub Teacher is verbs.Caller<User> {
 
   // The count goes by the token, so a teacher with a new one doesn't pay for a thief's writes.
   fn enter(by: SignedIn<User>, request: http.Request) {
-    if by.id is :teacher(_, token_hash) and request.header("idempotency-key") is not none {
-      rate.enforce(keyed_writes, codec.hex(token_hash))
+    :teacher(_, token_hash) = by.id else return
+    if request.header("idempotency-key") is none { return }
+    if not rate.spend(keyed_writes, codec.hex(token_hash), 1) {
+      fail error.new(
+        429,
+        "You can send {keyed_writes.n} writes with an Idempotency-Key in a day. Send this without one.",
+        code: "too_many_keys",
+      )
     }
   }
 

@@ -16,7 +16,8 @@ test "a teacher can send 1,000 writes with a key in a day" {
     (ann, bo, _) = add_school()
     consent = "{propose(ann, [publish(1, "20T09:00"), publish(2, "21T09:00")])}/consent"
     for n in 0..1000 { expect with_key(ann, n).put(consent, "").status() == 200 }
-    expect with_key(ann, 1000).put(consent, "").status() == 429
+    refused = with_key(ann, 1000).put(consent, "")
+    expect refused.status() == 429 and refused.text_at("error").ends_with("Send this without one.")
 
     // That holds up nobody else, and Ann can still withdraw.
     expect with_key(bo, 0).put(consent, "").status() == 200
