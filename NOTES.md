@@ -6,6 +6,11 @@
 - **May the scheduler lower a capacity or a limit below what's already published?** Here that's refused until the lessons have been moved or canceled, so the timetable never breaks a rule. Lessons that are over don't count.
 - **Can a student be in two classes?** Here a class is a name and a head count, and classes are taken to have no students in common.
 - **Who hands out tokens?** Here the scheduler does, and so is trusted not to sign in as a teacher.
+- **Should a new token take back the old one's consents?** Here they stand, so a consent that a thief gave counts until the teacher withdraws it. Dropping them would make a teacher who only lost a token consent again.
+- **What should a change of `TIME_ZONE` do?** Here published lessons keep their old days, so a teacher can be given twice their limit on one local day, with no warning. The server could refuse to start, or date the lessons again and report any day that's then too long.
+- **Should a lesson that crosses midnight count toward both days?** Here all of it counts toward the first, so two hours from 23:59 leave the whole of the next day's limit free.
+- **Are "Hall", "hall" and "Hall " one room?** Here they're three, and so are classes, so one that's entered twice can be double-booked. Names could be compared without their case and spacing.
+- **May a teacher know how many proposals others have made?** Here ids are in sequence, which tells them. Random ids wouldn't.
 
 ## Rules that must always hold
 1. A swap moves all of its lessons or none, and at most once, even when approvals arrive together.
@@ -23,7 +28,7 @@
 - A cycle has 2 to 20 different lessons, none of which has started. They may all be one teacher's.
 - A proposal is accepted even if it couldn't be approved yet, and a refused approval leaves it as it was.
 - Proposing isn't consenting. The proposer consents like anyone else, after seeing the terms as they were saved.
-- A proposal can't be edited. Any change to one of its lessons outdates it for good, even if the lesson is changed back. A change to a capacity, a class's size or a limit doesn't.
+- A proposal can't be edited. Any change to one of its lessons outdates it for good, even if the lesson is changed back, or saved just as it was. A change to a capacity, a class's size or a limit doesn't.
 - Every time goes by the database's clock. An approval has to be checked before the expiry, once it has waited for its turn.
 - Consent can be withdrawn until the proposal is approved, rejected or canceled.
 - A teacher can make 50 proposals in any seven days, counting those that were canceled.

@@ -11,6 +11,8 @@ Postgres 14 or later has to be installed. This starts the server on a developmen
 
 To use your own database, set `DATABASE_URL` and run the program by itself. Any number of copies can share one. `HOST` and `PORT` say where it listens, and `HOSTS` lists the names that it answers to.
 
+Give every copy the same `TIME_ZONE`, and get it right before you publish. A lesson keeps the day that it was given, so after a change a teacher's limit can be counted on the wrong day.
+
 Once it's up, this swaps two lessons. It needs curl, jq and GNU date.
 
     send() { curl -s -X "$2" "127.0.0.1:8080$3" -H "Authorization: Bearer $1" ${4:+--json "$4"}; echo; }
@@ -32,7 +34,7 @@ Once it's up, this swaps two lessons. It needs curl, jq and GNU date.
     send $BO GET "/lessons?day=$DAY"       # Art now comes first.
 
 ## Routes
-Callers send `Authorization: Bearer TOKEN`. A list is `{"items": […], "next": …}`, and takes `limit`, and `after` with the last page's `next`. A write that's repeated with the same `Idempotency-Key` header within a day takes effect once, except that a token is always new.
+Callers send `Authorization: Bearer TOKEN`. A list is `{"items": […], "next": …}`, and takes `limit`, and `after` with the last page's `next`. A write that's repeated with the same `Idempotency-Key` header within a day takes effect once, except that a token is always new. A teacher can send 1,000 such writes a day.
 
 | Route | Who | What |
 |-|-|-|
@@ -59,13 +61,13 @@ A refused swap gets 409, with sentences in `error` and the same facts in `reason
 A contest names a teacher, a class or a room, the rival `proposal_ids`, and a `cause`. That's `same_lesson` if both swaps move one lesson, `same_time` if both would need it at once, or `same_day` if both draw on a teacher's limit for one day.
 
 ## What's proved, and what isn't
-A proof sees which functions are called, and with what, but not what a SQL statement does. So each is about the rows that the server has loaded, and the values that it hands over to be saved. They assume that a lesson's version number doesn't overflow.
+A proof sees which functions are called, and with what, but not what a SQL statement does. So each is about the rows that the server has loaded, and the values that it hands over to be saved. A lesson's day is the date that's saved with it. The proofs assume that a lesson's version number doesn't overflow.
 
 **Proved:**
 - The check of a swap passes exactly when the proposal is undecided and unexpired, its lessons are as they were proposed, all of their teachers consent, and the moved lessons double-book nobody, fit their rooms and keep within their teachers' limits.
 - Lessons that pass never put a teacher, class or room in two places at one instant, or push anyone over their limit on any day.
-- When the check refuses, each of its `reasons` is true in every id and number, and none is left out. But a proposal that's decided or expired gets just that reason, and an outdated one just its changed lessons. The JSON that's written for the refusal has those same reasons.
-- A proposal is only marked as approved in a transaction that has loaded and checked it, and has saved each of its lessons just as the terms say. Any other lesson that's added or changed is checked for the same constraints, in its own transaction.
+- When the check refuses, each of its `reasons` is true in every id and number, and none is left out. But a proposal that's decided or expired gets just that reason, and an outdated one just its changed lessons. Writing reasons as JSON loses none of them.
+- A proposal is only marked as approved in a transaction that has checked it, and has saved each of its lessons just as the terms say. That check gets the proposal, the time and the timetable around the new slots just as that transaction loaded them. Any other lesson that's added or changed is checked for the same constraints, in its own transaction.
 - No route writes until it has taken the lock by which writes take turns.
 - The check gives the same answer on a part of the timetable as on all of it, if that part has the lessons that clash with the moved ones or share their teachers' days, and their limits. That the query finds those is only tested.
 - A swap's `contests` list every rival for each teacher, class or room and each cause, and no others. Approving a swap that isn't listed can't move one of this swap's lessons, or make it break a constraint. The list of missing consents has exactly the affected teachers who haven't consented. Finding the pending swaps is only tested.
@@ -74,12 +76,16 @@ A proof sees which functions are called, and with what, but not what a SQL state
 **Checked by the database at each commit,** whichever program writes:
 - There's no double booking, and no lesson is placed in too small a room or over a limit. The database alone refuses a limit that's tightened past what's published.
 - A proposal's terms, expiry and decision never change, and nor do its consents once it's decided.
-- An approval comes before the expiry, with every consent, and with every lesson as the terms say in all of its fields.
+- An approval has every consent, and every lesson as the terms say in all of its fields. Its transaction began before the expiry, though it may commit after it.
+
+The database can't tell whether another program gave a lesson the right day, and it lets one move a lesson with no proposal, as the scheduler can.
 
 **Only tested:**
 - Loading and saving the right rows, and working out a lesson's day. The query for a swap's surroundings is tried a minute either side of each of its edges.
+- That the routes pass a cycle on in the order that it was sent, and reply with the whole of the proved reasons and contests.
 - That the lock keeps writes apart, and that a swap is all or nothing. The tests race requests, inject crashes and lost replies, and run two real copies on one database.
-- Who may call each route, and that a replaced token can't write.
+- Who may call each route, that a replaced token can't write, and that a teacher can't keep adding to the database.
+- That a copy whose clock is wrong gives the same answers. The compiler refuses code that reads the server's own date.
 - That a teacher who isn't affected learns nothing of a proposal's terms, consents, cancellation or rejection. They can tell from the ids how many proposals have been made, and everyone sees an approved swap in the timetable.
 - A refusal's sentences, the order of reasons and contests, and that none is given twice.
 - The routes as a whole. Random requests are compared with a plain model of the spec, on every reason, every status and the report's contests and missing consents.
