@@ -36,7 +36,14 @@ test "in whatever order a swap is written, its terms stay fixed and its approval
       move_lessons,
       "update proposal set decision = 'approved', decided_at = now() where id = 2",
     ]
-    rng.shuffle(edit statements)
+
+    // That order can be approved, and few others can, so half of the runs stay close to it.
+    if rng.below(2) == 0 {
+      rng.shuffle(edit statements)
+    } else {
+      statements.swap(rng.below(6), rng.below(6))
+    }
+
     statements.insert(0, add_proposal)
 
     var first_terms: Text? = none
