@@ -30,6 +30,7 @@
 - Proposing isn't consenting. The proposer consents like anyone else, after seeing the terms as they were saved.
 - A proposal can't be edited. Any change to one of its lessons outdates it for good, even if the lesson is changed back, or saved just as it was. A change to a capacity, a class's size or a limit doesn't.
 - Every time goes by the database's clock. An approval has to be checked before the expiry, once it has waited for its turn.
+- `needs_consent_from` is in the order of the cycle.
 - Consent can be withdrawn until the proposal is approved, rejected or canceled.
 - A teacher can make 50 proposals in any seven days, counting those that were canceled.
 - A teacher's token can send 1,000 writes with an `Idempotency-Key` in any 24 hours, counting repeats and refusals, and then gets 429. Each copy of the server counts for itself, from when it started. Writes without a key aren't limited.

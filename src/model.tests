@@ -134,9 +134,13 @@ fn School.faults(self, placed: [Entry]) -> List<Text> {
 
 fn Swap.affects(self, teacher: Int) -> Bool { @was.any(lesson => lesson.teacher == teacher) }
 
-// The ids of the teachers who have yet to consent.
+// The ids of the teachers who have yet to consent, in the order of the cycle.
 fn Swap.awaits(self) -> List<Int> {
-  [1, 2, 3].filter(id => @affects(id - 1) and not @consents.has(id - 1))
+  [1, 2, 3]
+    .filter(id => @affects(id - 1) and not @consents.has(id - 1))
+    .sorted_by(
+      id => @was.find_where(lesson => lesson.teacher == id - 1) else panic("it's affected")
+    )
 }
 
 fn School.status(self, swap: Swap) -> Text {

@@ -112,6 +112,14 @@ test "each affected teacher gives and withdraws their own consent" {
   })
 }
 
+test "missing consents are listed once each, in the order of the cycle" {
+  with_server(() => {
+    (ann, _, _) = add_school()
+    cycle = [publish(3, "02T09:00"), publish(1, "03T09:00"), publish(3, "04T09:00")]
+    expect try_propose(ann, cycle).json_at("needs_consent_from") == "[3,1]"
+  })
+}
+
 test "its proposer can cancel a proposal and the scheduler can reject it, and that's final" {
   with_server(() => {
     (ann, bo, cy) = add_school()
