@@ -37,23 +37,17 @@ test "in whatever order a swap is written, its terms stay fixed and its approval
       "update proposal set decision = 'approved', decided_at = now() where id = 2",
     ]
 
-    // That order can be approved, and few others can, so half of the runs stay close to it.
-    if rng.below(2) == 0 {
-      rng.shuffle(edit statements)
-    } else {
-      statements.swap(rng.below(6), rng.below(6))
-    }
-
-    statements.insert(0, add_proposal)
-
+    // Most transactions are refused, and their statements are tried again with others.
     var first_terms: Text? = none
-    while not statements.is_empty() {
-      rest = statements.split_off(1 + rng.below(statements.size))
-      _ = write_directly(statements)
-      statements = rest
+    for _ in 0..60 {
+      rng.shuffle(edit statements)
+      count = rng.below(statements.size + 1)
+      var batch = copy statements[..count]
+      if first_terms is none { batch.insert(0, add_proposal) }
+      if batch.is_empty() or write_directly(batch) != "saved" { continue }
+      statements.remove_range(0, count)
 
       shown = scheduler().get("/proposals/2")
-      if shown.status() == 404 { continue }
       if first_terms is none { first_terms = shown.json_at("moves") }
       expect first_terms == some(shown.json_at("moves"))
       if shown.text_at("status") == "approved" {
