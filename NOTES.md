@@ -1,16 +1,8 @@
 # Notes
 
 ## Open questions about the spec
-- **Does a room go with the slot or with the lesson?** Here it goes with the slot, unless the proposal names a room for that lesson. A lesson always keeps its teacher, its class and its length.
-- **Is a teaching limit in lessons or in time?** Here it's minutes on one day of the school's calendar.
-- **May the scheduler lower a capacity or a limit below what's already published?** Here that's refused until the lessons have been moved or canceled, so the timetable never breaks a rule. Lessons that are over don't count.
-- **Can a student be in two classes?** Here a class is a name and a head count, and classes are taken to have no students in common.
-- **Who hands out tokens?** Here the scheduler does, and so is trusted not to sign in as a teacher.
-- **Should a new token take back the old one's consents?** Here they stand, so a consent that a thief gave counts until the teacher withdraws it. Dropping them would make a teacher who only lost a token consent again.
 - **What should a change of `TIME_ZONE` do?** Here published lessons keep their old days, so a teacher can be given twice their limit on one local day, with no warning. The server could refuse to start, or date the lessons again and report any day that's then too long.
-- **Should a lesson that crosses midnight count toward both days?** Here all of it counts toward the first, so two hours from 23:59 leave the whole of the next day's limit free.
 - **Are "Hall", "hall" and "Hall " one room?** Here they're three, and so are classes, so one that's entered twice can be double-booked. Names could be compared without their case and spacing.
-- **May a teacher know how many proposals others have made?** Here ids are in sequence, which tells them. Random ids wouldn't.
 
 ## Rules that must always hold
 1. A swap moves all of its lessons or none, and at most once, even when approvals arrive together.
@@ -23,9 +15,12 @@
 
 ## Other rules
 - A lesson is one dated occurrence, not a weekly series. It starts on a whole minute, lasts 1 to 1,440 minutes, and may start just as another ends.
-- All of a lesson counts toward the day on which it starts, in `TIME_ZONE` as that was set when the time was published.
+- A limit is in minutes, and all of a lesson counts toward the day on which it starts, even if it crosses midnight.
+- A class is a name and a head count, and classes have no students in common.
+- Tightening a capacity, a class's size or a limit past what's published is refused, until the lessons have been moved or canceled. Lessons that are over don't count.
 - Publishing or changing a lesson is refused for the same constraints as a swap. The scheduler needs no consent for it, and may do it to a past lesson.
 - A cycle has 2 to 20 different lessons, none of which has started. They may all be one teacher's.
+- A room goes with the slot, unless the proposal names one for that lesson. A lesson always keeps its teacher, its class and its length.
 - A proposal is accepted even if it couldn't be approved yet, and a refused approval leaves it as it was.
 - Proposing isn't consenting. The proposer consents like anyone else, after seeing the terms as they were saved.
 - A proposal can't be edited. Any change to one of its lessons outdates it for good, even if the lesson is changed back, or saved just as it was. A change to a capacity, a class's size or a limit doesn't.
@@ -35,4 +30,7 @@
 - A teacher can make 50 proposals in any seven days, counting those that were canceled.
 - A teacher's token can send 1,000 writes with an `Idempotency-Key` in any 24 hours, counting repeats and refusals, and then gets 429. Each copy of the server counts for itself, from when it started. Writes without a key aren't limited.
 - `same_day` in the competition report is a warning. It's given even if the teacher's limit has room for both swaps.
-- Classes and rooms have unique names. Teachers, classes and rooms can't be renamed or removed. To lock a teacher out, issue a new token and discard it. The consents that they gave still stand, but a write that was on its way gets 401.
+- Classes and rooms have unique names. Teachers, classes and rooms can't be renamed or removed.
+- The scheduler issues tokens, and so is trusted not to sign in as a teacher. To lock a teacher out, issue a new token and discard it. A write that was on its way then gets 401.
+- Consents outlast a token, including any that a thief gave. The teacher can withdraw them, and the scheduler can reject the swap.
+- Ids are in sequence, so a teacher can tell how many proposals others have made.
