@@ -3,7 +3,7 @@
 import json
 import sql
 import server/db { Schema }
-import server/scenarios { Reply, TestClient, as_user, host }
+import server/scenarios { Reply, TestClient, anonymous, as_user, host }
 import server/test_db
 import ./database
 import ./main
@@ -17,15 +17,34 @@ pub fn with_server_in(time_zone: Str, scene: fn()) {
   test_db.run(main.main, database.Migrations.steps, settings: settings, scene)
 }
 
+fn settings_of_copy(time_zone: Str) -> Text {
+  [
+    "HOST=0.0.0.0 PORT=8090 TIME_ZONE={time_zone} SCHEDULER_TOKEN={scheduler_token}",
+    "DATABASE_URL=postgres://app@server:5432/app?sslmode=disable",
+  ].join(" ")
+}
+
 // Starts a second copy of the server, on a machine whose clock is this far ahead. Call it by
 // `client.with_host("copy")`.
 pub fn start_copy(clock_ahead: Duration) {
   host("copy").move_clock(clock_ahead)
-  settings = [
-    "HOST=0.0.0.0 PORT=8090 TIME_ZONE=UTC SCHEDULER_TOKEN={scheduler_token}",
-    "DATABASE_URL=postgres://app@server:5432/app?sslmode=disable",
-  ]
-  host("copy").start_service(settings.join(" "))
+  host("copy").start_service(settings_of_copy("UTC"))
+}
+
+// Starts another copy on the machine of this name. Returns "serving", or else what it wrote as it
+// exited with an error.
+pub fn start_in(time_zone: Str, machine: Str) -> Text {
+  process = host(machine).start_command(settings_of_copy(time_zone))
+  for _ in 0..100 {
+    if process.wait_for_exit(100ms) is some(code) {
+      expect code == 2
+      return process.stderr()
+    }
+
+    if anonymous().with_host(machine).get("/healthz").end is :status(200) { return "serving" }
+  }
+
+  panic("it neither served nor exited")
 }
 
 pub fn with_token(name: Str, token: Str) -> TestClient {
