@@ -1,14 +1,13 @@
 # Notes
 
 ## Open questions about the spec
-- **What should a change of `TIME_ZONE` do?** Here published lessons keep their old days, so a teacher can be given twice their limit on one local day, with no warning. The server could refuse to start, or date the lessons again and report any day that's then too long.
 - **Are "Hall", "hall" and "Hall " one room?** Here they're three, and so are classes, so one that's entered twice can be double-booked. Names could be compared without their case and spacing.
 
 ## Rules that must always hold
 1. A swap moves all of its lessons or none, and at most once, even when approvals arrive together.
 2. No teacher, class or room is in two lessons at the same time.
 3. No class is sent to a room that's too small for it.
-4. Nobody is given more teaching in a day than their limit.
+4. Nobody is given more than their limit on one day of the school's calendar, whichever copy takes the request and however the copies were started.
 5. A swap never moves my lesson unless, at that moment, I consent to exactly those terms.
 6. Only the scheduler approves a swap or sets a limit, and only I give or withdraw my consent.
 7. A refusal says what failed, and a swap that breaks no rule isn't refused.
@@ -16,6 +15,7 @@
 ## Other rules
 - A lesson is one dated occurrence, not a weekly series. It starts on a whole minute, lasts 1 to 1,440 minutes, and may start just as another ends.
 - A limit is in minutes, and all of a lesson counts toward the day on which it starts, even if it crosses midnight.
+- Zones are told apart by name. A start with a new one is checked against the `day` that each lesson has, and a refusal names the one with the lowest id and exits with 2. A zone that passes is saved before the server listens, and stays even if that then fails.
 - A class is a name and a head count, and classes have no students in common.
 - Tightening a capacity, a class's size or a limit past what's published is refused, until the lessons have been moved or canceled. Lessons that are over don't count.
 - Publishing or changing a lesson is refused for the same constraints as a swap. The scheduler needs no consent for it, and may do it to a past lesson.

@@ -11,8 +11,6 @@ Postgres 14 or later has to be installed. This starts the server on a developmen
 
 To use your own database, set `DATABASE_URL` and run the program by itself. Any number of copies can share one. `HOST` and `PORT` say where it listens, and `HOSTS` lists the names that it answers to.
 
-Give every copy the same `TIME_ZONE`, and get it right before you publish. A lesson keeps the day that it was given, so after a change a teacher's limit can be counted on the wrong day.
-
 Once it's up, this swaps two lessons. It needs curl, jq and GNU date.
 
     send() { curl -s -X "$2" "127.0.0.1:8080$3" -H "Authorization: Bearer $1" ${4:+--json "$4"}; echo; }
@@ -32,6 +30,16 @@ Once it's up, this swaps two lessons. It needs curl, jq and GNU date.
     send $BO PUT /proposals/1/consent
     send $S POST /proposals/1/approve
     send $BO GET "/lessons?day=$DAY"       # Art now comes first.
+
+## The school's time zone
+A lesson's `day`, and so each teacher's limit, goes by the school's one zone, which the database remembers. A start with that `TIME_ZONE` always goes ahead. A start with another is refused if it would put any published lesson, past or future, on another day. It then exits with an error that names both zones and the lesson. Otherwise its zone becomes the school's, for the copies that are already running too. Proposals and consents are untouched.
+
+**A database that has no zone yet takes the zone of its next start, unchecked.** That's a new one, or one from a build that didn't save its zone. Its lessons keep their days, so start it with the zone that they were published in, or a limit can be counted on the wrong day. Stop the copies of such an older build first, since they go by their own `TIME_ZONE`. They can't be started on that database again.
+
+**To correct a zone,** start a copy with the right one.
+- If that's refused, use a copy in the school's zone to cancel the lesson that it names, or to move it to a time whose date is the same in both. Repeat that until the start goes ahead, and then put those lessons back, which checks them against the limits.
+- Then give every copy the right `TIME_ZONE`, or one that restarts would change the zone back, or be refused.
+- If the zone is right, but an older build gave a lesson the wrong `day`, `PUT` that lesson again as it is. That dates it by the school's zone, and checks the limit.
 
 ## Routes
 Callers send `Authorization: Bearer TOKEN`. A list is `{"items": […], "next": …}`, and takes `limit`, and `after` with the last page's `next`. A write that's repeated with the same `Idempotency-Key` header within a day takes effect once, except that a token is always new. A teacher can send 1,000 such writes a day.

@@ -12,3 +12,6 @@ limits src/main.stet
 
   // Copies' clocks differ, so the time comes from the database.
   only deps/server may use Clock.now
+
+  // So may their TIME_ZONE settings, and the school's zone comes from there too.
+  only src/calendar may use tzdata.load

@@ -105,6 +105,14 @@ pub Teacher is verbs.Caller<User> {
   }
 }
 
+// A copy of the server that's starting, whose turn it is to write.
+pub check Startup {}
+
+pub fn Startup.wait_for_turn(edit tx: Tx) -> Startup {
+  take_turn(edit tx)
+  Startup {}
+}
+
 // ## The school
 // Anyone who is signed in may read these tables, and only the scheduler may change them.
 
@@ -155,6 +163,15 @@ pub Lessons is row_ids.Table {
 
 pub fn lessons() -> sql.Rows<Lessons> { Lessons.rows().read_only() }
 pub fn Scheduler.lessons(self) -> sql.Writable<Lessons, sql.Everyone> { Lessons.rows() }
+
+// ## The calendar
+// Its one row has the school's time zone, which only a start can change.
+
+pub type Calendar {}
+Calendar is tables.Shared { name = "calendar" }
+
+pub fn calendar() -> sql.Rows<Calendar> { Calendar.rows().read_only() }
+pub fn Startup.calendar(self) -> sql.Writable<Calendar, sql.Everyone> { Calendar.rows() }
 
 // ## Proposals
 // The scheduler sees them all, and a teacher sees those that would move a lesson of theirs.

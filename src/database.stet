@@ -237,6 +237,16 @@ pub Migrations is db.Schema {
       "proposal",
       "(select count(*) from move where move.proposal_id = new.id) >= 2",
     ).ignorable(),
+
+    // An older build would date lessons by its own TIME_ZONE, so it mustn't start.
+    db.step(
+      "create_calendar",
+      """
+        create table calendar (
+          is_only_row boolean primary key default true check (is_only_row),
+          time_zone text not null)
+        """,
+    ).block_rollback(),
   ]
 }
 

@@ -2,15 +2,14 @@
 import error
 import format
 import json { Json }
-import settings
 import time { Date }
-import zone { Zone }
 import server/db { Page, Tx }
 import server/http { Created, SignedIn }
 import server/owned
 import server/row
 import server/verbs { Verbs }
 import ./access { ClassId, LessonId, RoomId, Scheduler, TeacherId, User }
+import ./calendar
 import ./reasons { Reason }
 import ./refusal
 import ./school { Class, Name, Room, Teacher }
@@ -61,8 +60,6 @@ data NewLesson is Json {
   minutes: Minutes,
 }
 
-fn NewLesson.day(self) -> Date { settings.Given<Zone>.get().to_local(@starts_at).date }
-
 fn NewLesson.check_ids(self, edit tx: Tx) {
   teacher = tx.find<Teacher>(access.teachers(), @teacher_id)
   _ = error.check_field("teacher_id", teacher, "isn't a teacher's id")
@@ -78,9 +75,10 @@ fn add_lesson(scheduler: Scheduler, edit tx: Tx, new: NewLesson) -> Created<Less
   claim if succeeds { refuse_faults(_, result.value) returned _ }
 
   new.check_ids(edit tx)
+  day = calendar.day_of(edit tx, new.starts_at)
   lesson = row.required(tx.execute_one<Lesson>("""
     insert into {scheduler.lessons()} (subject, teacher_id, class_id, room_id, day, starts_at, minutes)
-    values ({new.subject}, {new.teacher_id}, {new.class_id}, {new.room_id}, {new.day()},
+    values ({new.subject}, {new.teacher_id}, {new.class_id}, {new.room_id}, {day},
       {new.starts_at}, {new.minutes})
     returning *
     """))
@@ -110,7 +108,7 @@ fn change_lesson(scheduler: Scheduler, edit tx: Tx, id: LessonId, change: Change
     teacher_id,
     class_id,
     room_id,
-    day: new.day(),
+    day: calendar.day_of(edit tx, starts_at),
     starts_at,
     minutes,
   }

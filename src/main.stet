@@ -5,12 +5,12 @@ import cores
 import keys
 import settings
 import system
-import tzdata
 import server/config
 import server/db { Db }
 import server/http
 import ./access { Role, User }
 import ./approval
+import ./calendar
 import ./competition
 import ./database
 import ./lessons
@@ -84,11 +84,7 @@ fn main() {
     fail config.invalid("SCHEDULER_TOKEN", "it's under 16 bytes, so it could be guessed")
   }
 
-  // A wrong zone would count lessons toward the wrong day's limit, so there's no default.
-  zone_name = settings.text("TIME_ZONE") else fail config.invalid("TIME_ZONE", "it isn't set")
-  school_zone = tzdata.load(zone_name)
-    else fail config.invalid("TIME_ZONE", "it isn't a name such as Europe/London")
-
+  wanted_zone = calendar.zone_setting()
   http_config = http.Config { max_body: 65_536, staff_role: Int(Role.scheduler) }
 
   // Check the settings first, since a migration can't be undone.
@@ -97,9 +93,10 @@ fn main() {
   // Writes take turns (see access.stet). At this level, each then sees all of the earlier ones.
   var opened = db.open_from_settings(db.all_read_committed())
   opened.migrate<database.Migrations>()
+  with Db = opened { db.transaction(tx => calendar.adopt(edit tx, wanted_zone)) }
 
   cores.each(config.core_count(port), _ => {
-    with Db = opened, settings.Given = settings.give(school_zone) {
+    with Db = opened {
       http.serve(
         host,
         port,
