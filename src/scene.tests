@@ -13,8 +13,17 @@ const scheduler_token: Str = "the-scheduler-token-for-tests"
 pub fn with_server(scene: fn()) { with_server_in("UTC", scene) }
 
 pub fn with_server_in(time_zone: Str, scene: fn()) {
+  run_on(database.Migrations.steps, [], time_zone, scene)
+}
+
+// The database is as the last build without a calendar left it, and has these rows.
+pub fn with_upgrade_in(time_zone: Str, inserts: [Sql], scene: fn()) {
+  run_on(database.Migrations.steps[..27], inserts, time_zone, scene)
+}
+
+fn run_on(migrations: [db.Step], inserts: [Sql], time_zone: Str, scene: fn()) {
   settings = ["SCHEDULER_TOKEN={scheduler_token}", "TIME_ZONE={time_zone}"]
-  test_db.run(main.main, database.Migrations.steps, settings: settings, scene)
+  test_db.run(main.main, migrations, settings: settings, inserts: inserts, scene)
 }
 
 fn settings_of_copy(time_zone: Str) -> Text {

@@ -1,6 +1,7 @@
 // Copies of the server that are started with different time zones.
 import json
-import server/scenarios { Reply, kill }
+import tasks
+import server/scenarios { Reply, kill, wait }
 import ./scene { scheduler, start_in, with_server }
 
 with scenarios
@@ -62,5 +63,96 @@ test "a copy that was already running dates lessons by the new zone" {
     for machine in ["server", "second"] {
       expect scene.refused_for(publish_on(machine, "2030-03-05T01:00:00Z")) == ["over_daily_limit"]
     }
+  })
+}
+
+test "a lesson that's over holds up a change of zone, until it's canceled" {
+  with_server(() => {
+    add_ann()
+    _ = [publish_on("server", "2030-03-04T09:00:00Z"), publish_on("server", "1999-03-04T20:00:00Z")]
+    expect start_in("Pacific/Auckland", "second").contains("lesson 2 ")
+    expect scheduler().delete("/lessons/2").status() == 204
+    expect start_in("Pacific/Auckland", "second") == "serving"
+    expect publish_on("server", "1999-03-04T20:00:00Z").text_at("day") == "1999-03-05"
+  })
+}
+
+test "a change of zone leaves proposals and consents as they were" {
+  with_server(() => {
+    (ann, bo, _) = scene.add_school()
+    _ = [scene.publish(1, "02T09:00"), scene.publish(2, "03T09:00"), scene.publish(2, "03T20:00")]
+    swap = scene.agree([ann, bo], [1, 2])
+
+    // This one has a slot that's on another day in Auckland, but it can never be approved.
+    _ = (scene.agree([ann, bo], [1, 3]), scheduler().delete("/lessons/3"))
+    before = scheduler().get("/proposals").body
+    expect start_in("Pacific/Auckland", "second") == "serving"
+    expect scheduler().get("/proposals").body == before
+    expect scene.approve(swap).status() == 200
+  })
+}
+
+// ## A database from a build that saved no zone
+
+// Its one lesson was dated in UTC.
+fn with_old_database(time_zone: Str, steps: fn()) {
+  scene.with_upgrade_in(
+    time_zone,
+    [
+      "insert into teacher (name, daily_minutes) values ('Ann', 60)",
+      "insert into class (name, students) values ('7A', 25)",
+      "insert into room (name, capacity) values ('Hall', 30)",
+      """
+        insert into lesson (subject, teacher_id, class_id, room_id, day, starts_at, minutes)
+        values ('Maths', 1, 1, 1, '2030-03-04', '2030-03-04T20:00Z', 60)
+        """,
+    ],
+    steps,
+  )
+}
+
+test "an old database keeps the zone of its next start" {
+  with_old_database("UTC", () => {
+    expect names_all(start_in("Pacific/Auckland", "second"), ["UTC", "lesson 1 "])
+  })
+}
+
+test "an old database takes even a wrong zone, and a start with the right one corrects it" {
+  with_old_database("Pacific/Auckland", () => {
+    expect start_in("Pacific/Auckland", "second") == "serving"
+    expect scheduler().get("/lessons/1").text_at("day") == "2030-03-04"
+    expect start_in("UTC", "third") == "serving"
+    expect publish_on("second", "2030-03-05T20:00:00Z").text_at("day") == "2030-03-05"
+  })
+}
+
+test "a lesson that an old build dated wrongly is dated again when it's saved" {
+  with_old_database("Pacific/Auckland", () => {
+    same = hour_at("2030-03-04T20:00:00Z").put("version", 1).finish()
+    expect scheduler().put("/lessons/1", same).text_at("day") == "2030-03-05"
+    expect scene.refused_for(publish_on("server", "2030-03-05T01:00:00Z")) == ["over_daily_limit"]
+  })
+}
+
+// ## At the same time
+
+test "a start and a lesson that wait for their turns agree on its day, whichever is first" {
+  with_server(() => {
+    add_ann()
+    is_start_first = each(true, false)
+    (_, outcome, lesson) = tasks.all(
+      () => scene.hold_up_writes(2s),
+      () => {
+        wait(if is_start_first { 100ms } else { 1s })
+        start_in("Pacific/Auckland", "second")
+      },
+      () => {
+        wait(if is_start_first { 1s } else { 100ms })
+        publish_on("server", "2030-03-04T20:00:00Z")
+      },
+    )
+
+    expect (outcome == "serving") == is_start_first
+    expect lesson.text_at("day") == if is_start_first { "2030-03-05" } else { "2030-03-04" }
   })
 }
