@@ -76,7 +76,7 @@ A proof sees which functions are called, and with what, but not what a SQL state
 - Lessons that pass never put a teacher, class or room in two places at one instant, or push anyone over their limit on any day.
 - When the check refuses, each of its `reasons` is true in every id and number, and none is left out. But a proposal that's decided or expired gets just that reason, and an outdated one just its changed lessons. Writing reasons as JSON loses none of them.
 - A proposal is only marked as approved in a transaction that has checked it, and has saved each of its lessons just as the terms say. That check gets the proposal, the time and the timetable around the new slots just as that transaction loaded them. Any other lesson that's added or changed is checked for the same constraints, in its own transaction.
-- No route writes until it has taken the lock by which writes take turns.
+- No route writes, or asks what day a lesson is on, until it has taken the lock by which writes take turns. Nor does a start save its zone until then.
 - The check gives the same answer on a part of the timetable as on all of it, if that part has the lessons that clash with the moved ones or share their teachers' days, and their limits. That the query finds those is only tested.
 - A swap's `contests` list every rival for each teacher, class or room and each cause, and no others. Approving a swap that isn't listed can't move one of this swap's lessons, or make it break a constraint. The list of missing consents has exactly the affected teachers who haven't consented. Finding the pending swaps is only tested.
 - Each lesson in a cycle gets the next one's slot, and keeps its teacher, class, subject and length. The expiry that's worked out is never after one of them starts.
@@ -90,6 +90,7 @@ The database can't tell whether another program gave a lesson the right day, and
 
 **Only tested:**
 - Loading and saving the right rows, and working out a lesson's day. The query for a swap's surroundings is tried a minute either side of each of its edges.
+- Which starts are refused, and that every copy dates lessons by the school's zone. Random starts, lessons and swaps are compared with a plain model, and a start races a lesson.
 - That the routes pass a cycle on in the order that it was sent, and reply with the whole of the proved reasons and contests.
 - That the lock keeps writes apart, and that a swap is all or nothing. The tests race requests, inject crashes and lost replies, and run two real copies on one database.
 - Who may call each route, that a replaced token can't write, and that a teacher can't keep adding to the database.

@@ -62,8 +62,11 @@ claim before approval.approve(situation) inside db.change {
     }
 }
 
-// No route writes before its turn has come.
-claim before db.Db.write inside db.change { access.take_turn returned _ }
+// No route or start writes before its turn has come, apart from the migrations.
+claim before db.Db.write inside db.change, db.transaction { access.take_turn returned _ }
+
+// No route dates a lesson before its turn, since a start could change the zone until then.
+claim before calendar.day_of(_, _) inside db.change { access.take_turn returned _ }
 
 fn add_routes(edit router: http.Router<User>) {
   school.add_routes(edit router)
