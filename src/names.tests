@@ -1,5 +1,6 @@
 // Rooms and classes whose names are the same, apart from their case and spacing.
 import json
+import random
 import sql
 import tasks
 import server/scenarios { Reply }
@@ -73,6 +74,72 @@ test "twins in an old database both still work, and a refusal names the first" {
     for n in [1, 2] {
       _ = add_teacher("Ann")
       expect scene.try_publish(n, "02T09:00").status() == 201
+    }
+  })
+}
+
+// ## Names that are typed at random
+
+// Each word is given in lower and upper case. They're all different, however alike they look.
+const words: List<(Text, Text)> = [
+  ("hall", "HALL"),
+  ("hall\u{200b}", "HALL\u{200b}"),
+  ("hallhall", "HALLHALL"),
+  ("école", "ÉCOLE"),
+  ("ecole", "ECOLE"),
+  ("e\u{301}cole", "E\u{301}COLE"),
+  ("straße", "STRAẞE"),
+  ("strasse", "STRASSE"),
+  ("οδός", "ΟΔΌΣ"),
+  ("зал", "ЗАЛ"),
+]
+
+const spaces: List<Text> = [" ", "\t", "\n", "\u{a0}", "\u{202f}", "\u{3000}"]
+
+fn white_space(edit rng: random.Rng, at_least: Int) -> Text {
+  var run = ""
+  for _ in 0..at_least + rng.below(2) { run.add(spaces[rng.below(spaces.size)]) }
+  run
+}
+
+// These words, with each letter in either case, and any white space around them.
+fn typed(edit rng: random.Rng, word_indexes: [Int]) -> Text {
+  var name = ""
+  for at, index in word_indexes {
+    name.add(white_space(edit rng, if at == 0 { 0 } else { 1 }))
+    (lower, upper) = (words[index].0.char_list(), words[index].1.char_list())
+    for n in 0..lower.size {
+      name.push_char(if rng.below(2) == 0 { lower[n] } else { upper[n] })
+    }
+  }
+
+  name + white_space(edit rng, 0)
+}
+
+data Added { kind: Kind, word_indexes: List<Int>, id: Int, name: Text }
+
+test "however a name is typed, it's refused exactly if its words are taken" (seed: u64) {
+  set_time_limit(120s)
+  with_server(() => {
+    var rng = random.new(seed), added = List<Added>()
+
+    // A run keeps to three neighboring words, so that its names often meet.
+    first_word = rng.below(words.size - 2)
+    for _ in 0..30 {
+      kind = Kind.all[rng.below(Kind.all.size)]
+      var word_indexes = List<Int>()
+      for _ in 0..1 + rng.below(2) { word_indexes.push(first_word + rng.below(3)) }
+      name = typed(edit rng, word_indexes)
+      twin = added.first_where(other => other.kind == kind and other.word_indexes == word_indexes)
+      if twin is some(holder) {
+        expect_taken(kind, name, holder.id, holder.name)
+      } else {
+        added.push(Added { kind, word_indexes, id: try_add(kind, name).int_at("id"), name })
+      }
+    }
+
+    for kind in Kind.all {
+      expect listed(kind) == added.filter(one => one.kind == kind).map(one => one.name)
     }
   })
 }
