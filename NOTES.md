@@ -1,7 +1,7 @@
 # Notes
 
 ## Open questions about the spec
-- **Are "Hall", "hall" and "Hall " one room?** Here they're three, and so are classes, so one that's entered twice can be double-booked. Names could be compared without their case and spacing.
+None.
 
 ## Rules that must always hold
 1. A swap moves all of its lessons or none, and at most once, even when approvals arrive together.
@@ -11,6 +11,7 @@
 5. A swap never moves my lesson unless, at that moment, I consent to exactly those terms.
 6. Only the scheduler approves a swap or sets a limit, and only I give or withdraw my consent.
 7. A refusal says what failed, and a swap that breaks no rule isn't refused.
+8. No room or class is added under a name that one already has, even when two requests arrive together.
 
 ## Other rules
 - A lesson is one dated occurrence, not a weekly series. It starts on a whole minute, lasts 1 to 1,440 minutes, and may start just as another ends.
@@ -30,7 +31,8 @@
 - A teacher can make 50 proposals in any seven days, counting those that were canceled.
 - A teacher's token can send 1,000 writes with an `Idempotency-Key` in any 24 hours, counting repeats and refusals, and then gets 429. Each copy of the server counts for itself, from when it started. Writes without a key aren't limited.
 - `same_day` in the competition report is a warning. It's given even if the teacher's limit has room for both swaps.
-- Classes and rooms have unique names. Teachers, classes and rooms can't be renamed or removed.
+- Names are put in lower case by Unicode's default rules, which aren't Turkish's. So "IŞIK" and "Işık" are two names.
+- Teachers, classes and rooms can't be renamed or removed.
 - The scheduler issues tokens, and so is trusted not to sign in as a teacher. To lock a teacher out, issue a new token and discard it. A write that was on its way then gets 401.
 - Consents outlast a token, including any that a thief gave. The teacher can withdraw them, and the scheduler can reject the swap.
 - Ids are in sequence, so a teacher can tell how many proposals others have made.

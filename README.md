@@ -62,6 +62,8 @@ Callers send `Authorization: Bearer TOKEN`. A list is `{"items": […], "next": 
 | `POST /proposals/:id/approve`, `/reject` | scheduler | Decides it |
 | `GET /competition` | scheduler | Each pending swap's `needs_consent_from` and `contests` |
 
+A room can't have the same name as another room, or a class as another class. Adding one gets 409 `name_taken`, with the id and name of the one that's there. Two names are the same if they match once their letters are in lower case, white space at the ends is dropped, and each inner run of it is one space. Tabs and no-break spaces are white space. **Any other difference makes another name,** such as "Hall2" and "Hall 2", "Ecole" and "École", or an accent that's typed as a separate character. A name is saved and shown as it was typed. Twins that a database already has both still work, and a refusal names the one with the lowest id.
+
 A proposal is `pending` until it's `approved`, `rejected`, `canceled`, `expired` (after a week, or when its earliest lesson starts) or `outdated` (one of its lessons was changed, swapped or canceled).
 
 A refused swap gets 409, with sentences in `error` and the same facts in `reasons`. A reason's `kind` is `consent_missing`, `double_booked`, `room_overfull`, `over_daily_limit`, `lesson_changed` or `not_pending`.
@@ -86,11 +88,12 @@ A proof sees which functions are called, and with what, but not what a SQL state
 - A proposal's terms, expiry and decision never change, and nor do its consents once it's decided.
 - An approval has every consent, and every lesson as the terms say in all of its fields. Its transaction began before the expiry, though it may commit after it.
 
-The database can't tell whether another program gave a lesson the right day, and it lets one move a lesson with no proposal, as the scheduler can.
+The database can't tell whether another program gave a lesson the right day, and only refuses it a room's or a class's name that's an exact repeat. It also lets one move a lesson with no proposal, as the scheduler can.
 
 **Only tested:**
 - Loading and saving the right rows, and working out a lesson's day. The query for a swap's surroundings is tried a minute either side of each of its edges.
 - Which starts are refused, and that every copy dates lessons by the school's zone. Random starts, lessons and swaps are compared with a plain model, and a start races a lesson.
+- That no room or class is added under a name that's taken, with names that are typed at random, and two that are sent together.
 - That the routes pass a cycle on in the order that it was sent, and reply with the whole of the proved reasons and contests.
 - That the lock keeps writes apart, and that a swap is all or nothing. The tests race requests, inject crashes and lost replies, and run two real copies on one database.
 - Who may call each route, that a replaced token can't write, and that a teacher can't keep adding to the database.

@@ -2,7 +2,7 @@
 import error
 import json { Json }
 import server/http
-import ./reasons { Reason }
+import ./reasons { Reason, Resource }
 
 data Refusal is Json { error: Text, code: Text, reasons: List<Reason> }
 
@@ -10,8 +10,7 @@ const attachment_name: Str = "refusal"
 
 // A 409 that has each reason as data, and all of them in words.
 pub fn because(reasons: [Reason]) -> error.Error {
-  body = body_for(reasons)
-  error.with_attachment(error.conflict(code: "refused"), attachment_name, body.into_bytes())
+  with_body(error.conflict(code: "refused"), body_for(reasons))
 }
 
 fn body_for(reasons: [Reason]) -> Text {
@@ -19,6 +18,17 @@ fn body_for(reasons: [Reason]) -> Text {
 
   words = reasons.map(reason => reason.sentence()).join(" ")
   json.encode(Refusal { error: words, code: "refused", reasons })
+}
+
+// A 409 that says which room or class has the name.
+pub fn name_taken(holder: Resource, id: Int, name: Str) -> error.Error {
+  words = "That name is taken by {holder.name} {id}, \"{name}\"."
+  body = json.object().put("error", words).put("code", "name_taken").finish()
+  with_body(error.conflict(code: "name_taken"), body)
+}
+
+fn with_body(take failure: error.Error, take body: Text) -> error.Error {
+  error.with_attachment(failure, attachment_name, body.into_bytes())
 }
 
 // Makes the response for every failure.

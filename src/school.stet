@@ -3,6 +3,7 @@
 import error
 import json { Json }
 import sql { Row }
+import unicode
 import server/auth
 import server/db { Page, Tx }
 import server/http { Created, SignedIn }
@@ -10,6 +11,8 @@ import server/owned
 import server/row
 import server/verbs { Verbs }
 import ./access { ClassId, RoomId, Scheduler, TeacherId, User }
+import ./reasons { Resource }
+import ./refusal
 
 pub fn add_routes(edit router: http.Router<User>) {
   router.read("GET /teachers", list_teachers)
@@ -68,6 +71,24 @@ fn replace_token(scheduler: Scheduler, edit tx: Tx, id: TeacherId) -> http.Respo
   http.json_with_token(201, "token", token)
 }
 
+// ## The names of classes and rooms
+
+// Two names are the same if their keys are. `unicode.name_key` wouldn't do, since it keeps inner
+// white space, and ignores differences other than case.
+fn name_key(name: Str) -> Text { unicode.words(unicode.lower(name)).join(" ") }
+
+data Named is Row { id: Int, name: Text }
+
+// Writes take turns, so a name that passes is still free when it's saved. A unique index couldn't
+// do this, since an older database may already have twins.
+fn refuse_taken_name(edit tx: Tx, resource: Resource, existing: sql.Rows<Named>, name: Str) {
+  key = name_key(name)
+  all = tx.all<Named>("select * from {existing} named order by id")
+  if all.first_where(other => name_key(other.name) == key) is some(holder) {
+    fail refusal.name_taken(resource, holder.id, holder.name)
+  }
+}
+
 // ## Classes
 
 pub data Class is Json, Row { id: ClassId, name: Text, students: Int }
@@ -78,11 +99,11 @@ fn list_classes(_: SignedIn<User>, paging: Paging) -> Page<Class> {
 }
 
 fn add_class(scheduler: Scheduler, edit tx: Tx, new: NewClass) -> Created<Class> {
-  added = tx.execute_one<Class>("""
+  refuse_taken_name(edit tx, :class, "select id, name from {access.classes()}", new.name)
+  Created(row.required(tx.execute_one<Class>("""
     insert into {scheduler.classes()} (name, students) values ({new.name}, {new.students})
-    on conflict (name) do nothing returning *
-    """)
-  Created(added else fail error.conflict("Another class has that name.", code: "name_taken"))
+    returning *
+    """)))
 }
 
 data ClassSize is Json { students: HeadCount }
@@ -105,11 +126,11 @@ fn list_rooms(_: SignedIn<User>, paging: Paging) -> Page<Room> {
 }
 
 fn add_room(scheduler: Scheduler, edit tx: Tx, new: NewRoom) -> Created<Room> {
-  added = tx.execute_one<Room>("""
+  refuse_taken_name(edit tx, :room, "select id, name from {access.rooms()}", new.name)
+  Created(row.required(tx.execute_one<Room>("""
     insert into {scheduler.rooms()} (name, capacity) values ({new.name}, {new.capacity})
-    on conflict (name) do nothing returning *
-    """)
-  Created(added else fail error.conflict("Another room has that name.", code: "name_taken"))
+    returning *
+    """)))
 }
 
 data Capacity is Json { capacity: HeadCount }
