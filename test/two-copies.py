@@ -1,5 +1,5 @@
 #!/usr/bin/env python3
-"""Runs two copies of the built server on one database, with racing approvals and the largest swaps."""
+"""Runs two copies of the built server on one database, with racing writes and the largest swaps."""
 import json
 import os
 import socket
@@ -132,6 +132,33 @@ def slow_client_holds_nobody_up(teacher):
             pass
 
 
+def race_for_one_name():
+    """Twenty spellings of the longest name are sent together."""
+    names = ["\u00c9" * at + "\u00e9" * (100 - at) for at in range(20)]
+    for path, number in [("/rooms", "capacity"), ("/classes", "students")]:
+        with ThreadPoolExecutor(len(names)) as pool:
+            replies = list(pool.map(
+                lambda at: call("POST", path, {"name": names[at], number: 20}, copy=at % 2), range(len(names))))
+        [added] = [reply for status, reply in replies if status == 201]
+        refusals = [reply for status, reply in replies if status == 409]
+        assert len(refusals) == len(names) - 1, replies
+        assert all(f'{added["id"]}, "{added["name"]}"' in reply["error"] for reply in refusals), refusals
+
+
+def another_zone_is_refused(settings, teacher):
+    """A lesson at 20:00 in UTC is on the next day in Auckland."""
+    publish(teacher, 60, 20)
+    third = subprocess.run(
+        [os.environ["PROGRAM"]],
+        env={**settings, "PORT": str(PORTS[1] + 1), "TIME_ZONE": "Pacific/Auckland"},
+        capture_output=True, text=True, timeout=60,
+    )
+    assert third.returncode == 2, third
+    assert "the school's zone is UTC, and Pacific/Auckland would put lesson" in third.stderr, third
+    lesson = publish(teacher, 61, 20)
+    assert lesson["starts_at"].startswith(lesson["day"]), lesson
+
+
 def main():
     settings = {**os.environ, "SCHEDULER_TOKEN": SCHEDULER, "TIME_ZONE": "UTC"}
     with open("servers.log", "w") as log:
@@ -146,6 +173,8 @@ def main():
         race_for_one_day(teachers)
         largest_swaps(teachers)
         slow_client_holds_nobody_up(teachers[0])
+        race_for_one_name()
+        another_zone_is_refused(settings, teachers[0])
     finally:
         for server in servers:
             server.terminate()
