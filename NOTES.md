@@ -12,6 +12,9 @@ None.
 6. Only the scheduler approves a swap or sets a limit, and only I give or withdraw my consent.
 7. A refusal says what failed, and a swap that breaks no rule isn't refused.
 8. No room or class is added under a name that one already has, even when two requests arrive together.
+9. No swap, new lesson or edit gives me teaching at a new time for which I'm recorded as away, even when the absence and the change arrive together.
+10. Every swap that I'm offered would be approved, if everyone consented and nothing else changed. No such swap within the search is left out or given twice.
+11. Only I and the scheduler can list, add or remove my absences.
 
 ## Other rules
 - A lesson is one dated occurrence, not a weekly series. It starts on a whole minute, lasts 1 to 1,440 minutes, and may start just as another ends.
@@ -20,6 +23,12 @@ None.
 - A class is a name and a head count, and classes have no students in common.
 - Tightening a capacity, a class's size or a limit past what's published is refused, until the lessons have been moved or canceled. Lessons that are over don't count.
 - Publishing or changing a lesson is refused for the same constraints as a swap. The scheduler needs no consent for it, and may do it to a past lesson.
+- A lesson that's in its teacher's absence can't be shortened or shifted, unless that takes it clear of the absence.
+- Absences that the scheduler records count toward the teacher's 1,000, and removing one frees its place. The same times can be recorded twice.
+- A teacher gets 403 for the absences of any other id, even one that no teacher has.
+- A colleague can't list my absences, but can work out that I'm away at a lesson's time, from a proposal's obstacles or from what a search leaves out.
+- A search is refused for the first of these: an unknown lesson, another teacher's, one that has started, a bad query, and too wide a range. Its own lesson counts toward the 100 only if it's in the range.
+- Each page of a search goes by the timetable as it then is, and carries on from the starts of the last swap on the page before, even if that swap is gone.
 - A cycle has 2 to 20 different lessons, none of which has started. They may all be one teacher's.
 - A room goes with the slot, unless the proposal names one for that lesson. A lesson always keeps its teacher, its class and its length.
 - A proposal is accepted even if it couldn't be approved yet, and a refused approval leaves it as it was.
@@ -35,4 +44,4 @@ None.
 - Teachers, classes and rooms can't be renamed or removed.
 - The scheduler issues tokens, and so is trusted not to sign in as a teacher. To lock a teacher out, issue a new token and discard it. A write that was on its way then gets 401.
 - Consents outlast a token, including any that a thief gave. The teacher can withdraw them, and the scheduler can reject the swap.
-- Ids are in sequence, so a teacher can tell how many proposals others have made.
+- Ids are in sequence, so a teacher can tell how many proposals and absences others have made.
