@@ -50,6 +50,9 @@ Callers send `Authorization: Bearer TOKEN`. A list is `{"items": […], "next": 
 | `POST /teachers`, `/classes`, `/rooms` | scheduler | Adds one, with a `name` and its `daily_minutes`, `students` or `capacity` |
 | `PATCH /teachers/:id`, `/classes/:id`, `/rooms/:id` | scheduler | Sets that number |
 | `POST /teachers/:id/token` | scheduler | Issues a token, which ends the teacher's last one |
+| `POST /teachers/:id/absences` | that teacher, scheduler | Records that they're away from `starts_at` to `ends_at` |
+| `GET /teachers/:id/absences` | that teacher, scheduler | Lists them, by start and then id |
+| `DELETE /teachers/:id/absences/:absence_id` | that teacher, scheduler | Removes one |
 | `GET /lessons`, `/lessons/:id` | anyone signed in | Filters by `day`, `teacher_id`, `class_id` and `room_id` |
 | `POST /lessons` | scheduler | Publishes a lesson |
 | `PUT /lessons/:id` | scheduler | Replaces one. The body also has the `version` that it replaces |
@@ -69,6 +72,11 @@ A proposal is `pending` until it's `approved`, `rejected`, `canceled`, `expired`
 A refused swap gets 409, with sentences in `error` and the same facts in `reasons`. A reason's `kind` is `consent_missing`, `double_booked`, `room_overfull`, `over_daily_limit`, `lesson_changed` or `not_pending`.
 
 A contest names a teacher, a class or a room, the rival `proposal_ids`, and a `cause`. That's `same_lesson` if both swaps move one lesson, `same_time` if both would need it at once, or `same_day` if both draw on a teacher's limit for one day.
+
+## Absences
+An absence starts and ends on a whole minute. It shows its `id`, `teacher_id`, both times, and `lesson_ids`, which are the teacher's lessons that overlap it now, by start. Touching at an end isn't overlapping. Absences may overlap each other and published lessons, and recording or removing one changes no lesson, consent or proposal's status. A teacher can have 1,000, counting past ones, and another gets 409 `too_many_absences`.
+
+Stop the copies of a build from before absences when you upgrade. They can't be started on that database again.
 
 ## What's proved, and what isn't
 A proof sees which functions are called, and with what, but not what a SQL statement does. So each is about the rows that the server has loaded, and the values that it hands over to be saved. A lesson's day is the date that's saved with it. The proofs assume that a lesson's version number doesn't overflow.

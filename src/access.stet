@@ -71,37 +71,67 @@ pub Scheduler is verbs.Caller<User> {
 // without one isn't counted, so a consent can always be withdrawn.
 const keyed_writes = rate.Rate { name: "keyed_writes", n: 1000, per: 24h }
 
+// The count goes by the token, so a teacher with a new one doesn't pay for a thief's writes.
+fn count_keyed_write(user: User, request: http.Request) {
+  :teacher(_, token_hash) = user else return
+  if request.header("idempotency-key") is none { return }
+  if not rate.spend(keyed_writes, codec.hex(token_hash), 1) {
+    fail error.new(
+      429,
+      "You can send {keyed_writes.n} writes with an Idempotency-Key in a day. Send this without one.",
+      code: "too_many_keys",
+    )
+  }
+}
+
+// A teacher's token may have been replaced while their request was arriving, or waiting for its
+// turn.
+fn refuse_replaced_token(edit tx: Tx, user: User) {
+  :teacher(id, token_hash) = user else return
+  holder =
+    tx.one<Int>("select id from {Teachers.rows()} where id = {id} and token_hash = {token_hash}")
+  if holder is none {
+    fail error.new(401, "That token has been replaced.", code: "token_replaced")
+  }
+}
+
 // A teacher, whose turn it is to write.
 pub check Teacher { pub readonly id: TeacherId }
 
 pub Teacher is verbs.Caller<User> {
   checks = ["teacher"]
 
-  // The count goes by the token, so a teacher with a new one doesn't pay for a thief's writes.
-  fn enter(by: SignedIn<User>, request: http.Request) {
-    :teacher(_, token_hash) = by.id else return
-    if request.header("idempotency-key") is none { return }
-    if not rate.spend(keyed_writes, codec.hex(token_hash), 1) {
-      fail error.new(
-        429,
-        "You can send {keyed_writes.n} writes with an Idempotency-Key in a day. Send this without one.",
-        code: "too_many_keys",
-      )
-    }
-  }
+  fn enter(by: SignedIn<User>, request: http.Request) { count_keyed_write(by.id, request) }
 
   fn admit(take by: SignedIn<User>, _given: (), edit tx: Tx) -> Teacher {
-    :teacher(id, token_hash) = by.id else fail error.forbidden("Only a teacher can do that.")
+    :teacher(id, _) = by.id else fail error.forbidden("Only a teacher can do that.")
     take_turn(edit tx)
-
-    // The token may have been replaced while this request was arriving, or waiting for its turn.
-    holder =
-      tx.one<Int>("select id from {Teachers.rows()} where id = {id} and token_hash = {token_hash}")
-    if holder is none {
-      fail error.new(401, "That token has been replaced.", code: "token_replaced")
-    }
-
+    refuse_replaced_token(edit tx, by.id)
     Teacher { id }
+  }
+}
+
+pub fn refuse_other_teachers(user: User, teacher_id: TeacherId) {
+  if user is :teacher(id, _) and id != teacher_id {
+    fail error.forbidden("Only that teacher and the scheduler can do that.")
+  }
+}
+
+// The teacher whose id is in the path, or the scheduler on their behalf, whose turn it is to write.
+pub check ForTeacher { pub readonly id: TeacherId }
+
+pub data TeacherInPath { id: TeacherId }
+
+pub ForTeacher is verbs.Caller<User> {
+  checks = ["that teacher or the scheduler"]
+
+  fn enter(by: SignedIn<User>, request: http.Request) { count_keyed_write(by.id, request) }
+
+  fn admit(take by: SignedIn<User>, given: TeacherInPath, edit tx: Tx) -> ForTeacher {
+    refuse_other_teachers(by.id, given.id)
+    take_turn(edit tx)
+    refuse_replaced_token(edit tx, by.id)
+    ForTeacher { id: given.id }
   }
 }
 
@@ -172,6 +202,27 @@ Calendar is tables.Shared { name = "calendar" }
 
 pub fn calendar() -> sql.Rows<Calendar> { Calendar.rows().read_only() }
 pub fn Startup.calendar(self) -> sql.Writable<Calendar, sql.Everyone> { Calendar.rows() }
+
+// ## Absences
+// Only their teacher and the scheduler may list, add or remove them.
+
+pub type Absences {}
+pub type AbsenceId = Id<Absences>
+Absences is tables.Shared { name = "absence" }
+
+pub Absences is row_ids.Table {
+  Key = Int
+  fn column() -> row_ids.Column { Absences.whole().ids_in("id") }
+}
+
+pub fn absences_of(user: SignedIn<User>, teacher_id: TeacherId) -> sql.Rows<Absences> {
+  refuse_other_teachers(user.id, teacher_id)
+  Absences.rows().where("teacher_id = {teacher_id}").read_only()
+}
+
+pub fn ForTeacher.absences(self) -> sql.Writable<Absences, sql.Everyone> {
+  Absences.rows().restrict_to("teacher_id = {@id}")
+}
 
 // ## Proposals
 // The scheduler sees them all, and a teacher sees those that would move a lesson of theirs.

@@ -22,11 +22,17 @@ fn set_up_pair(name: Str) -> Customer {
   links = cycle.map(id => json.object().put("lesson_id", id).put("room_id", room).finish())
   _ = people[0].post("/proposals", `{"cycle":[` + links.join(",") + "]}")
   _ = people[0].get("/proposals?after={people[0].get("/proposals?limit=1").text_at("next")}")
+  for _ in 0..2 {
+    _ = scene.record_absence(people[0], pair[0].id, "02T08:00", "02T12:00")
+  }
+
+  absences = "/teachers/{pair[0].id}/absences"
+  _ = people[0].get("{absences}?after={people[0].get("{absences}?limit=1").text_at("next")}")
   Customer {
     people,
     staff: [scheduler()],
     staff_only: [
-      "POST PUT PATCH DELETE /teachers/*",
+      "POST PUT PATCH DELETE /teachers/* except /teachers/:id/absences/*",
       "POST PUT PATCH DELETE /classes/*",
       "POST PUT PATCH DELETE /rooms/*",
       "POST PUT PATCH DELETE /lessons/*",
@@ -37,7 +43,7 @@ fn set_up_pair(name: Str) -> Customer {
   }
 }
 
-test "no route lets a teacher into another's swap, or act as the scheduler" {
+test "no route lets a teacher into another's swap or absences, or act as the scheduler" {
   set_time_limit(5m)
   access_test.run(with_server, set_up_pair, [
     :shared("GET /teachers"),
@@ -83,6 +89,7 @@ test "no reply to another teacher depends on a swap's terms, consents or refusal
 
     // Cy's own swap competes with it.
     own = agree([cy], [3, 2])
+    _ = scene.record_absence(cy, 3, "02T00:00", "06T00:00")
     worlds.also_get(["{own}/obstacles", "/proposals?limit=1", "/proposals?status=pending"])
   })
 }

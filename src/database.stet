@@ -247,6 +247,20 @@ pub Migrations is db.Schema {
           time_zone text not null)
         """,
     ).block_rollback(),
+
+    // An older build would give lessons to teachers who are away, so it mustn't start.
+    db.step(
+      "create_absence",
+      """
+        create table absence (
+          id bigserial primary key,
+          teacher_id bigint not null references teacher,
+          starts_at timestamptz not null,
+          ends_at timestamptz not null,
+          check (starts_at < ends_at));
+        create index absence_by_teacher on absence (teacher_id, starts_at, id)
+        """,
+    ).block_rollback(),
   ]
 }
 

@@ -47,7 +47,7 @@ fn show_lesson(_: SignedIn<User>, id: LessonId) -> Lesson {
 const first_start = Date { year: 1970, month: 1, day: 1 }.start_of_day()
 const last_start = Date { year: 9999, month: 1, day: 1 }.start_of_day()
 
-type Start = Moment
+pub type Start = Moment
   where first_start <= it < last_start and it == it.round_down(1m),
     "must be a whole minute in the years 1970 to 9998"
 

@@ -8,6 +8,7 @@ import system
 import server/config
 import server/db { Db }
 import server/http
+import ./absences
 import ./access { Role, User }
 import ./approval
 import ./calendar
@@ -71,6 +72,7 @@ claim before calendar.day_of(_, _) inside db.change { access.take_turn returned 
 fn add_routes(edit router: http.Router<User>) {
   school.add_routes(edit router)
   lessons.add_routes(edit router)
+  absences.add_routes(edit router)
   proposals.add_routes(edit router)
   competition.add_routes(edit router)
   router.health("/healthz", () => true)

@@ -130,6 +130,29 @@ pub fn publish(
   try_publish(teacher, when, minutes, class, room).int_at("id")
 }
 
+pub fn absence_json(starts_at: Str, ends_at: Str) -> Text {
+  json.object().put("starts_at", starts_at).put("ends_at", ends_at).finish()
+}
+
+// The times are in March 2027, as a lesson's are.
+pub fn try_record_absence(client: TestClient, teacher: Int, from: Str, to: Str) -> Reply {
+  body = absence_json("2027-03-{from}:00Z", "2027-03-{to}:00Z")
+  client.post("/teachers/{teacher}/absences", body)
+}
+
+// Returns the absence's path.
+pub fn record_absence(client: TestClient, teacher: Int, from: Str, to: Str) -> Text {
+  "/teachers/{teacher}/absences/{try_record_absence(client, teacher, from, to).int_at("id")}"
+}
+
+// The school, where class 1 has lessons 1 to 3, each with the teacher and the room of its number.
+// They're on Monday the 8th at 09:00 and 10:00, and on Tuesday at 09:00.
+pub fn add_school_with_lessons() -> (TestClient, TestClient, TestClient) {
+  teachers = add_school()
+  for at, when in ["08T09:00", "08T10:00", "09T09:00"] { _ = publish(at + 1, when, class: 1) }
+  teachers
+}
+
 // One field of each item in one of the reply's lists.
 pub fn column(reply: Reply, list: Str, field: Str) -> List<Text> {
   List.filled_by(reply.int_at("{list}.size"), at => reply.text_at("{list}.{at}.{field}"))

@@ -19,6 +19,10 @@ test "a teacher can send 1,000 writes with a key in a day" {
     refused = with_key(ann, 1000).put(consent, "")
     expect refused.status() == 429 and refused.text_at("error").ends_with("Send this without one.")
 
+    expect scene.try_record_absence(with_key(ann, 1001), 1, "02T09:00", "02T10:00").status() == 429
+    absence = scene.record_absence(ann, 1, "02T09:00", "02T10:00")
+    expect with_key(ann, 1002).delete(absence).status() == 429
+
     // That holds up nobody else, and Ann can still withdraw.
     expect with_key(bo, 0).put(consent, "").status() == 200
     expect ann.delete(consent).json_at("consented") == "[2]"
@@ -39,10 +43,14 @@ fn table_sizes() -> List<List<Text?>> {
 
 // Sends each kind of write that a teacher has. The first proposal stays pending.
 fn write_everything(client: fn(Int) -> TestClient, round: Int) {
-  _ = try_propose(client(4 * round), [1, 2])
-  _ = client(4 * round + 1).put("/proposals/1/consent", "")
-  _ = client(4 * round + 2).delete("/proposals/1/consent")
-  _ = client(4 * round + 3).post("/proposals/{round + 2}/cancel", "")
+  _ = try_propose(client(6 * round), [1, 2])
+  _ = client(6 * round + 1).put("/proposals/1/consent", "")
+  _ = client(6 * round + 2).delete("/proposals/1/consent")
+  _ = client(6 * round + 3).post("/proposals/{round + 2}/cancel", "")
+  absence = scene.try_record_absence(client(6 * round + 4), 1, "02T09:00", "02T10:00")
+  if absence.status() == 201 {
+    _ = client(6 * round + 5).delete("/teachers/1/absences/{absence.int_at("id")}")
+  }
 }
 
 test "however long a teacher keeps writing, every table stops growing" {
