@@ -69,12 +69,14 @@ A room can't have the same name as another room, or a class as another class. Ad
 
 A proposal is `pending` until it's `approved`, `rejected`, `canceled`, `expired` (after a week, or when its earliest lesson starts) or `outdated` (one of its lessons was changed, swapped or canceled).
 
-A refused swap gets 409, with sentences in `error` and the same facts in `reasons`. A reason's `kind` is `consent_missing`, `double_booked`, `room_overfull`, `over_daily_limit`, `lesson_changed` or `not_pending`.
+A refused swap gets 409, with sentences in `error` and the same facts in `reasons`. A reason's `kind` is `consent_missing`, `double_booked`, `room_overfull`, `over_daily_limit`, `teacher_away`, `lesson_changed` or `not_pending`.
 
 A contest names a teacher, a class or a room, the rival `proposal_ids`, and a `cause`. That's `same_lesson` if both swaps move one lesson, `same_time` if both would need it at once, or `same_day` if both draw on a teacher's limit for one day.
 
 ## Absences
 An absence starts and ends on a whole minute. It shows its `id`, `teacher_id`, both times, and `lesson_ids`, which are the teacher's lessons that overlap it now, by start. Touching at an end isn't overlapping. Absences may overlap each other and published lessons, and recording or removing one changes no lesson, consent or proposal's status. A teacher can have 1,000, counting past ones, and another gets 409 `too_many_absences`.
+
+An approval, a new lesson or an edit is refused if a lesson that it places would overlap its teacher's absence, even one recorded after everyone consented. Each such lesson gets one `teacher_away` reason, with `teacher_id` and `lesson_id`. A lesson that keeps its teacher, start and length is exempt, so its room or subject can still change.
 
 Stop the copies of a build from before absences when you upgrade. They can't be started on that database again.
 

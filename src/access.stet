@@ -220,6 +220,9 @@ pub fn absences_of(user: SignedIn<User>, teacher_id: TeacherId) -> sql.Rows<Abse
   Absences.rows().where("teacher_id = {teacher_id}").read_only()
 }
 
+// These are everyone's, so package.stet keeps them for the module that loads a timetable to check.
+pub fn all_absences() -> sql.Rows<Absences> { Absences.rows().read_only() }
+
 pub fn ForTeacher.absences(self) -> sql.Writable<Absences, sql.Everyone> {
   Absences.rows().restrict_to("teacher_id = {@id}")
 }

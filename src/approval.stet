@@ -27,7 +27,10 @@ spec fn Situation.permits_swap(self) -> Bool {
   @is_open()
     and @has_same_terms()
     and @has_every_consent()
-    and @around.allows(@proposal.moves.map(move => move.moved()))
+    and @around.allows(
+      @proposal.moves.map(move => move.moved()),
+      @proposal.moves.map(move => move.lesson),
+    )
 }
 
 spec fn Situation.is_closed_as(self, status: Status) -> Bool {
@@ -49,9 +52,13 @@ spec fn Situation.is_obstacle(self, reason: Reason) -> Bool {
       and @has_same_terms()
       and not @proposal.consented.has(missing.teacher_id)
       and any move in @proposal.moves { move.lesson.teacher_id == missing.teacher_id }
-    :double_booked(_) | :room_overfull(_) | :over_daily_limit(_) => @is_open()
+    :double_booked(_) | :room_overfull(_) | :over_daily_limit(_) | :teacher_away(_) => @is_open()
       and @has_same_terms()
-      and @around.has_fault(@proposal.moves.map(move => move.moved()), reason)
+      and @around.has_fault(
+        @proposal.moves.map(move => move.moved()),
+        @proposal.moves.map(move => move.lesson),
+        reason,
+      )
   }
 }
 
@@ -71,7 +78,7 @@ pub fn Situation.obstacles(self) -> List<Reason> {
 
   missing = terms.missing_consents(moves, consented)
   missing.map(teacher_id => Reason.consent_missing(ConsentMissing { teacher_id }))
-    + @around.faults(moves.map(move => move.moved()))
+    + @around.faults(moves.map(move => move.moved()), moves.map(move => move.lesson))
 }
 
 // Saving a swap takes one of these, and only this module can make one.

@@ -192,6 +192,7 @@ pub proof fn only_a_listed_rival_can_block(
   our_id: ProposalId,
   their_id: ProposalId,
   ours: [Lesson],
+  ours_were: [Lesson],
   theirs: [Lesson],
   were: [Lesson],
   unmoved: [Lesson],
@@ -209,7 +210,7 @@ pub proof fn only_a_listed_rival_can_block(
     every b in theirs { a.id != b.id }
   }
 
-  claim if before.allows(ours) { after.allows(ours) }
+  claim if before.allows(ours, ours_were) { after.allows(ours, ours_were) }
 
   prove every a in ours {
     every b in theirs { are_apart(a, b) }

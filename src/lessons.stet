@@ -2,6 +2,7 @@
 import error
 import format
 import json { Json }
+import sql { Row }
 import time { Date }
 import server/db { Page, Tx }
 import server/http { Created, SignedIn }
@@ -13,7 +14,7 @@ import ./calendar
 import ./reasons { Reason }
 import ./refusal
 import ./school { Class, Name, Room, Teacher }
-import ./timetable { Lesson, Minutes, Timetable }
+import ./timetable { Lesson, Minutes, TimeAway, Timetable }
 
 pub fn add_routes(edit router: http.Router<User>) {
   router.read("GET /lessons", list_lessons)
@@ -72,7 +73,9 @@ fn NewLesson.check_ids(self, edit tx: Tx) {
 }
 
 fn add_lesson(scheduler: Scheduler, edit tx: Tx, new: NewLesson) -> Created<Lesson> {
-  claim if succeeds { refuse_faults(_, result.value) returned _ }
+  claim if succeeds {
+    any refuse_faults(_, checked, were) returned _ { checked == result.value and were.is_empty() }
+  }
 
   new.check_ids(edit tx)
   day = calendar.day_of(edit tx, new.starts_at)
@@ -84,7 +87,7 @@ fn add_lesson(scheduler: Scheduler, edit tx: Tx, new: NewLesson) -> Created<Less
     """))
 
   // The reasons need the new lesson's id. A refusal undoes the insert.
-  refuse_faults(edit tx, lesson)
+  refuse_faults(edit tx, lesson, were: [])
   Created(lesson)
 }
 
@@ -113,7 +116,7 @@ fn change_lesson(scheduler: Scheduler, edit tx: Tx, id: LessonId, change: Change
     minutes,
   }
 
-  refuse_faults(edit tx, after)
+  refuse_faults(edit tx, after, were: [before])
   save(edit tx, scheduler, before, after)
   after
 }
@@ -127,26 +130,27 @@ fn cancel_lesson(scheduler: Scheduler, edit tx: Tx, id: LessonId) {
   tx.must_change("delete from {scheduler.lessons()} where id = {id}")
 }
 
-fn refuse_faults(edit tx: Tx, lesson: Lesson) {
+fn refuse_faults(edit tx: Tx, lesson: Lesson, were: [Lesson]) {
   claim if succeeds {
     any timetable_around(_, placed) returned around {
-      placed == [lesson] and around.allows([lesson])
+      placed == [lesson] and around.allows([lesson], were)
     }
   }
 
   claim before refusal.because(given) {
     any timetable_around(_, _) returned around {
-      not around.allows([lesson])
-        and every reason: Reason { given.has(reason) == around.has_fault([lesson], reason) }
+      not around.allows([lesson], were) and every reason: Reason {
+        given.has(reason) == around.has_fault([lesson], were, reason)
+      }
     }
   }
 
-  faults = timetable_around(edit tx, [lesson]).faults([lesson])
+  faults = timetable_around(edit tx, [lesson]).faults([lesson], were)
   if not faults.is_empty() { fail refusal.because(faults) }
 }
 
 // Loads every other lesson that could clash with one of these or count toward its teacher's day,
-// and the limits that apply to them.
+// and the limits and absences that apply to them.
 pub fn timetable_around(edit tx: Tx, placed: [Lesson]) -> Timetable {
   placed_ids = placed.map(lesson => lesson.id)
   var others = Map<LessonId, Lesson>()
@@ -177,5 +181,22 @@ pub fn timetable_around(edit tx: Tx, placed: [Lesson]) -> Timetable {
     daily_limits: Map.of(teachers, teacher => (teacher.id, teacher.daily_minutes)),
     class_sizes: Map.of(classes, class => (class.id, class.students)),
     capacities: Map.of(rooms, room => (room.id, room.capacity)),
+    absences: absences_around(edit tx, placed),
   }
+}
+
+data AbsenceRow is Row { teacher_id: TeacherId, time: TimeAway }
+
+// These lessons' teachers' absences, from the first start until any lesson at the last would end.
+fn absences_around(edit tx: Tx, placed: [Lesson]) -> Map<TeacherId, List<TimeAway>> {
+  var absences = Map<TeacherId, List<TimeAway>>()
+  starts = placed.map(lesson => lesson.starts_at)
+  (some(first), some(last)) = (starts.min(), starts.max()) else return absences
+  found = tx.all<AbsenceRow>("""
+    select teacher_id, starts_at, ends_at from {access.all_absences()}
+    where teacher_id = any({placed.map(lesson => lesson.teacher_id)})
+      and ends_at > {first} and starts_at < {last + 1m * timetable.max_minutes}
+    """)
+  for AbsenceRow { teacher_id, time } in found { absences.get_or_insert(teacher_id, []).push(time) }
+  absences
 }

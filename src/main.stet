@@ -37,7 +37,8 @@ claim before proposal_rows.decide(_, _, id, decision, _) inside db.change {
 claim before lessons.save(_, _, was, saved) inside db.change {
   (any approval.approve(_) returned approved {
     any move in approved.situation.proposal.moves { was == move.lesson and saved == move.moved() }
-  }) or lessons.refuse_faults(_, saved) returned _
+  })
+    or any lessons.refuse_faults(_, checked, were) returned _ { checked == saved and were == [was] }
 }
 
 claim never uses access.Scheduler.lessons except [

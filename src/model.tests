@@ -19,12 +19,15 @@ data Swap {
   decision: Text? = none,
 }
 
+data Away { id: Int, teacher: Int, start: Int, end: Int }
+
 data School {
   lessons: List<Entry> = [],
   limits: List<Int> = [4, 4, 4],
   sizes: List<Int> = [20, 20, 20],
   capacities: List<Int> = [30, 30, 20],
   swaps: List<Swap> = [],
+  absences: List<Away> = [],
   now: Int = -1,
 }
 
@@ -43,8 +46,14 @@ fn Entry.date(self) -> Text { "2027-03-0{@day() + 2}" }
 fn Entry.times(self) -> List<Int> { List.filled_by(@length, at => @start + at) }
 fn Entry.meets(self, other: Entry) -> Bool { @times().any(time => other.times().has(time)) }
 
-fn Entry.when(self) -> Text {
-  "0{@day() + 2}T{((19 + @start / 2) % 24).zero_pad(2)}:{(@start % 2 * 30).zero_pad(2)}"
+fn clock(time: Int) -> Text {
+  "0{min(time / 10, 1) + 2}T{((19 + time / 2) % 24).zero_pad(2)}:{(time % 2 * 30).zero_pad(2)}"
+}
+
+fn Entry.when(self) -> Text { clock(@start) }
+
+fn Away.misses(self, lesson: Entry) -> Bool {
+  lesson.teacher == @teacher and lesson.times().any(time => @start <= time < @end)
 }
 
 fn School.taught(self, teacher: Int, day: Int) -> Int {
@@ -129,6 +138,22 @@ fn School.faults(self, placed: [Entry]) -> List<Text> {
 
   // Looking at just these lessons has to agree with looking at the whole timetable.
   expect Set.of(found.map(text => json.parse(text).at("kind").text())) == next.broken_rules()
+
+  // A whole timetable may have lessons in absences. It's only putting one there that's refused.
+  for lesson in placed {
+    is_exempt = @lessons.any(
+      was => was == Entry { ..lesson, class: was.class, room: was.room, edits: was.edits }
+    )
+    if not is_exempt and @absences.any(away => away.misses(lesson)) {
+      found.push(
+        reason("teacher_away")
+          .put("teacher_id", lesson.teacher + 1)
+          .put("lesson_id", lesson.id)
+          .finish()
+      )
+    }
+  }
+
   found
 }
 
@@ -253,9 +278,42 @@ fn Run.publish(edit self) {
 
 fn Run.edit_lesson(edit self) {
   Entry { id, edits, .. } = @school.lessons[@rng.below(@school.lessons.size)]
-  entry = Entry { ..random_entry(edit @rng, id), edits: edits + 1 }
-  reply = scheduler().put("/lessons/{id}", entry.body().put("version", edits + 1).finish())
+  @save(Entry { ..random_entry(edit @rng, id), edits: edits + 1 })
+}
+
+fn Run.save(edit self, entry: Entry) {
+  reply = scheduler().put("/lessons/{entry.id}", entry.body().put("version", entry.edits).finish())
   @school.place([entry], @school.faults([entry]), reply)
+}
+
+// Changes at most one thing about each lesson whose teacher is away.
+fn Run.adjust_missed_lessons(edit self) {
+  for was in @school.lessons.filter(lesson => @school.absences.any(away => away.misses(lesson))) {
+    other = random_entry(edit @rng, was.id)
+    var entry = Entry { ..was, edits: was.edits + 1 }
+    match @rng.below(5) {
+      0 => entry.teacher = other.teacher
+      1 => entry.class = other.class
+      2 => entry.room = other.room
+      3 => entry.start = other.start
+      else => entry.length = other.length
+    }
+
+    @save(entry)
+  }
+}
+
+fn Run.record_absence(edit self) {
+  (teacher, start) = (@rng.below(3), @rng.below(20))
+  end = start + 1 + @rng.below(6)
+  reply = scene.try_record_absence(@teachers[teacher], teacher + 1, clock(start), clock(end))
+  @school.absences.push(Away { id: reply.int_at("id"), teacher, start, end })
+}
+
+fn Run.replace_absence(edit self) {
+  Away { id, teacher, .. } = @school.absences.remove(@rng.below(@school.absences.size))
+  expect @teachers[teacher].delete("/teachers/{teacher + 1}/absences/{id}").status() == 204
+  @record_absence()
 }
 
 fn Run.replace_lesson(edit self) {
@@ -402,6 +460,21 @@ fn Run.expect_agreement(self) {
   }
 }
 
+fn Run.expect_absences(self) {
+  for teacher, client in @teachers {
+    own = @school.absences
+      .filter(away => away.teacher == teacher)
+      .sorted_by(away => (away.start, away.id))
+    listed = client.get("/teachers/{teacher + 1}/absences")
+    expect scene.column(listed, "items", "id") == own.map(away => "{away.id}")
+    for at, away in own {
+      missed =
+        @school.lessons.filter(lesson => away.misses(lesson)).sorted_by(lesson => lesson.start)
+      expect listed.json_at("items.{at}.lesson_ids") == json.encode(missed.map(lesson => lesson.id))
+    }
+  }
+}
+
 test "the server agrees with a plain model of the spec" (seed: u64) {
   set_time_limit(5m)
   scene.with_server(() => {
@@ -409,9 +482,11 @@ test "the server agrees with a plain model of the spec" (seed: u64) {
     var run = Run { teachers: [ann, bo, cy], rng: random.new(seed) }
     while run.school.lessons.size < 8 { run.publish() }
     for _ in 0..4 { run.propose() }
+    for _ in 0..2 { run.record_absence() }
 
     // With those four, this makes no more than the 20 proposals that fit on a page of the report.
     for _ in 0..16 {
+      if run.rng.below(4) == 0 { run.replace_absence() }
       match run.rng.below(12) {
         0 => run.edit_lesson()
         1 => run.replace_lesson()
@@ -432,5 +507,9 @@ test "the server agrees with a plain model of the spec" (seed: u64) {
     run.expect_agreement()
     for at in 0..run.school.swaps.size { run.approve(at) }
     run.expect_agreement()
+
+    for _ in 0..6 { run.record_absence() }
+    run.adjust_missed_lessons()
+    run.expect_absences()
   })
 }

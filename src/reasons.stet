@@ -11,6 +11,7 @@ pub type Reason =
   | double_booked(DoubleBooked)
   | room_overfull(RoomOverfull)
   | over_daily_limit(OverDailyLimit)
+  | teacher_away(TeacherAway)
   | not_pending(NotPending)
   | lesson_changed(LessonChanged)
   | consent_missing(ConsentMissing)
@@ -26,6 +27,7 @@ pub data DoubleBooked {
 
 pub data RoomOverfull { lesson_id: LessonId, room_id: RoomId, students: Int, capacity: Int }
 pub data OverDailyLimit { teacher_id: TeacherId, day: Date, minutes: Int, limit: Int }
+pub data TeacherAway { teacher_id: TeacherId, lesson_id: LessonId }
 pub data NotPending { status: Status }
 pub data LessonChanged { lesson_id: LessonId }
 pub data ConsentMissing { teacher_id: TeacherId }
@@ -38,6 +40,8 @@ pub fn Reason.sentence(self) -> Text {
       "Lesson {lesson_id} would put {students} students in room {room_id}, which holds {capacity}."
     :over_daily_limit(OverDailyLimit { teacher_id, day, minutes, limit }) =>
       "Teacher {teacher_id} would teach {minutes} minutes on {day}, over their limit of {limit}."
+    :teacher_away(TeacherAway { teacher_id, lesson_id }) =>
+      "Teacher {teacher_id} would be away during lesson {lesson_id}."
     :not_pending(NotPending { status }) => "The proposal is {status.name}."
     :lesson_changed(LessonChanged { lesson_id }) =>
       "Lesson {lesson_id} has been changed or canceled since the proposal."

@@ -36,5 +36,6 @@ pub fn timetable_with(others: [Lesson]) -> Timetable {
     daily_limits: Map.of(ids, id => (TeacherId(id), 120)),
     class_sizes: Map.of(ids, id => (ClassId(id), 20)),
     capacities: Map.of(ids, id => (RoomId(id), 20)),
+    absences: Map(),
   }
 }

@@ -1,9 +1,10 @@
-// The timetable's constraints: no double booking, no overfull room and nobody over their limit.
+// The timetable's constraints: no double booking, no overfull room, nobody over their limit, and no
+// new teaching for someone who's away.
 import json { Json }
 import sql { Row }
 import time { Date }
 import ./access { ClassId, LessonId, RoomId, TeacherId }
-import ./reasons { DoubleBooked, OverDailyLimit, Reason, Resource, RoomOverfull }
+import ./reasons { DoubleBooked, OverDailyLimit, Reason, Resource, RoomOverfull, TeacherAway }
 
 pub const max_minutes = 24 * 60
 pub type Minutes = Int where 1 <= it <= max_minutes
@@ -56,12 +57,31 @@ pub spec fn clash(a: Lesson, b: Lesson) -> Bool {
     and (a.teacher_id == b.teacher_id or a.class_id == b.class_id or a.room_id == b.room_id)
 }
 
-// The part of the timetable that bears on some lessons which are about to be placed in it.
+// The time that one of a teacher's absences covers.
+pub data TimeAway is Row { starts_at: Moment, ends_at: Moment } where @starts_at < @ends_at
+
+spec fn TimeAway.covers(self, micros: Int) -> Bool {
+  @starts_at.micros() <= micros < @ends_at.micros()
+}
+
+// Touching at an end isn't overlapping.
+fn TimeAway.overlaps(self, lesson: Lesson) -> Bool {
+  claim result == any micros: Int { @covers(micros) and lesson.is_under_way(micros) }
+
+  spec later_start = max(@starts_at.micros(), lesson.starts_at.micros())
+  overlaps = lesson.starts_at < @ends_at and @starts_at - lesson.starts_at < 1m * lesson.minutes
+  prove if overlaps { @covers(later_start) and lesson.is_under_way(later_start) }
+  overlaps
+}
+
+// The part of the timetable that bears on some lessons which are about to be placed in it. Its
+// methods take those as `placed`, and as `were` in the form that any of them had until now.
 pub data Timetable {
   others: List<Lesson>,  // The lessons that stay where they are.
   daily_limits: Map<TeacherId, Int>,
   class_sizes: Map<ClassId, Int>,
   capacities: Map<RoomId, Int>,
+  absences: Map<TeacherId, List<TimeAway>>,
 }
 
 pub spec fn Timetable.has_no_clash(self, placed: [Lesson]) -> Bool {
@@ -95,10 +115,25 @@ pub spec fn Timetable.is_within_limit(
     and minutes_taught(@others, teacher_id, day) + minutes_taught(placed, teacher_id, day) <= limit
 }
 
-pub spec fn Timetable.allows(self, placed: [Lesson]) -> Bool {
+spec fn Timetable.meets_absence(self, lesson: Lesson) -> Bool {
+  @absences.get(lesson.teacher_id) is some(times) and any time in times { time.overlaps(lesson) }
+}
+
+// A lesson that keeps its teacher, start and length is exempt.
+spec fn Timetable.lacks_teacher(self, lesson: Lesson, were: [Lesson]) -> Bool {
+  @meets_absence(lesson) and not any was in were {
+    was.id == lesson.id
+      and was.teacher_id == lesson.teacher_id
+      and was.starts_at == lesson.starts_at
+      and was.minutes == lesson.minutes
+  }
+}
+
+pub spec fn Timetable.allows(self, placed: [Lesson], were: [Lesson]) -> Bool {
   @has_no_clash(placed)
     and (every lesson in placed { @fits_room(lesson) })
-    and every lesson in placed { @is_within_limit(placed, lesson.teacher_id, lesson.day) }
+    and (every lesson in placed { @is_within_limit(placed, lesson.teacher_id, lesson.day) })
+    and every lesson in placed { not @lacks_teacher(lesson, were) }
 }
 
 // ## What a refusal may say
@@ -143,12 +178,21 @@ spec fn Timetable.is_overlong(self, placed: [Lesson], over: OverDailyLimit) -> B
   }
 }
 
+spec fn Timetable.is_unstaffed(self, placed: [Lesson], were: [Lesson], away: TeacherAway) -> Bool {
+  any lesson in placed {
+    lesson.id == away.lesson_id
+      and lesson.teacher_id == away.teacher_id
+      and @lacks_teacher(lesson, were)
+  }
+}
+
 // Placing these lessons would break a constraint just as the reason says, in every id and number.
-pub spec fn Timetable.has_fault(self, placed: [Lesson], reason: Reason) -> Bool {
+pub spec fn Timetable.has_fault(self, placed: [Lesson], were: [Lesson], reason: Reason) -> Bool {
   match reason {
     :double_booked(booking) => @is_double_booked(placed, booking)
     :room_overfull(room) => @is_overfull(placed, room)
     :over_daily_limit(over) => @is_overlong(placed, over)
+    :teacher_away(away) => @is_unstaffed(placed, were, away)
     :not_pending(_) | :lesson_changed(_) | :consent_missing(_) => false
   }
 }
@@ -156,11 +200,14 @@ pub spec fn Timetable.has_fault(self, placed: [Lesson], reason: Reason) -> Bool 
 // ## The check
 
 // Returns each constraint that would be broken by placing all of these lessons at once.
-pub fn Timetable.faults(self, placed: [Lesson]) -> List<Reason> {
-  claim result.is_empty() == @allows(placed)
-  claim every reason: Reason { result.has(reason) == @has_fault(placed, reason) }
+pub fn Timetable.faults(self, placed: [Lesson], were: [Lesson]) -> List<Reason> {
+  claim result.is_empty() == @allows(placed, were)
+  claim every reason: Reason { result.has(reason) == @has_fault(placed, were, reason) }
 
-  @double_bookings(placed) + @overfull_rooms(placed) + @overlong_days(placed)
+  @double_bookings(placed)
+    + @overfull_rooms(placed)
+    + @overlong_days(placed)
+    + @absent_teachers(placed, were)
 }
 
 fn Timetable.double_bookings(self, placed: [Lesson]) -> List<Reason> {
@@ -259,6 +306,28 @@ fn workload(lessons: [Lesson], teacher_id: TeacherId, day: Date) -> Int {
   minutes
 }
 
+fn Timetable.absent_teachers(self, placed: [Lesson], were: [Lesson]) -> List<Reason> {
+  claim result.is_empty() == every lesson in placed { not @lacks_teacher(lesson, were) }
+  claim every reason: Reason {
+    result.has(reason) == (reason is :teacher_away(away) and @is_unstaffed(placed, were, away))
+  }
+
+  var found = List<Reason>()
+  for lesson in placed {
+    if were.any(was => is_same_duty(was, lesson)) { continue }
+    if @absences.get(lesson.teacher_id) is some(times)
+        and times.any(time => time.overlaps(lesson)) {
+      found.push(:teacher_away(TeacherAway { teacher_id: lesson.teacher_id, lesson_id: lesson.id }))
+    }
+  }
+
+  found
+}
+
+fn is_same_duty(a: Lesson, b: Lesson) -> Bool {
+  (a.id, a.teacher_id, a.starts_at, a.minutes) == (b.id, b.teacher_id, b.starts_at, b.minutes)
+}
+
 // ## What the constraints are for
 
 // At that instant, no two of these lessons are using the same teacher, class or room.
@@ -275,10 +344,11 @@ spec fn has_one_use_at_a_time(lessons: [Lesson], resource: Resource, micros: Int
 pub proof fn nobody_is_in_two_places(
   around: Timetable,
   placed: [Lesson],
+  were: [Lesson],
   resource: Resource,
   micros: Int,
 ) {
-  require around.allows(placed), has_one_use_at_a_time(around.others, resource, micros)
+  require around.allows(placed, were), has_one_use_at_a_time(around.others, resource, micros)
 
   claim has_one_use_at_a_time(around.others + placed, resource, micros)
 }
@@ -287,10 +357,11 @@ pub proof fn nobody_is_in_two_places(
 pub proof fn nobody_is_pushed_over_their_limit(
   around: Timetable,
   placed: [Lesson],
+  were: [Lesson],
   teacher_id: TeacherId,
   day: Date,
 ) {
-  require around.allows(placed)
+  require around.allows(placed, were)
 
   claim if around.daily_limits.get(teacher_id) is some(limit)
       and minutes_taught(around.others, teacher_id, day) <= limit {
@@ -314,17 +385,19 @@ spec fn Timetable.has_limits_of(self, whole: Timetable, lesson: Lesson) -> Bool 
   @daily_limits.get(lesson.teacher_id) == whole.daily_limits.get(lesson.teacher_id)
     and @class_sizes.get(lesson.class_id) == whole.class_sizes.get(lesson.class_id)
     and @capacities.get(lesson.room_id) == whole.capacities.get(lesson.room_id)
+    and @meets_absence(lesson) == whole.meets_absence(lesson)
 }
 
 // A part gives the same answer as the whole timetable, if it has each lesson that bears on the
-// placed ones, once, and their limits. around.tests checks that the server loads such a part.
-pub proof fn a_part_is_enough(part: Timetable, whole: Timetable, placed: [Lesson]) {
+// placed ones, once, their limits, and the absences that they meet. around.tests checks that the
+// server loads such a part.
+pub proof fn a_part_is_enough(part: Timetable, whole: Timetable, placed: [Lesson], were: [Lesson]) {
   require is_permutation(part.bearing_on(placed), whole.bearing_on(placed))
   require every lesson in placed { part.has_limits_of(whole, lesson) }
 
-  claim part.allows(placed) == whole.allows(placed)
+  claim part.allows(placed, were) == whole.allows(placed, were)
   claim every reason: Reason {
-    part.has_fault(placed, reason) == whole.has_fault(placed, reason)
+    part.has_fault(placed, were, reason) == whole.has_fault(placed, were, reason)
   }
 
   prove every other: Lesson {
