@@ -261,6 +261,30 @@ pub Migrations is db.Schema {
         create index absence_by_teacher on absence (teacher_id, starts_at, id)
         """,
     ).block_rollback(),
+
+    // An absence may be recorded over a lesson, so these only look at a lesson as it's placed.
+    db_rules.on_insert(
+      "new_lesson_avoids_absences",
+      "lesson",
+      """
+        not exists (
+          select 1 from absence where absence.teacher_id = new.teacher_id
+            and absence.starts_at < new.starts_at + new.minutes * interval '1 minute'
+            and absence.ends_at > new.starts_at)
+        """,
+    ),
+    db_rules.on_update(
+      "changed_lesson_avoids_absences",
+      "lesson",
+      """
+        (new.teacher_id = old.teacher_id and new.starts_at = old.starts_at
+          and new.minutes = old.minutes)
+        or not exists (
+          select 1 from absence where absence.teacher_id = new.teacher_id
+            and absence.starts_at < new.starts_at + new.minutes * interval '1 minute'
+            and absence.ends_at > new.starts_at)
+        """,
+    ),
   ]
 }
 

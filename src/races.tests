@@ -163,6 +163,40 @@ test "a lesson and a limit that it would break never both get in" {
   })
 }
 
+type Placing = swap | new_lesson | edit_lesson
+
+test "an absence either stops a change that arrives with it, or shows the lesson" {
+  with_server(() => {
+    (ann, bo, _) = scene.add_school_with_lessons()
+    swap = agree([ann, bo], [1, 2])
+    (placing, accepted, shown) = each(
+      (Placing.swap, 200, "[2]"),
+      (Placing.new_lesson, 201, "[4]"),
+      (Placing.edit_lesson, 200, "[2]"),
+    )
+    (change, absence) = simulate(
+      only: [],
+      () => tasks.all(
+        () => match placing {
+          :swap => approve(swap)
+          :new_lesson => scene.try_publish(2, "08T09:00")
+          :edit_lesson => scheduler()
+            .put("/lessons/2", scene.lesson_json(2, "08T09:00").put("version", 1).finish())
+        },
+        () => scene.try_record_absence(bo, 2, "08T09:00", "08T10:00"),
+      ),
+    )
+
+    expect absence.status() == 201
+    expect bo.get("/teachers/2/absences").json_at("items.0") == absence.body
+    if change.status() == accepted {
+      expect absence.json_at("lesson_ids") == shown
+    } else {
+      expect refused_for(change) == ["teacher_away"] and absence.json_at("lesson_ids") == "[]"
+    }
+  })
+}
+
 test "of proposals that are made together, only one gets the last of the quota" {
   with_server(() => {
     (ann, _, _) = add_school()
