@@ -57,6 +57,7 @@ Callers send `Authorization: Bearer TOKEN`. A list is `{"items": […], "next": 
 | `POST /lessons` | scheduler | Publishes a lesson |
 | `PUT /lessons/:id` | scheduler | Replaces one. The body also has the `version` that it replaces |
 | `DELETE /lessons/:id` | scheduler | Cancels one |
+| `GET /lessons/:id/swaps` | its teacher, scheduler | The swaps that would work for it, on the days from `from` to `to` |
 | `POST /proposals` | a teacher in the cycle | Each lesson gets the next one's start and room, or the `room_id` beside its `lesson_id` |
 | `GET /proposals`, `/proposals/:id` | scheduler, affected teachers | The terms, the consents and the `status`, by which the list filters |
 | `GET /proposals/:id/obstacles` | scheduler, affected teachers | What an approval would be refused for now |
@@ -79,6 +80,17 @@ An absence starts and ends on a whole minute. It shows its `id`, `teacher_id`, b
 An approval, a new lesson or an edit is refused if a lesson that it places would overlap its teacher's absence, even one recorded after everyone consented. Each such lesson gets one `teacher_away` reason, with `teacher_id` and `lesson_id`. A lesson that keeps its teacher, start and length is exempt, so its room or subject can still change.
 
 Stop the copies of a build from before absences when you upgrade. They can't be started on that database again.
+
+## Finding a swap
+`GET /lessons/1/swaps?from=2030-03-04&to=2030-03-15` lists every cycle of two or three lessons in which:
+- this lesson comes first;
+- the others belong to its class, haven't started, and have a `day` from `from` to `to`, inclusive;
+- no two have the same teacher;
+- nothing but consent would be in the way of an approval now.
+
+With `rooms=own`, the default, each lesson keeps its room, and with `rooms=slot` it takes its new slot's. Each item has a `cycle`, to send to `POST /proposals` as `{"cycle": …}`, and the `moves` that that proposal would show. Pairs come first, and then the order is by the second lesson's start, and the third's.
+
+A search saves nothing, spends no quota, ignores pending proposals and holds up no write. A lesson that has started gets 409 `lesson_started`, and a range in which the class has over 100 lessons, started or not, gets 400 `range_too_wide`.
 
 ## What's proved, and what isn't
 A proof sees which functions are called, and with what, but not what a SQL statement does. So each is about the rows that the server has loaded, and the values that it hands over to be saved. A lesson's day is the date that's saved with it. The proofs assume that a lesson's version number doesn't overflow.

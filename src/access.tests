@@ -28,6 +28,7 @@ fn set_up_pair(name: Str) -> Customer {
 
   absences = "/teachers/{pair[0].id}/absences"
   _ = people[0].get("{absences}?after={people[0].get("{absences}?limit=1").text_at("next")}")
+  _ = people[0].get("/lessons/{cycle[0]}/swaps?from=2027-03-02&to=2027-03-03&rooms=own")
   Customer {
     people,
     staff: [scheduler()],
@@ -49,7 +50,8 @@ test "no route lets a teacher into another's swap or absences, or act as the sch
     :shared("GET /teachers"),
     :shared("GET /classes"),
     :shared("GET /rooms"),
-    :shared("GET /lessons/*"),
+    :shared("GET /lessons"),
+    :shared("GET /lessons/:id"),
     :shared_input("POST /proposals", "lesson_id"),  // A teacher may ask to trade with anyone.
     :shared_input("POST /proposals", "room_id"),
   ])
@@ -90,6 +92,11 @@ test "no reply to another teacher depends on a swap's terms, consents or refusal
     // Cy's own swap competes with it.
     own = agree([cy], [3, 2])
     _ = scene.record_absence(cy, 3, "02T00:00", "06T00:00")
-    worlds.also_get(["{own}/obstacles", "/proposals?limit=1", "/proposals?status=pending"])
+    worlds.also_get([
+      "{own}/obstacles",
+      "/proposals?limit=1",
+      "/proposals?status=pending",
+      "/lessons/3/swaps?from=2027-03-02&to=2027-03-05",
+    ])
   })
 }

@@ -167,6 +167,31 @@ pub fn timetable_around(edit tx: Tx, placed: [Lesson]) -> Timetable {
     for other in take nearby { others[other.id] = other }
   }
 
+  with_limits_of(edit tx, placed, others.values())
+}
+
+// Loads all that bears on any way for these lessons to trade their starts and rooms. It isn't known
+// yet which of them will stay, so they're among the `others`.
+pub fn timetable_for_trading(edit tx: Tx, traded: [Lesson]) -> Timetable {
+  teacher_ids = traded.map(lesson => lesson.teacher_id)
+  longest = traded.max_by(lesson => lesson.minutes) else panic("there's a lesson to trade")
+  others = tx.all<Lesson>("""
+    select * from {access.lessons()}
+    where teacher_id = any({teacher_ids}) and day = any({traded.map(lesson => lesson.day)}::date[])
+    union
+    select lesson.* from unnest({traded.map(lesson => lesson.starts_at)}::timestamptz[]) slot (starts_at)
+    join {access.lessons()}
+      on lesson.starts_at > slot.starts_at - {1m * timetable.max_minutes}::interval
+        and lesson.starts_at < slot.starts_at + {1m * longest.minutes}::interval
+    where upper(lesson.during) > slot.starts_at at time zone 'UTC' and (
+      teacher_id = any({teacher_ids})
+      or class_id = any({traded.map(lesson => lesson.class_id)})
+      or room_id = any({traded.map(lesson => lesson.room_id)}))
+    """)
+  with_limits_of(edit tx, traded, others)
+}
+
+fn with_limits_of(edit tx: Tx, placed: [Lesson], take others: List<Lesson>) -> Timetable {
   teachers = tx.all<Teacher>(
     "select * from {access.teachers()} where id = any({placed.map(lesson => lesson.teacher_id)})"
   )
@@ -177,7 +202,7 @@ pub fn timetable_around(edit tx: Tx, placed: [Lesson]) -> Timetable {
     "select * from {access.rooms()} where id = any({placed.map(lesson => lesson.room_id)})"
   )
   Timetable {
-    others: others.values(),
+    others,
     daily_limits: Map.of(teachers, teacher => (teacher.id, teacher.daily_minutes)),
     class_sizes: Map.of(classes, class => (class.id, class.students)),
     capacities: Map.of(rooms, room => (room.id, room.capacity)),

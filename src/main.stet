@@ -15,6 +15,7 @@ import ./calendar
 import ./competition
 import ./database
 import ./lessons
+import ./offers
 import ./proposal_rows
 import ./proposals
 import ./refusal
@@ -75,6 +76,7 @@ fn add_routes(edit router: http.Router<User>) {
   lessons.add_routes(edit router)
   absences.add_routes(edit router)
   proposals.add_routes(edit router)
+  offers.add_routes(edit router)
   competition.add_routes(edit router)
   router.health("/healthz", () => true)
 }

@@ -51,7 +51,7 @@ fn show_proposal(user: MaybeStaff<User>, edit tx: Tx, id: ProposalId) -> Proposa
 
 // ## Proposing
 
-data NewLink is Json { lesson_id: LessonId, room_id: RoomId? = none }
+pub data NewLink is Json { lesson_id: LessonId, room_id: RoomId? = none }
 type Cycle = List<NewLink> where 2 <= it.size <= 20, "must have 2 to 20 lessons"
 data NewProposal is Json { cycle: Cycle }
 
@@ -65,10 +65,7 @@ fn add_proposal(teacher: Teacher, edit tx: Tx, new: NewProposal) -> Created<Prop
   }
 
   if cycle.first_where(link => link.lesson.starts_at <= now) is some(link) {
-    fail error.conflict(
-      "Lesson {link.lesson.id.value} has already started.",
-      code: "lesson_started",
-    )
+    fail refusal.lesson_started(link.lesson.id)
   }
 
   check_quota(edit tx, teacher, now)

@@ -2,6 +2,7 @@
 import error
 import json { Json }
 import server/http
+import ./access { LessonId }
 import ./reasons { Reason, Resource }
 
 data Refusal is Json { error: Text, code: Text, reasons: List<Reason> }
@@ -25,6 +26,10 @@ pub fn name_taken(holder: Resource, id: Int, name: Str) -> error.Error {
   words = "That name is taken by {holder.name} {id}, \"{name}\"."
   body = json.object().put("error", words).put("code", "name_taken").finish()
   with_body(error.conflict(code: "name_taken"), body)
+}
+
+pub fn lesson_started(id: LessonId) -> error.Error {
+  error.conflict("Lesson {id.value} has already started.", code: "lesson_started")
 }
 
 fn with_body(take failure: error.Error, take body: Text) -> error.Error {

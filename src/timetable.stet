@@ -381,6 +381,19 @@ spec fn Timetable.bearing_on(self, placed: [Lesson]) -> [Lesson] {
   @others.filter(other => bears_on(other, placed))
 }
 
+// Those of `published` that stay where they are, and bear on the placed ones.
+pub fn staying_near(published: [Lesson], placed: [Lesson]) -> List<Lesson> {
+  published.filter(
+    other => placed.any(lesson => is_near(lesson, other))
+      and placed.all(lesson => lesson.id != other.id)
+  )
+}
+
+fn is_near(a: Lesson, b: Lesson) -> Bool {
+  if a.teacher_id == b.teacher_id { return a.day == b.day or overlap(a, b) }
+  (a.class_id == b.class_id or a.room_id == b.room_id) and overlap(a, b)
+}
+
 spec fn Timetable.has_limits_of(self, whole: Timetable, lesson: Lesson) -> Bool {
   @daily_limits.get(lesson.teacher_id) == whole.daily_limits.get(lesson.teacher_id)
     and @class_sizes.get(lesson.class_id) == whole.class_sizes.get(lesson.class_id)
