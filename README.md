@@ -96,17 +96,18 @@ A search saves nothing, spends no quota, ignores pending proposals and holds up 
 A proof sees which functions are called, and with what, but not what a SQL statement does. So each is about the rows that the server has loaded, and the values that it hands over to be saved. A lesson's day is the date that's saved with it. The proofs assume that a lesson's version number doesn't overflow.
 
 **Proved:**
-- The check of a swap passes exactly when the proposal is undecided and unexpired, its lessons are as they were proposed, all of their teachers consent, and the moved lessons double-book nobody, fit their rooms and keep within their teachers' limits.
+- The check of a swap passes exactly when the proposal is undecided and unexpired, its lessons are as they were proposed, all of their teachers consent, and the moved lessons double-book nobody, fit their rooms, keep within their teachers' limits and overlap none of their absences, unless a lesson keeps its teacher, start and length.
 - Lessons that pass never put a teacher, class or room in two places at one instant, or push anyone over their limit on any day.
 - When the check refuses, each of its `reasons` is true in every id and number, and none is left out. But a proposal that's decided or expired gets just that reason, and an outdated one just its changed lessons. Writing reasons as JSON loses none of them.
 - A proposal is only marked as approved in a transaction that has checked it, and has saved each of its lessons just as the terms say. That check gets the proposal, the time and the timetable around the new slots just as that transaction loaded them. Any other lesson that's added or changed is checked for the same constraints, in its own transaction.
 - No route writes, or asks what day a lesson is on, until it has taken the lock by which writes take turns. Nor does a start save its zone until then.
-- The check gives the same answer on a part of the timetable as on all of it, if that part has the lessons that clash with the moved ones or share their teachers' days, and their limits. That the query finds those is only tested.
+- The check gives the same answer on a part of the timetable as on all of it, if that part has the lessons that clash with the moved ones or share their teachers' days, their limits and the absences that they meet. That the query finds those is only tested.
 - A swap's `contests` list every rival for each teacher, class or room and each cause, and no others. Approving a swap that isn't listed can't move one of this swap's lessons, or make it break a constraint. The list of missing consents has exactly the affected teachers who haven't consented. Finding the pending swaps is only tested.
 - Each lesson in a cycle gets the next one's slot, and keeps its teacher, class, subject and length. The expiry that's worked out is never after one of them starts.
 
 **Checked by the database at each commit,** whichever program writes:
 - There's no double booking, and no lesson is placed in too small a room or over a limit. The database alone refuses a limit that's tightened past what's published.
+- No lesson is added in its teacher's absence, or left in one by a change of its teacher, start or length.
 - A proposal's terms, expiry and decision never change, and nor do its consents once it's decided.
 - An approval has every consent, and every lesson as the terms say in all of its fields. Its transaction began before the expiry, though it may commit after it.
 
@@ -114,6 +115,8 @@ The database can't tell whether another program gave a lesson the right day, and
 
 **Only tested:**
 - Loading and saving the right rows, and working out a lesson's day. The query for a swap's surroundings is tried a minute either side of each of its edges.
+- Loading the absences that a check needs, an absence's `lesson_ids`, and an absence that arrives together with a change.
+- That a search offers exactly the swaps that would be approved, once each and in order. It uses the proved check of the constraints, but listing the cycles, loading their surroundings and paging are only tested by examples, and aren't in the plain model.
 - Which starts are refused, and that every copy dates lessons by the school's zone. Random starts, lessons and swaps are compared with a plain model, and a start races a lesson.
 - That no room or class is added under a name that's taken, with names that are typed at random, and two that are sent together.
 - That the routes pass a cycle on in the order that it was sent, and reply with the whole of the proved reasons and contests.

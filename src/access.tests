@@ -28,7 +28,7 @@ fn set_up_pair(name: Str) -> Customer {
 
   absences = "/teachers/{pair[0].id}/absences"
   _ = people[0].get("{absences}?after={people[0].get("{absences}?limit=1").text_at("next")}")
-  _ = people[0].get("/lessons/{cycle[0]}/swaps?from=2027-03-02&to=2027-03-03&rooms=own")
+  _ = people[0].get("/lessons/{cycle[0]}/swaps?from=2027-03-02&to=2027-03-03&rooms=own&limit=1")
   Customer {
     people,
     staff: [scheduler()],

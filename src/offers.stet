@@ -1,16 +1,18 @@
 // The route that offers a teacher the swaps that would work for one of their lessons.
+import codec
 import error
 import json { Json }
 import time { Date }
 import server/db { Page, Tx }
 import server/http { Later, SignedIn }
+import server/owned
 import server/verbs { Verbs }
 import ./access { LessonId, User }
 import ./database
 import ./lessons
 import ./proposals { NewLink }
 import ./refusal
-import ./search { RoomChoice, Search }
+import ./search { Position, RoomChoice, Search }
 import ./terms { Move }
 import ./timetable { Lesson }
 
@@ -33,7 +35,12 @@ fn list_offers(
   request: http.Request,
   id: LessonId,
   filter: Later<Filter>,
+  paging: owned.Wanted<100>,
 ) -> Page<Offer> {
+  wanted = paging.page()
+  after = wanted.after.map(
+    cursor => error.check_field("after", position_of(cursor), "isn't a page's `next`")
+  )
   loaded = db.snapshot(tx => {
     now = database.now(edit tx)
     lesson = error.found(tx.find<Lesson>(access.lessons(), id))
@@ -42,8 +49,22 @@ fn list_offers(
     load_search(edit tx, lesson, filter.read(), now)
   })
 
-  items = request.compute(() => loaded.swaps().map(partners => Offer(loaded.moves(partners))))
-  Page { items, next: none }
+  found = request.compute(() => loaded.swaps(after, wanted.limit + 1))
+  Page {
+    items: found.first_items(wanted.limit).map(partners => Offer(loaded.moves(partners))),
+    next: if found.size > wanted.limit {
+      some(cursor_at(found[wanted.limit - 1].position()))
+    } else {
+      none
+    },
+  }
+}
+
+// A cursor is a place in the order and not a count, so swaps that come or go don't shift the rest.
+fn cursor_at(position: Position) -> Text { codec.base64_url(json.encode(position)) }
+
+fn position_of(cursor: Str) -> Position? {
+  json.try_decode<Position>(try (try codec.from_base64_exact(cursor, codec.base64_url_safe)).utf8())
 }
 
 const max_in_range = 100

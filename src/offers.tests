@@ -122,3 +122,17 @@ test "a search takes no turn among the writes" {
     )
   })
 }
+
+test "pages give each swap once, even if an earlier one has gone" {
+  with_server(() => {
+    (ann, _, _) = add_school_with_lessons()
+    first = ann.get("{the_search}&limit=3")
+    expect cycles(first) == ["1 2", "1 3", "1 2 3"]
+    rest = "{the_search}&limit=3&after={first.text_at("next")}"
+    expect cycles(ann.get(rest)) == ["1 3 2"]
+    expect ann.get("{the_search}&limit=4").body == ann.get(the_search).body
+    expect ann.get("{the_search}&after=nonsense").status() == 400
+    _ = record_absence(ann, 1, "08T09:00", "08T11:00")
+    expect cycles(ann.get(rest)) == ["1 3 2"]
+  })
+}

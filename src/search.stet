@@ -1,4 +1,5 @@
 // Finds the swaps of one lesson, within its class, that only need consent.
+import json { Json }
 import ./terms { Link, Move }
 import ./timetable { Lesson, Timetable }
 
@@ -18,7 +19,7 @@ pub data Partners { second: Lesson, third: Lesson? }
 
 // Pairs come first, and then the order is by start. A class's lessons never start together, so
 // there are no ties.
-pub data Position { size: Int, starts: List<Moment> }
+pub data Position is Json { size: Int, starts: List<Moment> }
 pub Position is Ordered
 
 pub fn Partners.position(self) -> Position {
@@ -51,10 +52,12 @@ fn Search.candidates(self) -> List<Partners> {
   found
 }
 
-// The swaps that pass the check which an approval makes, in order.
-pub fn Search.swaps(self) -> List<Partners> {
+// The swaps that pass the check which an approval makes, in order. It stops at `most`.
+pub fn Search.swaps(self, after: Position?, most: Int) -> List<Partners> {
   var found = List<Partners>(), part = Timetable { ..@around, others: [] }
   for partners in @candidates().sorted_by(candidate => candidate.position()) {
+    if found.size == most { break }
+    if after is some(seen) and partners.position() <= seen { continue }
     moves = @moves(partners)
     placed = moves.map(move => move.moved())
     part.others = timetable.staying_near(@around.others, placed)
