@@ -269,9 +269,10 @@ data Run {
   rng: random.Rng,
 }
 
-fn Run.publish(edit self) {
+fn Run.publish(edit self, class: Int? = none) {
   @last_lesson_id += 1
-  entry = random_entry(edit @rng, @last_lesson_id)
+  var entry = random_entry(edit @rng, @last_lesson_id)
+  entry.class = class else entry.class
   reply = scheduler().post("/lessons", entry.body().finish())
   @school.place([entry], @school.faults([entry]), reply)
 }
@@ -511,5 +512,121 @@ test "the server agrees with a plain model of the spec" (seed: u64) {
     for _ in 0..6 { run.record_absence() }
     run.adjust_missed_lessons()
     run.expect_absences()
+  })
+}
+
+// ## Finding swaps
+
+// It covers the days from `from` to `to`, which are 0 or 1.
+data Query { lesson: Entry, from: Int, to: Int, rooms: Text }
+
+fn Query.path(self) -> Text {
+  "/lessons/{@lesson.id}/swaps?from=2027-03-0{@from + 2}&to=2027-03-0{@to + 2}&rooms={@rooms}"
+}
+
+// That cycle as a proposal to which everyone has consented.
+fn Query.agreed(self, was: [Entry]) -> Swap {
+  to_be = List.filled_by(was.size, at => {
+    (lesson, next) = (was[at], was[(at + 1) % was.size])
+    room = if @rooms == "own" { lesson.room } else { next.room }
+    Entry { ..lesson, start: next.start, room, edits: lesson.edits + 1 }
+  })
+
+  Swap {
+    proposer: @lesson.teacher,
+    was,
+    to_be,
+    consents: Set.of(was.map(lesson => lesson.teacher)),
+  }
+}
+
+fn School.offers(self, query: Query) -> List<Swap> {
+  others = @lessons
+    .filter(other => other.class == query.lesson.class and query.from <= other.day() <= query.to)
+    .sorted_by(other => other.start)
+  var cycles = List<List<Entry>>()
+  for second in others { cycles.push([query.lesson, second]) }
+  for second in others {
+    for third in others { cycles.push([query.lesson, second, third]) }
+  }
+
+  // A swap of a lesson that has started would have expired, so there's an objection to it.
+  cycles
+    .filter(cycle => Set.of(cycle.map(lesson => lesson.teacher)).size == cycle.size)
+    .map(cycle => query.agreed(cycle))
+    .filter(swap => @objections(swap).is_empty())
+}
+
+fn Swap.cycle_json(self) -> Text {
+  links = @to_be.map(
+    lesson => json.object().put("lesson_id", lesson.id).put("room_id", lesson.room + 1).finish()
+  )
+  "[{links.join(",")}]"
+}
+
+data Offer { cycle: Text, moves: Text }
+
+// Reads all of a search, in pages of random sizes.
+fn Run.read_offers(edit self, query: Query) -> List<Offer> {
+  var offers = List<Offer>(), after = ""
+  loop {
+    limit = 1 + @rng.below(8)
+    page = @teachers[query.lesson.teacher].get("{query.path()}&limit={limit}&after={after}")
+    size = page.int_at("items.size")
+    expect size <= limit and (size > 0 or after.is_empty())
+    for at in 0..size {
+      offers.push(Offer {
+        cycle: page.json_at("items.{at}.cycle"),
+        moves: page.json_at("items.{at}.moves"),
+      })
+    }
+
+    after = json.parse(page.body).at("next").opt_text() else return offers
+    expect size == limit
+  }
+}
+
+// Compares a search with the model's, and has one of its swaps approved just as it came.
+fn Run.search_and_swap(edit self, query: Query) {
+  client = @teachers[query.lesson.teacher]
+  if query.lesson.start <= @school.now {
+    expect client.get(query.path()).text_at("code") == "lesson_started"
+    return
+  }
+
+  offers = @read_offers(query)
+  expected = @school.offers(query)
+  expect offers.map(offer => offer.cycle) == expected.map(swap => swap.cycle_json())
+  if offers.is_empty() { return }
+
+  at = @rng.below(offers.size)
+  proposed = client.post("/proposals", `{"cycle":` + offers[at].cycle + "}")
+  expect proposed.json_at("moves") == offers[at].moves
+  path = "/proposals/{proposed.int_at("id")}"
+  for teacher in expected[at].consents { _ = @teachers[teacher].put("{path}/consent", "") }
+  @school.place(expected[at].to_be, [], scene.approve(path))
+}
+
+test "a search offers just the swaps that the model would approve, in order" (seed: u64) {
+  set_time_limit(5m)
+  scene.with_server(() => {
+    (ann, bo, cy) = scene.add_school()
+    var run = Run { teachers: [ann, bo, cy], rng: random.new(seed) }
+
+    // One class has most of the lessons, and the rest get in their way.
+    for _ in 0..4 { run.change_limit() }
+    for _ in 0..5 { run.publish() }
+    for _ in 0..12 { run.publish(class: 0) }
+    for _ in 0..run.rng.below(4) { run.record_absence() }
+
+    // The earliest lessons begin.
+    run.school.now = run.rng.below(4)
+    move_clock(34h + 30m * run.school.now)
+
+    for at in 0..run.school.lessons.size {
+      (from, to) = [(0, 1), (0, 1), (0, 0), (1, 1)][run.rng.below(4)]
+      rooms = ["own", "slot"][run.rng.below(2)]
+      run.search_and_swap(Query { lesson: run.school.lessons[at], from, to, rooms })
+    }
   })
 }
