@@ -29,6 +29,10 @@ pub fn Partners.position(self) -> Position {
   }
 }
 
+spec fn Partners.follows(self, after: Position?) -> Bool {
+  if after is some(seen) { seen < @position() }
+}
+
 pub fn Search.moves(self, partners: Partners) -> List<Move> {
   var cycle: List<Lesson> = [@lesson, partners.second]
   if partners.third is some(third) { cycle.push(third) }
@@ -38,13 +42,47 @@ pub fn Search.moves(self, partners: Partners) -> List<Move> {
   }))
 }
 
+spec fn Search.may_trade_with(self, other: Lesson) -> Bool {
+  @in_range.has(other) and @now < other.starts_at and other.teacher_id != @lesson.teacher_id
+}
+
+// It's one of the cycles that were asked for, whether or not it would work.
+spec fn Search.covers(self, partners: Partners) -> Bool {
+  @may_trade_with(partners.second)
+    and if partners.third is some(third) {
+      @may_trade_with(third) and third.teacher_id != partners.second.teacher_id
+    }
+}
+
+// These moves break no constraint, beside all of the loaded lessons that stay where they are.
+spec fn Search.allows(self, moves: [Move]) -> Bool {
+  placed = moves.map(move => move.moved())
+  @around.without(placed).allows(placed, moves.map(move => move.lesson))
+}
+
 fn Search.candidates(self) -> List<Partners> {
+  claim every partners: Partners { result.has(partners) == @covers(partners) }
+
   eligible =
     @in_range.filter(other => other.starts_at > @now and other.teacher_id != @lesson.teacher_id)
   var found = List<Partners>()
-  for second in eligible {
+  for i, second in eligible {
+    invariant every partners: Partners {
+      found.has(partners) == (@covers(partners) and eligible[..i].has(partners.second))
+    }
+
     found.push(Partners { second, third: none })
-    for third in eligible {
+    spec before = found
+    for j, third in eligible {
+      invariant every partners: Partners {
+        found.has(partners)
+          == (before.has(partners)
+            or (partners.second == second
+              and partners.third is some(last)
+              and last.teacher_id != second.teacher_id
+              and eligible[..j].has(last)))
+      }
+
       if third.teacher_id != second.teacher_id { found.push(Partners { second, third }) }
     }
   }
@@ -54,14 +92,43 @@ fn Search.candidates(self) -> List<Partners> {
 
 // The swaps that pass the check which an approval makes, in order. It stops at `most`.
 pub fn Search.swaps(self, after: Position?, most: Int) -> List<Partners> {
+  claim every given in result {
+    @covers(given) and @allows(@moves(given)) and given.follows(after)
+  }
+
+  claim every i in 0..result.size {
+    every j in 0..i { result[j].position() <= result[i].position() }
+  }
+
+  // A swap is only left out if it belongs to another page.
+  claim every other: Partners {
+    if @covers(other)
+        and @allows(@moves(other))
+        and other.follows(after)
+        and not result.has(other) {
+      result.size == most and every given in result { given.position() <= other.position() }
+    }
+  }
+
   var found = List<Partners>(), part = Timetable { ..@around, others: [] }
-  for partners in @candidates().sorted_by(candidate => candidate.position()) {
+  in_order = @candidates().sorted_by(candidate => candidate.position())
+  prove every i in 0..in_order.size {
+    every j in 0..i { in_order[j].position() <= in_order[i].position() }
+  }
+
+  for at, partners in in_order {
+    invariant identical(part, Timetable { ..@around, others: part.others })
+    invariant found
+      == in_order[..at].filter(other => other.follows(after) and @allows(@moves(other)))
+
     if found.size == most { break }
     if after is some(seen) and partners.position() <= seen { continue }
     moves = @moves(partners)
     placed = moves.map(move => move.moved())
+    were = moves.map(move => move.lesson)
     part.others = timetable.staying_near(@around.others, placed)
-    if part.faults(placed, moves.map(move => move.lesson)).is_empty() { found.push(partners) }
+    proof timetable.near_lessons_are_enough(part, @around, placed, were)
+    if part.faults(placed, were).is_empty() { found.push(partners) }
   }
 
   found

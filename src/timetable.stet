@@ -381,8 +381,18 @@ spec fn Timetable.bearing_on(self, placed: [Lesson]) -> [Lesson] {
   @others.filter(other => bears_on(other, placed))
 }
 
+spec fn stays(other: Lesson, placed: [Lesson]) -> Bool {
+  every lesson in placed { lesson.id != other.id }
+}
+
+pub spec fn Timetable.without(self, placed: [Lesson]) -> Timetable {
+  Timetable { ..self, others: @others.filter(other => stays(other, placed)) }
+}
+
 // Those of `published` that stay where they are, and bear on the placed ones.
 pub fn staying_near(published: [Lesson], placed: [Lesson]) -> List<Lesson> {
+  claim result == published.filter(other => stays(other, placed) and bears_on(other, placed))
+
   published.filter(
     other => placed.any(lesson => is_near(lesson, other))
       and placed.all(lesson => lesson.id != other.id)
@@ -390,6 +400,8 @@ pub fn staying_near(published: [Lesson], placed: [Lesson]) -> List<Lesson> {
 }
 
 fn is_near(a: Lesson, b: Lesson) -> Bool {
+  claim result == (clash(a, b) or (a.teacher_id == b.teacher_id and a.day == b.day))
+
   if a.teacher_id == b.teacher_id { return a.day == b.day or overlap(a, b) }
   (a.class_id == b.class_id or a.room_id == b.room_id) and overlap(a, b)
 }
@@ -424,6 +436,22 @@ pub proof fn a_part_is_enough(part: Timetable, whole: Timetable, placed: [Lesson
     the_rest_add_no_minutes(part, placed, lesson)
     the_rest_add_no_minutes(whole, placed, lesson)  // Both totals come from the same lessons.
   }
+}
+
+// So a search can check each swap against just the lessons from `staying_near`.
+pub proof fn near_lessons_are_enough(
+  part: Timetable,
+  whole: Timetable,
+  placed: [Lesson],
+  were: [Lesson],
+) {
+  require identical(part, Timetable { ..whole, others: part.others })
+  require part.others
+    == whole.others.filter(other => stays(other, placed) and bears_on(other, placed))
+
+  claim part.allows(placed, were) == whole.without(placed).allows(placed, were)
+
+  a_part_is_enough(part, whole.without(placed), placed, were)
 }
 
 proof fn the_rest_add_no_minutes(around: Timetable, placed: [Lesson], lesson: Lesson) {
