@@ -103,7 +103,7 @@ A proof sees which functions are called, and with what, but not what a SQL state
 - No route writes, or asks what day a lesson is on, until it has taken the lock by which writes take turns. Nor does a start save its zone until then.
 - The check gives the same answer on a part of the timetable as on all of it, if that part has the lessons that clash with the moved ones or share their teachers' days, their limits and the absences that they meet. That the query finds those is only tested.
 - A swap's `contests` list every rival for each teacher, class or room and each cause, and no others. Approving a swap that isn't listed can't move one of this swap's lessons, or make it break a constraint. The list of missing consents has exactly the affected teachers who haven't consented. Finding the pending swaps is only tested.
-- A search offers only cycles of its lesson and one or two of those that were loaded for its range, where those haven't started, no two have the same teacher and the moves break no constraint. It leaves none of those out, unless it belongs to another page.
+- A search offers only cycles of its lesson and one or two of those that were loaded for its range, where those haven't started, no two have the same teacher and the moves break no constraint. It leaves none of those out, unless it belongs to another page. Pairs come first, and then the order is by start. None is given twice on a page, or has another's place in the order, so long as no two of the class's lessons start together.
 - Each lesson in a cycle gets the next one's slot, and keeps its teacher, class, subject and length. The expiry that's worked out is never after one of them starts.
 
 **Checked by the database at each commit,** whichever program writes:
@@ -117,7 +117,7 @@ The database can't tell whether another program gave a lesson the right day, and
 **Only tested:**
 - Loading and saving the right rows, and working out a lesson's day. The query for a swap's surroundings is tried a minute either side of each of its edges.
 - Loading the absences that a check needs, an absence's `lesson_ids`, and an absence that arrives together with a change.
-- Loading a search's lessons and their surroundings, the order of its swaps, that none is given twice, and its pages' `next`. Random searches are compared with the plain model, and a swap from each is proposed and approved.
+- Loading a search's lessons and their surroundings, and cutting its swaps into pages with a `next`. Random searches are compared with the plain model, and a swap from each is proposed and approved.
 - Which starts are refused, and that every copy dates lessons by the school's zone. Random starts, lessons and swaps are compared with a plain model, and a start races a lesson.
 - That no room or class is added under a name that's taken, with names that are typed at random, and two that are sent together.
 - That the routes pass a cycle on in the order that it was sent, and reply with the whole of the proved reasons and contests.

@@ -29,6 +29,20 @@ pub fn Partners.position(self) -> Position {
   }
 }
 
+spec fn Partners.comes_before(self, other: Partners) -> Bool {
+  match (@third, other.third) {
+    (none, some(_)) => true
+    (some(_), none) => false
+    (none, none) => @second.starts_at < other.second.starts_at
+    (some(ours), some(theirs)) => @second.starts_at < other.second.starts_at
+      or (@second.starts_at == other.second.starts_at and ours.starts_at < theirs.starts_at)
+  }
+}
+
+pub proof fn positions_put_pairs_first_and_then_go_by_start(a: Partners, b: Partners) {
+  claim (a.position() < b.position()) == a.comes_before(b)
+}
+
 spec fn Partners.follows(self, after: Position?) -> Bool {
   if after is some(seen) { seen < @position() }
 }
@@ -60,13 +74,19 @@ spec fn Search.allows(self, moves: [Move]) -> Bool {
   @around.without(placed).allows(placed, moves.map(move => move.lesson))
 }
 
+// This is so of any one class's lessons, since a class is never double-booked.
+spec fn Search.has_no_ties(self) -> Bool { @in_range.all_distinct(lesson => lesson.starts_at) }
+
 fn Search.candidates(self) -> List<Partners> {
   claim every partners: Partners { result.has(partners) == @covers(partners) }
+  claim if @has_no_ties() { result.all_distinct(partners => partners.position()) }
 
   eligible =
     @in_range.filter(other => other.starts_at > @now and other.teacher_id != @lesson.teacher_id)
+  prove if @has_no_ties() { eligible.all_distinct(lesson => lesson.starts_at) }
   var found = List<Partners>()
   for i, second in eligible {
+    invariant if @has_no_ties() { found.all_distinct(partners => partners.position()) }
     invariant every partners: Partners {
       found.has(partners) == (@covers(partners) and eligible[..i].has(partners.second))
     }
@@ -74,6 +94,7 @@ fn Search.candidates(self) -> List<Partners> {
     found.push(Partners { second, third: none })
     spec before = found
     for j, third in eligible {
+      invariant if @has_no_ties() { found.all_distinct(partners => partners.position()) }
       invariant every partners: Partners {
         found.has(partners)
           == (before.has(partners)
@@ -99,6 +120,8 @@ pub fn Search.swaps(self, after: Position?, most: Int) -> List<Partners> {
   claim every i in 0..result.size {
     every j in 0..i { result[j].position() <= result[i].position() }
   }
+
+  claim if @has_no_ties() { result.all_distinct(given => given.position()) }
 
   // A swap is only left out if it belongs to another page.
   claim every other: Partners {
@@ -132,4 +155,11 @@ pub fn Search.swaps(self, after: Position?, most: Int) -> List<Partners> {
   }
 
   found
+}
+
+// So the page that follows a swap's position skips no other swap.
+pub proof fn each_cycle_has_its_own_position(search: Search, a: Partners, b: Partners) {
+  require search.has_no_ties(), search.covers(a), search.covers(b)
+
+  claim if a.position() == b.position() { a == b }
 }
