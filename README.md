@@ -104,6 +104,7 @@ A proof sees which functions are called, and with what, but not what a SQL state
 - The check gives the same answer on a part of the timetable as on all of it, if that part has the lessons that clash with the moved ones or share their teachers' days, their limits and the absences that they meet. That the query finds those is only tested.
 - A swap's `contests` list every rival for each teacher, class or room and each cause, and no others. Approving a swap that isn't listed can't move one of this swap's lessons, or make it break a constraint. The list of missing consents has exactly the affected teachers who haven't consented. Finding the pending swaps is only tested.
 - A search offers only cycles of its lesson and one or two of those that were loaded for its range, where those haven't started, no two have the same teacher and the moves break no constraint. It leaves none of those out, unless it belongs to another page. Pairs come first, and then the order is by start. None is given twice on a page, or has another's place in the order, so long as no two of the class's lessons start together.
+- An offer's lessons keep their rooms or take their slots', as was asked. A cycle passes the search's check exactly if it would pass an approval's, with every consent, at the same moment and on the same loaded timetable.
 - Each lesson in a cycle gets the next one's slot, and keeps its teacher, class, subject and length. The expiry that's worked out is never after one of them starts.
 
 **Checked by the database at each commit,** whichever program writes:

@@ -23,7 +23,7 @@ spec fn Situation.has_every_consent(self) -> Bool {
   every move in @proposal.moves { @proposal.consented.has(move.lesson.teacher_id) }
 }
 
-spec fn Situation.permits_swap(self) -> Bool {
+pub spec fn Situation.permits_swap(self) -> Bool {
   @is_open()
     and @has_same_terms()
     and @has_every_consent()

@@ -1,5 +1,6 @@
 // Finds the swaps of one lesson, within its class, that only need consent.
 import json { Json }
+import ./approval { Situation }
 import ./terms { Link, Move }
 import ./timetable { Lesson, Timetable }
 
@@ -47,7 +48,24 @@ spec fn Partners.follows(self, after: Position?) -> Bool {
   if after is some(seen) { seen < @position() }
 }
 
+spec fn Search.sends(self, move: Move, lesson: Lesson, next: Lesson) -> Bool {
+  move.lesson == lesson
+    and move.to.starts_at == next.starts_at
+    and move.to.day == next.day
+    and move.to.room_id == if @rooms == :own { lesson.room_id } else { next.room_id }
+}
+
 pub fn Search.moves(self, partners: Partners) -> List<Move> {
+  claim match partners.third {
+    none => result.size == 2
+      and @sends(result[0], @lesson, partners.second)
+      and @sends(result[1], partners.second, @lesson)
+    some(third) => result.size == 3
+      and @sends(result[0], @lesson, partners.second)
+      and @sends(result[1], partners.second, third)
+      and @sends(result[2], third, @lesson)
+  }
+
   var cycle: List<Lesson> = [@lesson, partners.second]
   if partners.third is some(third) { cycle.push(third) }
   terms.rotate(cycle.map(lesson => match @rooms {
@@ -162,4 +180,27 @@ pub proof fn each_cycle_has_its_own_position(search: Search, a: Partners, b: Par
   require search.has_no_ties(), search.covers(a), search.covers(b)
 
   claim if a.position() == b.position() { a == b }
+}
+
+// A teacher is never offered a swap that would be refused, or denied one that would be approved, if
+// it's proposed as it came, everyone consents and nothing else changes.
+pub proof fn a_search_agrees_with_the_approval(
+  search: Search,
+  partners: Partners,
+  proposed: Situation,
+) {
+  require search.covers(partners), search.now < search.lesson.starts_at
+  require proposed.proposal.moves == search.moves(partners), proposed.proposal.status == :pending
+  require proposed.proposal.expires_at == terms.expiry(proposed.proposal.moves, search.now)
+  require every move in proposed.proposal.moves {
+    proposed.published.has(move.lesson) and proposed.proposal.consented.has(move.lesson.teacher_id)
+  }
+
+  require proposed.now == search.now
+  require identical(
+    proposed.around,
+    search.around.without(proposed.proposal.moves.map(move => move.moved())),
+  )
+
+  claim proposed.permits_swap() == search.allows(proposed.proposal.moves)
 }
