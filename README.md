@@ -119,6 +119,7 @@ The database can't tell whether another program gave a lesson the right day, and
 - Loading and saving the right rows, and working out a lesson's day. The query for a swap's surroundings is tried a minute either side of each of its edges.
 - Loading the absences that a check needs, an absence's `lesson_ids`, and an absence that arrives together with a change.
 - Loading a search's lessons and their surroundings, and cutting its swaps into pages with a `next`. Random searches are compared with the plain model, and a swap from each is proposed and approved.
+- That a page of a fortnight's search takes under a second in a term of 9,750 lessons, even if every teacher has 1,000 absences. That's in test/full-term.py, which needs `psql`.
 - Which starts are refused, and that every copy dates lessons by the school's zone. Random starts, lessons and swaps are compared with a plain model, and a start races a lesson.
 - That no room or class is added under a name that's taken, with names that are typed at random, and two that are sent together.
 - That the routes pass a cycle on in the order that it was sent, and reply with the whole of the proved reasons and contests.
