@@ -28,7 +28,10 @@ fn set_up_pair(name: Str) -> Customer {
 
   absences = "/teachers/{pair[0].id}/absences"
   _ = people[0].get("{absences}?after={people[0].get("{absences}?limit=1").text_at("next")}")
-  _ = people[0].get("/lessons/{cycle[0]}/swaps?from=2027-03-02&to=2027-03-03&rooms=own&limit=1")
+
+  _ = publish(pair[1].id, "03T10:00", 60, class, room)  // This gives the search a second page.
+  search = "/lessons/{cycle[0]}/swaps?from=2027-03-02&to=2027-03-03&rooms=own&limit=1"
+  _ = people[0].get("{search}&after={people[0].get(search).text_at("next")}")
   Customer {
     people,
     staff: [scheduler()],
