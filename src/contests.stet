@@ -218,6 +218,7 @@ pub proof fn only_a_listed_rival_can_block(
     apart_without_a_stake(a, b)
   }
 
+  // So the other swap adds nothing to a day that this one draws on.
   prove every a in ours { timetable.minutes_taught(theirs, a.teacher_id, a.day) == 0 }
 }
 
