@@ -1,7 +1,9 @@
 # Notes
 
 ## Open questions about the spec
-None.
+The ticket for changing a room doesn't say what becomes of consent. A room is one of the terms, so rule 5 decided these two:
+- **Should a room change end everyone's consent, or only that of the lesson's teacher?** It ends everyone's, including the proposer's, since each consented to the whole swap.
+- **May a consent be made to name the terms that it's for?** It has no body today, and the ticket adds none. So that a consent to the old room can't count for the new one, it's refused until that teacher has fetched the proposal again. But the server only knows what it has sent. If their app fetches it without showing it, or a fetch overtakes a consent that's still on its way, the consent counts. A revision number in each consent would close that gap, but every client would have to send it.
 
 ## Rules that must always hold
 1. A swap moves all of its lessons or none, and at most once, even when approvals arrive together.
@@ -15,6 +17,8 @@ None.
 9. No swap, new lesson or edit gives me teaching at a new time for which I'm recorded as away, even when the absence and the change arrive together.
 10. Every swap that I'm offered would be approved, if everyone consented and nothing else changed. No such swap within the search is left out or given twice.
 11. Only I and the scheduler can list, add or remove my absences.
+12. Only the scheduler and I can change a room in my proposal, and only while it's pending.
+13. Changing a room in a proposal changes no published lesson and no other proposal, and never puts off its expiry.
 
 ## Other rules
 - A lesson is one dated occurrence, not a weekly series. It starts on a whole minute, lasts 1 to 1,440 minutes, and may start just as another ends.
@@ -33,7 +37,9 @@ None.
 - A room goes with the slot, unless the proposal names one for that lesson. A lesson always keeps its teacher, its class and its length.
 - A proposal is accepted even if it couldn't be approved yet, and a refused approval leaves it as it was.
 - Proposing isn't consenting. The proposer consents like anyone else, after seeing the terms as they were saved.
-- A proposal can't be edited. Any change to one of its lessons outdates it for good, even if the lesson is changed back, or saved just as it was. A change to a capacity, a class's size or a limit doesn't.
+- Only a proposal's rooms can be edited. Any change to one of its lessons outdates it for good, even if the lesson is changed back, or saved just as it was. A change to a capacity, a class's size or a limit doesn't.
+- Changing a room back is a change like any other, and brings no consent back.
+- A room change is refused for the first of these: a proposal that's unknown or hidden from the caller, one that isn't theirs, a malformed body, a lesson that isn't in the cycle, an unknown room, and a proposal that isn't pending.
 - Every time goes by the database's clock. An approval has to be checked before the expiry, once it has waited for its turn.
 - `needs_consent_from` is in the order of the cycle.
 - Consent can be withdrawn until the proposal is approved, rejected or canceled.
