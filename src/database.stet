@@ -285,6 +285,45 @@ pub Migrations is db.Schema {
             and absence.ends_at > new.starts_at)
         """,
     ),
+
+    // A move's room can change. These rules stand in for `terms_never_change`, which goes last.
+    db_rules.on_update(
+      "only_the_room_changes",
+      "move",
+      """
+        new.proposal_id = old.proposal_id and new.position = old.position
+          and new.lesson_id = old.lesson_id and new.version = old.version
+          and new.subject = old.subject and new.teacher_id = old.teacher_id
+          and new.class_id = old.class_id and new.room_id = old.room_id and new.day = old.day
+          and new.starts_at = old.starts_at and new.minutes = old.minutes
+          and new.to_day = old.to_day and new.to_starts_at = old.to_starts_at
+        """,
+    ),
+    db_rules.on_update(
+      "room_changes_while_pending",
+      "move",
+      """
+        exists (
+          select 1 from proposal where proposal.id = new.proposal_id
+            and proposal.decision is null and now() < proposal.expires_at)
+        and not exists (
+          select 1 from move where move.proposal_id = new.proposal_id and not exists (
+            select 1 from lesson where lesson.id = move.lesson_id and lesson.version = move.version))
+        """,
+    ),
+    db_rules.on_update(
+      "room_change_ends_consents",
+      "move",
+      "not exists (select 1 from consent where consent.proposal_id = new.proposal_id)",
+    ),
+
+    // A transaction that rewrote every move could add another, despite `terms_are_written_at_once`.
+    db_rules.on_update(
+      "room_change_leaves_a_move_alone",
+      "move",
+      "exists (select 1 from move where move.proposal_id = new.proposal_id and move.xmin <> new.xmin)",
+    ),
+    db_rules.drop("terms_never_change"),
   ]
 }
 

@@ -151,7 +151,7 @@ test "the database itself keeps a proposal's terms and its decision" {
     (ann, _, _) = add_school()
     swap = propose(ann, [publish(1, "02T09:00"), publish(2, "03T10:00")])
     _ = (ann.put("{swap}/consent", ""), ann.post("{swap}/cancel", ""))
-    expect write_directly(["update move set to_room_id = 3"]).contains("terms_never_change")
+    expect write_directly(["update move set to_room_id = 3"]).contains("room_changes_while_pending")
     expect write_directly(["delete from move where position = 1"]).contains("terms_are_kept")
     expect write_directly([add_a_move]).contains("terms_come_before_consent")
     expect write_directly(["update proposal set decision = 'rejected'"])
@@ -164,6 +164,60 @@ test "the database itself refuses to add to the terms, even before anyone consen
     (ann, _, _) = add_school()
     _ = propose(ann, [publish(1, "02T09:00"), publish(2, "03T10:00")])
     expect write_directly([add_a_move]).contains("terms_are_written_at_once")
+
+    // Nor can it come in with a room change, once there's a lesson 9 for it to move.
+    for date in 10..17 { _ = publish(1, "{date}T09:00") }
+    expect write_directly([change_a_room, add_a_move]).contains("terms_are_written_at_once")
+    expect write_directly(["update move set to_room_id = 3", add_a_move])
+      .contains("room_change_leaves_a_move_alone")
+  })
+}
+
+const change_a_room: Sql = "update move set to_room_id = 3 where position = 0"
+
+test "the database itself lets only a move's room change, and only with no consent left" {
+  with_server(() => {
+    (ann, _, _) = add_school()
+    cycle = [publish(1, "02T09:00"), publish(2, "03T10:00"), publish(3, "04T10:00")]
+    (swap, _) = (propose(ann, cycle), propose(ann, cycle[..2]))
+    changes: List<Sql> = [
+      "proposal_id = 2",
+      "position = 9",
+      "lesson_id = 9",
+      "version = 2",
+      "subject = 'Art'",
+      "teacher_id = 1",
+      "class_id = 1",
+      "room_id = 1",
+      "day = '2027-03-09'",
+      "starts_at = '2027-03-09'",
+      "minutes = 59",
+      "to_day = '2027-03-09'",
+      "to_starts_at = '2027-03-09'",
+    ]
+    for change in changes {
+      expect write_directly(["update move set {change} where position = 2"])
+        .contains("only_the_room_changes")
+    }
+
+    _ = ann.put("{swap}/consent", "")
+    expect write_directly([change_a_room]).contains("room_change_ends_consents")
+    expect write_directly([change_a_room, "delete from consent"]) == "saved"
+  })
+}
+
+test "the database itself keeps the rooms of a proposal that isn't pending" {
+  with_server(() => {
+    (ann, _, _) = add_school()
+    swap = propose(ann, [publish(1, "02T09:00"), publish(2, "03T10:00")])
+    match each("canceled", "expired", "outdated") {
+      "canceled" => _ = ann.post("{swap}/cancel", "")
+      "expired" => move_clock(day)
+      else =>
+        _ = scheduler().put("/lessons/2", lesson_json(2, "03T10:00").put("version", 1).finish())
+    }
+
+    expect write_directly([change_a_room]).contains("room_changes_while_pending")
   })
 }
 
