@@ -135,6 +135,31 @@ pub ForTeacher is verbs.Caller<User> {
   }
 }
 
+// The teacher who made the proposal whose id is in the path, or the scheduler, whose turn it is to
+// write.
+pub check ForProposer { pub readonly proposal_id: ProposalId }
+
+pub data ProposalInPath { id: ProposalId }
+
+pub ForProposer is verbs.Caller<User> {
+  checks = ["its proposer or the scheduler"]
+
+  fn enter(by: SignedIn<User>, request: http.Request) { count_keyed_write(by.id, request) }
+
+  fn admit(take by: SignedIn<User>, given: ProposalInPath, edit tx: Tx) -> ForProposer {
+    visible = match by.id {
+      :scheduler => Proposals.rows().read_only()
+      :teacher(id, _) => proposals_affecting(id)
+    }
+
+    proposer = tx.one<TeacherId>("select proposed_by from {visible} where id = {given.id}")
+    refuse_other_teachers(by.id, error.found(proposer))
+    take_turn(edit tx)
+    refuse_replaced_token(edit tx, by.id)
+    ForProposer { proposal_id: given.id }
+  }
+}
+
 // A copy of the server that's starting, whose turn it is to write.
 pub check Startup {}
 
@@ -284,7 +309,20 @@ pub fn Teacher.own_moves(self) -> sql.Writable<Moves, sql.Everyone> {
   )
 }
 
-// This is the only way to write a consent, so nobody can give or withdraw another's.
+// This is the only way to add a consent, so nobody can give another's.
 pub fn Teacher.own_consents(self) -> sql.Writable<Consents, sql.Everyone> {
   Consents.rows().restrict_to("teacher_id = {@id}")
+}
+
+pub fn ForProposer.proposal(self) -> sql.Rows<Proposals> {
+  Proposals.rows().where("id = {@proposal_id}").read_only()
+}
+
+pub fn ForProposer.moves(self) -> sql.Writable<Moves, sql.Everyone> {
+  Moves.rows().restrict_to("proposal_id = {@proposal_id}")
+}
+
+// These can only be deleted, as they are when the terms that they were given to change.
+pub fn ForProposer.consents(self) -> sql.Writable<Consents, sql.Everyone> {
+  Consents.rows().restrict_to("proposal_id = {@proposal_id}", after_write: "false")
 }

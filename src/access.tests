@@ -20,7 +20,13 @@ fn set_up_pair(name: Str) -> Customer {
   people = pair.map(teacher => teacher.client)
   for _ in 0..2 { _ = agree(people, cycle) }
   links = cycle.map(id => json.object().put("lesson_id", id).put("room_id", room).finish())
-  _ = people[0].post("/proposals", `{"cycle":[` + links.join(",") + "]}")
+  made = people[0].post("/proposals", `{"cycle":[` + links.join(",") + "]}")
+  _ = scene.give_room(
+    people[0],
+    "/proposals/{made.int_at("id")}",
+    cycle[0],
+    scene.add_room("{name}'s annex"),
+  )
   _ = people[0].get("/proposals?after={people[0].get("/proposals?limit=1").text_at("next")}")
   for _ in 0..2 {
     _ = scene.record_absence(people[0], pair[0].id, "02T08:00", "02T12:00")
@@ -57,6 +63,7 @@ test "no route lets a teacher into another's swap or absences, or act as the sch
     :shared("GET /lessons/:id"),
     :shared_input("POST /proposals", "lesson_id"),  // A teacher may ask to trade with anyone.
     :shared_input("POST /proposals", "room_id"),
+    :shared_input("PATCH /proposals/:id/moves/:lesson_id", "room_id"),
   ])
 }
 
@@ -65,7 +72,7 @@ test "no run of requests causes a panic or a 500" (seed: sim.Seed) {
   request_search.run(with_server, seed, set_up_pair, requests: 300)
 }
 
-type Secret = terms | consent | cancellation | rejection
+type Secret = terms | room_change | consent | cancellation | rejection
 
 // Proposals are numbered in order, so Cy can tell that another was made, but nothing about it.
 test "no reply to another teacher depends on a swap's terms, consents or refusal" {
@@ -87,6 +94,7 @@ test "no reply to another teacher depends on a swap's terms, consents or refusal
         () => try_propose(ann, [1, 2]),
         () => try_propose(ann, [4, 1]),
       )
+      :room_change => worlds.secretly(ann, [cy], () => scene.give_room(ann, swap, 1, 3))
       :consent => worlds.secretly(bo, [cy], () => bo.put("{swap}/consent", ""))
       :cancellation => worlds.secretly(ann, [cy], () => ann.post("{swap}/cancel", ""))
       :rejection => worlds.secretly(ann, [cy], () => scheduler().post("{swap}/reject", ""))
@@ -94,6 +102,7 @@ test "no reply to another teacher depends on a swap's terms, consents or refusal
 
     // Cy's own swap competes with it.
     own = agree([cy], [3, 2])
+    _ = (scene.give_room(cy, own, 3, 3), scene.give_room(cy, swap, 1, 3))
     _ = scene.record_absence(cy, 3, "02T00:00", "06T00:00")
     worlds.also_get([
       "{own}/obstacles",

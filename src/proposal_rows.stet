@@ -3,7 +3,7 @@ import error
 import sql { Row }
 import server/db { Page, Tx }
 import server/row
-import ./access { ProposalId, Proposals, Teacher, TeacherId }
+import ./access { ForProposer, LessonId, ProposalId, Proposals, RoomId, Teacher, TeacherId }
 import ./contests { Bid }
 import ./proposal { Decision, Proposal, Status }
 import ./terms { Move }
@@ -112,6 +112,14 @@ pub fn add(edit tx: Tx, teacher: Teacher, moves: [Move], now: Moment) -> Proposa
   }
 
   id
+}
+
+// A room is one of the terms, and each teacher consented to all of them, so every consent ends.
+pub fn set_room(edit tx: Tx, proposer: ForProposer, lesson_id: LessonId, room_id: RoomId) {
+  tx.must_change(
+    "update {proposer.moves()} set to_room_id = {room_id} where lesson_id = {lesson_id}"
+  )
+  tx.execute("delete from {proposer.consents()}")
 }
 
 pub fn decide(

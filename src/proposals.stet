@@ -6,7 +6,7 @@ import server/http { Created, MaybeStaff }
 import server/owned
 import server/row
 import server/verbs { Verbs }
-import ./access { LessonId, ProposalId, RoomId, Scheduler, Teacher, User }
+import ./access { ForProposer, LessonId, ProposalId, RoomId, Scheduler, Teacher, User }
 import ./approval { Approval, Refused, Situation }
 import ./database
 import ./lessons
@@ -22,6 +22,7 @@ pub fn add_routes(edit router: http.Router<User>) {
   router.query("GET /proposals", list_proposals)
   router.query("GET /proposals/:id", show_proposal)
   router.change("POST /proposals", add_proposal)
+  router.change("PATCH /proposals/:id/moves/:lesson_id", change_room)
   router.change("PUT /proposals/:id/consent", give_consent)
   router.change("DELETE /proposals/:id/consent", withdraw_consent)
   router.change("POST /proposals/:id/cancel", cancel)
@@ -114,13 +115,29 @@ fn check_quota(edit tx: Tx, teacher: Teacher, now: Moment) {
   }
 }
 
+// ## Changing a room
+
+data NewRoom is Json { room_id: RoomId }
+
+// As when proposing, the constraints aren't checked yet.
+fn change_room(proposer: ForProposer, edit tx: Tx, lesson_id: LessonId, new: NewRoom) -> Proposal {
+  now = database.now(edit tx)
+  found = proposal_rows.find(edit tx, proposer.proposal(), proposer.proposal_id, now)
+  move = error.found(found.moves.first_where(move => move.lesson.id == lesson_id))
+  _ = error.check_field("room_id", tx.find<Room>(access.rooms(), new.room_id), "isn't a room's id")
+  if found.status != :pending { fail not_pending(found.status) }
+  if move.to.room_id == new.room_id { return found }
+
+  proposal_rows.set_room(edit tx, proposer, lesson_id, new.room_id)
+  proposal_rows.find(edit tx, proposer.proposal(), proposer.proposal_id, now)
+}
+
 // ## Consenting
 
 fn not_pending(status: Status) -> error.Error {
   refusal.because([:not_pending(NotPending { status })])
 }
 
-// A proposal's terms never change, so its id says exactly what the consent is to.
 fn give_consent(teacher: Teacher, edit tx: Tx, id: ProposalId) -> Proposal {
   now = database.now(edit tx)
   status = proposal_rows.find(edit tx, teacher.proposals(), id, now).status

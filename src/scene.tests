@@ -199,6 +199,10 @@ pub fn propose(teacher: TestClient, lesson_ids: [Int]) -> Text {
   "/proposals/{try_propose(teacher, lesson_ids).int_at("id")}"
 }
 
+pub fn give_room(client: TestClient, proposal: Str, lesson_id: Int, room_id: Int) -> Reply {
+  client.patch("{proposal}/moves/{lesson_id}", json.object().put("room_id", room_id).finish())
+}
+
 pub fn status_of(proposal: Str) -> Text { scheduler().get(proposal).text_at("status") }
 
 // The first of the teachers proposes the swap, and they all consent.

@@ -1,0 +1,210 @@
+// Changing a room in a pending swap.
+import json
+import server/scenarios { Reply, TestClient, day, move_clock }
+import ./scene { approve, column, give_room, refused_for, scheduler, slots, with_server }
+
+with scenarios
+
+const lab = 1
+const gym = 2
+const hall = 3
+const studio = 4
+const swap: Str = "/proposals/1"
+
+fn lesson_json(subject: Str, teacher: Int, class: Int, room: Int, time: Str) -> json.Writer {
+  json.object()
+    .put("subject", subject)
+    .put("teacher_id", teacher)
+    .put("class_id", class)
+    .put("room_id", room)
+    .put("starts_at", "2030-03-04T{time}:00Z")
+    .put("minutes", 60)
+}
+
+fn propose_trade(teacher: TestClient, first: (Int, Int), second: (Int, Int)) -> Reply {
+  links = [first, second].map(
+    ((lesson, room)) => json.object().put("lesson_id", lesson).put("room_id", room).finish()
+  )
+  teacher.post("/proposals", `{"cycle":[` + links.join(",") + "]}")
+}
+
+// Ann has proposed that lessons 1 and 2 trade starts and keep their rooms. Cy has the lab at 10:00.
+fn with_swap(steps: fn(TestClient, TestClient, TestClient)) {
+  with_server(() => {
+    teachers = ["Ann", "Bo", "Cy"].map(name => scene.add_teacher(name).client)
+    for name in ["7A", "7B"] { _ = scene.add_class(name, 25) }
+    for name in ["Lab", "Gym", "Hall"] { _ = scene.add_room(name, 30) }
+    _ = scene.add_room("Studio", 20)
+    for (teacher, class, room, time) in [
+      (1, 1, lab, "09:00"),
+      (2, 1, gym, "10:00"),
+      (3, 2, lab, "10:00"),
+      (3, 2, hall, "11:00"),
+    ] {
+      _ = scheduler().post("/lessons", lesson_json("Maths", teacher, class, room, time).finish())
+    }
+
+    expect propose_trade(teachers[0], (1, lab), (2, gym)).status() == 201
+    steps(teachers[0], teachers[1], teachers[2])
+  })
+}
+
+fn read_and_consent(teachers: [TestClient]) {
+  for teacher in teachers {
+    expect teacher.get(swap).status() == 200 and teacher.put("{swap}/consent", "").status() == 200
+  }
+}
+
+// The swap's obstacles as JSON, apart from missing consents.
+fn faults() -> List<Text> {
+  reply = scheduler().get("{swap}/obstacles")
+  List
+    .filled_by(reply.int_at("reasons.size"), at => reply.json_at("reasons.{at}"))
+    .filter(reason => not reason.contains("consent_missing"))
+}
+
+test "the scheduler puts a booked room right, and the swap is approved with the new one" {
+  with_swap((ann, bo, _) => {
+    expect faults()
+      == [`{"kind":"double_booked","resource":"room","id":1,"lesson_id":1,"other_lesson_id":3}`]
+    (before, published) = (ann.get(swap), ann.get("/lessons"))
+    move_clock(day)
+
+    changed = give_room(scheduler(), swap, 1, hall)
+    expect changed.status() == 200 and changed.body == scheduler().get(swap).body
+    expect changed.text_at("status") == "pending"
+    for field in ["id", "proposed_by", "proposed_at", "expires_at", "moves.0.lesson", "moves.1"] {
+      expect changed.json_at(field) == before.json_at(field)
+    }
+
+    expect changed.json_at("moves.0.to")
+      == `{"day":"2030-03-04","starts_at":"2030-03-04T10:00:00.000Z","room_id":3}`
+    expect ann.get("/lessons").body == published.body
+
+    read_and_consent([ann, bo])
+    expect approve(swap).text_at("status") == "approved"
+    expect slots() == ["04T10:00 in 3", "04T09:00 in 2", "04T10:00 in 1", "04T11:00 in 3"]
+  })
+}
+
+test "the proposer gives any of its lessons any room, and the obstacles go by it" {
+  with_swap((ann, _, _) => {
+    expect give_room(ann, swap, 1, studio).status() == 200
+    expect faults()
+      == [`{"kind":"room_overfull","lesson_id":1,"room_id":4,"students":25,"capacity":20}`]
+
+    changed = give_room(ann, swap, 1, gym)
+    expect changed.status() == 200 and faults().is_empty()
+    again = give_room(ann, swap, 1, gym)
+    expect again.status() == 200 and again.body == changed.body
+    expect column(give_room(ann, swap, 2, hall), "moves", "to.room_id") == ["2", "3"]
+  })
+}
+
+test "the competition report goes by the new room, and other proposals stay as they were" {
+  with_swap((ann, _, cy) => {
+    _ = propose_trade(cy, (3, lab), (4, hall))
+    rival = cy.put("/proposals/2/consent", "")
+    before = scheduler().get("/competition")
+    expect before.json_at("items.0.contests") == "[]" and before.json_at("items.1.contests") == "[]"
+
+    _ = give_room(scheduler(), swap, 1, hall)
+    report = scheduler().get("/competition")
+    expect report.json_at("items.0.contests")
+      == `[{"resource":"room","id":3,"cause":"same_time","proposal_ids":[2]}]`
+    expect report.json_at("items.1.contests")
+      == `[{"resource":"room","id":3,"cause":"same_time","proposal_ids":[1]}]`
+    expect cy.get("/proposals/2").body == rival.body
+
+    // Nor does one change that moves the same lesson.
+    twin = propose_trade(ann, (1, hall), (2, gym))
+    _ = give_room(ann, swap, 1, gym)
+    expect ann.get("/proposals/3").body == twin.body
+  })
+}
+
+test "a room change that's refused changes nothing" {
+  with_swap((ann, bo, cy) => {
+    read_and_consent([ann, bo])
+    before = ann.get(swap)
+    expect give_room(bo, swap, 2, hall).status() == 403
+    expect give_room(cy, swap, 2, hall).status() == 404
+    expect give_room(scheduler(), "/proposals/99", 1, hall).status() == 404
+    expect give_room(scheduler(), swap, 3, hall).status() == 404
+    expect give_room(scheduler(), swap, 1, 99).text_at("field") == "room_id"
+    for body in [
+      `{"room_id":99}`,
+      `{}`,
+      `{"room_id":null}`,
+      `{"room_id":3,"starts_at":"2030-03-04T12:00:00Z"}`,
+    ] {
+      statuses =
+        [scheduler(), ann, bo, cy].map(client => client.patch("{swap}/moves/1", body).status())
+      expect statuses == [400, 400, 403, 404]
+    }
+
+    expect ann.get(swap).body == before.body
+  })
+}
+
+test "only a pending proposal's room can change" {
+  with_swap((ann, bo, _) => {
+    status = each("canceled", "outdated", "rejected", "expired", "approved")
+    match status {
+      "canceled" => _ = ann.post("{swap}/cancel", "")
+      "outdated" => _ = scheduler()
+        .put("/lessons/2", lesson_json("Art", 2, 1, gym, "10:00").put("version", 1).finish())
+      "rejected" => _ = scheduler().post("{swap}/reject", "")
+      "expired" => move_clock(day * 7)
+      else => {
+        _ = scheduler().delete("/lessons/3")
+        read_and_consent([ann, bo])
+        _ = approve(swap)
+      }
+    }
+
+    before = ann.get(swap)
+    for (client, room) in [(ann, hall), (scheduler(), hall), (ann, lab)] {
+      late = give_room(client, swap, 1, room)
+      expect refused_for(late) == ["not_pending"] and late.text_at("reasons.0.status") == status
+    }
+
+    expect ann.get(swap).body == before.body and before.int_at("moves.0.to.room_id") == lab
+  })
+}
+
+test "a room change spends none of the quota, and needs none" {
+  with_swap((ann, _, _) => {
+    for _ in 0..48 { _ = scene.propose(ann, [1, 2]) }
+    expect give_room(ann, swap, 1, hall).status() == 200
+    expect scene.try_propose(ann, [1, 2]).status() == 201
+    expect scene.try_propose(ann, [1, 2]).status() == 429
+    expect give_room(ann, swap, 1, gym).status() == 200
+  })
+}
+
+// ## Consent
+
+test "a room change ends every consent, and changing it back brings none back" {
+  with_swap((ann, bo, _) => {
+    _ = scheduler().delete("/lessons/3")
+    read_and_consent([ann, bo])
+    client = each(ann, scheduler())
+    for room in [hall, lab] {
+      changed = give_room(client, swap, 1, room)
+      expect changed.json_at("consented") == "[]"
+        and changed.json_at("needs_consent_from") == "[1,2]"
+      expect refused_for(approve(swap)) == ["consent_missing", "consent_missing"]
+    }
+  })
+}
+
+test "naming the room that a lesson already goes to keeps the consents" {
+  with_swap((ann, bo, _) => {
+    _ = give_room(ann, swap, 1, hall)
+    read_and_consent([ann, bo])
+    before = ann.get(swap)
+    for client in [ann, scheduler()] { expect give_room(client, swap, 1, hall).body == before.body }
+    expect approve(swap).status() == 200
+  })
+}
