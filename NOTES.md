@@ -39,6 +39,7 @@ The ticket for changing a room doesn't say what becomes of consent. A room is on
 - Proposing isn't consenting. The proposer consents like anyone else, after seeing the terms as they were saved.
 - Only a proposal's rooms can be edited. Any change to one of its lessons outdates it for good, even if the lesson is changed back, or saved just as it was. A change to a capacity, a class's size or a limit doesn't.
 - Changing a room back is a change like any other, and brings no consent back.
+- After a room change, only `GET /proposals/:id` counts as reading the new terms, or the reply to the teacher who made that change. The list, the obstacles, a `HEAD` and the reply to a withdrawal don't.
 - A room change is refused for the first of these: a proposal that's unknown or hidden from the caller, one that isn't theirs, a malformed body, a lesson that isn't in the cycle, an unknown room, and a proposal that isn't pending.
 - Every time goes by the database's clock. An approval has to be checked before the expiry, once it has waited for its turn.
 - `needs_consent_from` is in the order of the cycle.

@@ -7,8 +7,9 @@ limits src/main.stet
 
   // One file says which rows a statement can reach. Plain SQL can reach any (stet doc POSTGRES).
   only src/access may use server/tables
-  only src/proposal_rows may use src/access.moves, src/access.consents
+  only src/proposal_rows may use src/access.moves, src/access.consents, src/access.unread_changes
   only src/proposal_rows may use src/access.ForProposer.moves, src/access.ForProposer.consents
+  only src/proposal_rows may use src/access.ForProposer.unread_changes, src/access.Teacher.own_unread_changes
   only src/lessons may use src/access.all_absences
   nobody may use db.unchecked
 

@@ -28,6 +28,11 @@ fn User.account_id(self) -> Text {
   }
 }
 
+pub fn User.teacher_id(self) -> TeacherId? {
+  :teacher(id, _) = self else return none
+  id
+}
+
 data TokenOwner is sql.Row { id: Int }
 
 // The scheduler's token is a setting. A teacher's is stored, as its hash.
@@ -104,11 +109,15 @@ pub Teacher is verbs.Caller<User> {
   fn enter(by: SignedIn<User>, request: http.Request) { count_keyed_write(by.id, request) }
 
   fn admit(take by: SignedIn<User>, _given: (), edit tx: Tx) -> Teacher {
-    :teacher(id, _) = by.id else fail error.forbidden("Only a teacher can do that.")
-    take_turn(edit tx)
-    refuse_replaced_token(edit tx, by.id)
-    Teacher { id }
+    Teacher.wait_for_turn(by, edit tx)
   }
+}
+
+pub fn Teacher.wait_for_turn(by: SignedIn<User>, edit tx: Tx) -> Teacher {
+  :teacher(id, _) = by.id else fail error.forbidden("Only a teacher can do that.")
+  take_turn(edit tx)
+  refuse_replaced_token(edit tx, by.id)
+  Teacher { id }
 }
 
 pub fn refuse_other_teachers(user: User, teacher_id: TeacherId) {
@@ -137,7 +146,10 @@ pub ForTeacher is verbs.Caller<User> {
 
 // The teacher who made the proposal whose id is in the path, or the scheduler, whose turn it is to
 // write.
-pub check ForProposer { pub readonly proposal_id: ProposalId }
+pub check ForProposer {
+  pub readonly proposal_id: ProposalId,
+  pub readonly teacher_id: TeacherId?,  // It's none for the scheduler.
+}
 
 pub data ProposalInPath { id: ProposalId }
 
@@ -147,16 +159,18 @@ pub ForProposer is verbs.Caller<User> {
   fn enter(by: SignedIn<User>, request: http.Request) { count_keyed_write(by.id, request) }
 
   fn admit(take by: SignedIn<User>, given: ProposalInPath, edit tx: Tx) -> ForProposer {
-    visible = match by.id {
-      :scheduler => Proposals.rows().read_only()
-      :teacher(id, _) => proposals_affecting(id)
+    teacher_id = by.id.teacher_id()
+    visible = if teacher_id is some(id) {
+      proposals_affecting(id)
+    } else {
+      Proposals.rows().read_only()
     }
 
     proposer = tx.one<TeacherId>("select proposed_by from {visible} where id = {given.id}")
     refuse_other_teachers(by.id, error.found(proposer))
     take_turn(edit tx)
     refuse_replaced_token(edit tx, by.id)
-    ForProposer { proposal_id: given.id }
+    ForProposer { proposal_id: given.id, teacher_id }
   }
 }
 
@@ -274,6 +288,9 @@ Moves is tables.Shared { name = "move" }
 pub type Consents {}
 Consents is tables.Shared { name = "consent" }
 
+pub type UnreadChanges {}
+UnreadChanges is tables.Shared { name = "unread_change" }
+
 fn proposals_affecting(teacher_id: TeacherId) -> sql.Rows<Proposals> {
   Proposals.rows()
     .where(
@@ -302,6 +319,7 @@ pub fn Teacher.own_proposals(self) -> sql.Writable<Proposals, sql.Everyone> {
 // These are every proposal's, so package.stet keeps them for the module that loads a proposal.
 pub fn moves() -> sql.Rows<Moves> { Moves.rows().read_only() }
 pub fn consents() -> sql.Rows<Consents> { Consents.rows().read_only() }
+pub fn unread_changes() -> sql.Rows<UnreadChanges> { UnreadChanges.rows().read_only() }
 
 pub fn Teacher.own_moves(self) -> sql.Writable<Moves, sql.Everyone> {
   Moves.rows().restrict_to(
@@ -312,6 +330,10 @@ pub fn Teacher.own_moves(self) -> sql.Writable<Moves, sql.Everyone> {
 // This is the only way to add a consent, so nobody can give another's.
 pub fn Teacher.own_consents(self) -> sql.Writable<Consents, sql.Everyone> {
   Consents.rows().restrict_to("teacher_id = {@id}")
+}
+
+pub fn Teacher.own_unread_changes(self) -> sql.Writable<UnreadChanges, sql.Everyone> {
+  UnreadChanges.rows().restrict_to("teacher_id = {@id}")
 }
 
 pub fn ForProposer.proposal(self) -> sql.Rows<Proposals> {
@@ -325,4 +347,8 @@ pub fn ForProposer.moves(self) -> sql.Writable<Moves, sql.Everyone> {
 // These can only be deleted, as they are when the terms that they were given to change.
 pub fn ForProposer.consents(self) -> sql.Writable<Consents, sql.Everyone> {
   Consents.rows().restrict_to("proposal_id = {@proposal_id}", after_write: "false")
+}
+
+pub fn ForProposer.unread_changes(self) -> sql.Writable<UnreadChanges, sql.Everyone> {
+  UnreadChanges.rows().restrict_to("proposal_id = {@proposal_id}")
 }

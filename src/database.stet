@@ -324,6 +324,27 @@ pub Migrations is db.Schema {
       "exists (select 1 from move where move.proposal_id = new.proposal_id and move.xmin <> new.xmin)",
     ),
     db_rules.drop("terms_never_change"),
+
+    // A row says that the proposal has changed since this teacher was last sent it. An older build
+    // wouldn't remove one when it sends them the proposal, so it mustn't start.
+    db.step(
+      "create_unread_change",
+      """
+        create table unread_change (
+          proposal_id bigint not null references proposal,
+          teacher_id bigint not null references teacher,
+          primary key (proposal_id, teacher_id))
+        """,
+    ).block_rollback(),
+    db_rules.on_insert(
+      "consent_comes_after_reading",
+      "consent",
+      """
+        not exists (
+          select 1 from unread_change where unread_change.proposal_id = new.proposal_id
+            and unread_change.teacher_id = new.teacher_id)
+        """,
+    ),
   ]
 }
 

@@ -120,6 +120,26 @@ pub fn set_room(edit tx: Tx, proposer: ForProposer, lesson_id: LessonId, room_id
     "update {proposer.moves()} set to_room_id = {room_id} where lesson_id = {lesson_id}"
   )
   tx.execute("delete from {proposer.consents()}")
+
+  // Whoever makes the change gets the new terms in their reply. The others have yet to read them.
+  tx.execute("delete from {proposer.unread_changes()}")
+  tx.execute("""
+    insert into {proposer.unread_changes()} (proposal_id, teacher_id)
+    select distinct proposal_id, teacher_id from {proposer.moves()}
+    where teacher_id is distinct from {proposer.teacher_id}
+    """)
+}
+
+// A room has been changed since this teacher was last sent the proposal.
+pub fn has_unread_change(edit tx: Tx, id: ProposalId, teacher_id: TeacherId) -> Bool {
+  tx.one<Int>("""
+    select 1 from {access.unread_changes()} where proposal_id = {id} and teacher_id = {teacher_id}
+    """)
+    is not none
+}
+
+pub fn mark_read(edit tx: Tx, teacher: Teacher, id: ProposalId) {
+  tx.execute("delete from {teacher.own_unread_changes()} where proposal_id = {id}")
 }
 
 pub fn decide(

@@ -20,7 +20,7 @@ import ./timetable { Lesson }
 
 pub fn add_routes(edit router: http.Router<User>) {
   router.query("GET /proposals", list_proposals)
-  router.query("GET /proposals/:id", show_proposal)
+  router.write("GET HEAD /proposals/:id", show_proposal)
   router.change("POST /proposals", add_proposal)
   router.change("PATCH /proposals/:id/moves/:lesson_id", change_room)
   router.change("PUT /proposals/:id/consent", give_consent)
@@ -45,9 +45,26 @@ fn list_proposals(
   proposal_rows.page(edit tx, access.visible_proposals(user), filter.status, now, paging.page())
 }
 
-fn show_proposal(user: MaybeStaff<User>, edit tx: Tx, id: ProposalId) -> Proposal {
-  now = database.now(edit tx)
-  proposal_rows.find(edit tx, access.visible_proposals(user), id, now)
+// This only writes, and so only waits for a turn, when a teacher first reads a changed proposal.
+fn show_proposal(user: MaybeStaff<User>, request: http.Request, id: ProposalId) -> Proposal {
+  (found, is_unread) = db.snapshot(tx => {
+    now = database.now(edit tx)
+    (
+      proposal_rows.find(edit tx, access.visible_proposals(user), id, now),
+      user.caller.id.teacher_id() is some(reader)
+        and proposal_rows.has_unread_change(edit tx, id, reader),
+    )
+  })
+
+  if not is_unread or request.method == "HEAD" { return found }
+
+  // It's loaded again, since another room may have changed before the turn came.
+  db.transaction(tx => {
+    teacher = Teacher.wait_for_turn(user.caller, edit tx)
+    proposal_rows.mark_read(edit tx, teacher, id)
+    now = database.now(edit tx)
+    proposal_rows.find(edit tx, teacher.proposals(), id, now)
+  })
 }
 
 // ## Proposing
@@ -138,10 +155,19 @@ fn not_pending(status: Status) -> error.Error {
   refusal.because([:not_pending(NotPending { status })])
 }
 
+// A consent names no terms. So one from a teacher who hasn't been sent the new room is refused,
+// since it would be for the old one.
 fn give_consent(teacher: Teacher, edit tx: Tx, id: ProposalId) -> Proposal {
   now = database.now(edit tx)
   status = proposal_rows.find(edit tx, teacher.proposals(), id, now).status
   if status != :pending { fail not_pending(status) }
+  if proposal_rows.has_unread_change(edit tx, id, teacher.id) {
+    fail error.conflict(
+      "A room has been changed. Read /proposals/{id.value} again before you consent.",
+      code: "room_changed",
+    )
+  }
+
   tx.execute("""
     insert into {teacher.own_consents()} (proposal_id, teacher_id) values ({id}, {teacher.id})
     on conflict do nothing

@@ -1,7 +1,9 @@
 // Changing a room in a pending swap.
 import json
 import server/scenarios { Reply, TestClient, day, move_clock }
-import ./scene { approve, column, give_room, refused_for, scheduler, slots, with_server }
+import ./scene {
+  approve, column, give_room, refused_for, scheduler, slots, with_server, write_directly,
+}
 
 with scenarios
 
@@ -199,12 +201,98 @@ test "a room change ends every consent, and changing it back brings none back" {
   })
 }
 
+fn is_told_to_read(teacher: TestClient) -> Bool {
+  reply = teacher.put("{swap}/consent", "")
+  reply.status() == 409 and reply.text_at("code") == "room_changed"
+}
+
+test "a teacher who last read the old room can't consent until they've read the new one" {
+  with_swap((ann, bo, _) => {
+    for room in [hall, gym] {
+      _ = (ann.get(swap), bo.get(swap), give_room(scheduler(), swap, 1, room))
+      expect is_told_to_read(ann) and is_told_to_read(bo)
+
+      // Each has to read it for themselves.
+      _ = scheduler().get(swap)
+      read_and_consent([ann])
+      expect is_told_to_read(bo)
+      expect approve(swap).text_at("error") == "Teacher 2 doesn't consent."
+    }
+
+    read_and_consent([bo])
+    expect approve(swap).status() == 200
+  })
+}
+
+test "only a GET of that proposal counts as reading it" {
+  with_swap((ann, bo, _) => {
+    other = scene.propose(ann, [1, 2])
+    _ = give_room(ann, swap, 1, hall)
+    for reply in [
+      bo.get("/proposals"),
+      bo.get("{swap}/obstacles"),
+      bo.call("HEAD", swap, ""),
+      bo.delete("{swap}/consent"),
+      bo.get(other),
+      bo.put("{other}/consent", ""),
+    ] {
+      expect reply.status() == 200
+    }
+
+    expect is_told_to_read(bo)
+  })
+}
+
+test "a proposer who changes a room has read the reply" {
+  with_swap((ann, bo, _) => {
+    _ = (give_room(scheduler(), swap, 2, hall), give_room(ann, swap, 1, gym))
+    expect ann.put("{swap}/consent", "").json_at("consented") == "[1]" and is_told_to_read(bo)
+  })
+}
+
+test "a teacher with two lessons in the cycle reads a change once" {
+  with_swap((_, bo, cy) => {
+    longer = scene.propose(bo, [2, 3, 4])
+    expect give_room(bo, longer, 3, gym).status() == 200
+    expect cy.put("{longer}/consent", "").text_at("code") == "room_changed"
+    _ = cy.get(longer)
+    expect cy.put("{longer}/consent", "").json_at("consented") == "[3]"
+  })
+}
+
+test "a retry neither changes a room again nor gives a consent again" {
+  with_swap((ann, bo, _) => {
+    [ann_retrying, bo_retrying] = [ann, bo].map(
+      client => client.with_header("idempotency-key", "a")
+    ) else panic("there are two")
+    expect give_room(ann_retrying, swap, 1, hall).status() == 200
+    _ = bo.get(swap)
+    expect bo_retrying.put("{swap}/consent", "").status() == 200
+
+    _ = (give_room(scheduler(), swap, 1, gym), bo.get(swap))
+    _ = (give_room(ann_retrying, swap, 1, hall), bo_retrying.put("{swap}/consent", ""))
+    expect is_told_to_read(ann)
+    expect ann.get(swap).int_at("moves.0.to.room_id") == gym
+    expect ann.get(swap).json_at("consented") == "[]"
+  })
+}
+
+test "the database itself refuses a consent from a teacher who hasn't read a change" {
+  with_swap((ann, _, _) => {
+    _ = give_room(ann, swap, 1, hall)
+    expect write_directly(["insert into consent values (1, 2)"])
+      .contains("consent_comes_after_reading")
+    expect write_directly(["insert into consent values (1, 1)"]) == "saved"
+  })
+}
+
 test "naming the room that a lesson already goes to keeps the consents" {
   with_swap((ann, bo, _) => {
     _ = give_room(ann, swap, 1, hall)
     read_and_consent([ann, bo])
     before = ann.get(swap)
     for client in [ann, scheduler()] { expect give_room(client, swap, 1, hall).body == before.body }
+    expect bo.put("{swap}/consent", "").body == before.body
     expect approve(swap).status() == 200
   })
 }
