@@ -52,7 +52,9 @@ test "every route goes by the database's time, however wrong the server's clock 
     expect try_propose(ann_there, [1, 3]).text_at("code") == "lesson_started"
     made = try_propose(ann_there, [1, 2])
     expect made.text_at("expires_at").starts_with("2027-03-08T09:00")
+    expect scene.give_room(scheduler_there, "/proposals/1", 1, 3).text_at("status") == "pending"
     for teacher in [ann_there, bo_there] {
+      expect teacher.get("/proposals/1").text_at("status") == "pending"
       expect teacher.delete("/proposals/1/consent").text_at("status") == "pending"
       expect teacher.put("/proposals/1/consent", "").text_at("status") == "pending"
     }

@@ -16,6 +16,7 @@ data Swap {
   was: List<Entry>,
   to_be: List<Entry>,
   consents: Set<Int>,
+  behind: Set<Int> = Set(),  // The teachers who haven't seen its latest rooms.
   decision: Text? = none,
 }
 
@@ -378,8 +379,9 @@ fn Run.propose(edit self) {
 type Act = consent | withdraw | cancel | reject
 
 // Any teacher tries this on any swap, except that it's the scheduler who rejects.
-fn Run.act(edit self, act: Act) {
-  (at, teacher) = (@rng.below(@school.swaps.size), @rng.below(3))
+fn Run.act(edit self, act: Act) { @act_as(@rng.below(@school.swaps.size), @rng.below(3), act) }
+
+fn Run.act_as(edit self, at: Int, teacher: Int, act: Act) {
   (path, client) = ("/proposals/{at + 1}", @teachers[teacher])
   reply = match act {
     :consent => client.put("{path}/consent", "")
@@ -390,6 +392,11 @@ fn Run.act(edit self, act: Act) {
 
   status = @school.status(@school.swaps[at])
   edit swap = @school.swaps[at]
+  if act == :consent and status == "pending" and swap.behind.has(teacher) {
+    expect reply.status() == 409 and reply.text_at("code") == "room_changed"
+    return
+  }
+
   is_in_time = if act == :withdraw { swap.decision is none } else { status == "pending" }
   expected = if act != :reject and not swap.affects(teacher) {
     404
@@ -412,6 +419,60 @@ fn Run.act(edit self, act: Act) {
     :withdraw => _ = swap.consents.swap_remove(teacher)
     :cancel => swap.decision = "canceled"
     :reject => swap.decision = "rejected"
+  }
+}
+
+// Anyone tries this on any swap. Caller 3 is the scheduler, and there's no room 3.
+fn Run.change_room(edit self) {
+  at = @rng.below(@school.swaps.size)
+  var swap = copy @school.swaps[at]
+  caller = [swap.proposer, 3, @rng.below(3)][@rng.below(3)]
+  candidates = if @rng.below(5) == 0 { copy @school.lessons } else { copy swap.was }
+  (lesson_id, room) = (candidates[@rng.below(candidates.size)].id, @rng.below(10) / 3)
+  client = if caller == 3 { scheduler() } else { @teachers[caller] }
+  reply = scene.give_room(client, "/proposals/{at + 1}", lesson_id, room + 1)
+
+  status = @school.status(swap)
+  expected = if caller != 3 and caller != swap.proposer {
+    if swap.affects(caller) { 403 } else { 404 }
+  } else if not swap.was.any(lesson => lesson.id == lesson_id) {
+    404
+  } else if room == 3 {
+    400
+  } else if status == "pending" {
+    200
+  } else {
+    409
+  }
+
+  expect reply.status() == expected
+  if expected == 409 {
+    expect_reasons(reply, [reason("not_pending").put("status", status).finish()])
+  }
+
+  if expected != 200 { return }
+  for edit lesson in swap.to_be {
+    if lesson.id == lesson_id { lesson.room = room }
+  }
+
+  if swap.to_be != @school.swaps[at].to_be {
+    swap.consents = Set()
+    swap.behind = Set.of(swap.was.map(lesson => lesson.teacher).filter(other => other != caller))
+    @school.swaps[at] = swap
+  }
+
+  @ask_again(at)
+}
+
+// Each teacher consents, and most of them read the swap first.
+fn Run.ask_again(edit self, at: Int) {
+  for teacher in 0..3 {
+    if @rng.below(5) > 0 {
+      _ = @teachers[teacher].get("/proposals/{at + 1}")
+      _ = @school.swaps[at].behind.swap_remove(teacher)
+    }
+
+    @act_as(at, teacher, :consent)
   }
 }
 
@@ -448,8 +509,12 @@ fn rivals(report: json.Doc, proposal_id: Int) -> List<Int> {
 
 fn Run.expect_agreement(self) {
   expect scene.slots() == @school.lessons.map(lesson => "{lesson.when()} in {lesson.room + 1}")
-  expect scene.column(scheduler().get("/proposals"), "items", "status")
-    == @school.swaps.map(swap => @school.status(swap))
+  listed = scheduler().get("/proposals")
+  expect scene.column(listed, "items", "status") == @school.swaps.map(swap => @school.status(swap))
+  for at, swap in @school.swaps {
+    expect scene.column(listed, "items.{at}.moves", "to.room_id")
+      == swap.to_be.map(lesson => "{lesson.room + 1}")
+  }
 
   (report, pending) = (scheduler().get("/competition"), @school.pending_ids())
   expect report.int_at("items.size") == pending.size
@@ -488,6 +553,7 @@ test "the server agrees with a plain model of the spec" (seed: u64) {
     // With those four, this makes no more than the 20 proposals that fit on a page of the report.
     for _ in 0..16 {
       if run.rng.below(4) == 0 { run.replace_absence() }
+      if run.rng.below(2) == 0 { run.change_room() }
       match run.rng.below(12) {
         0 => run.edit_lesson()
         1 => run.replace_lesson()
@@ -505,6 +571,7 @@ test "the server agrees with a plain model of the spec" (seed: u64) {
     run.school.now = run.rng.below(10)
     move_clock(34h + 30m * run.school.now)
     for act in Act.all { run.act(act) }
+    run.change_room()
     run.expect_agreement()
     for at in 0..run.school.swaps.size { run.approve(at) }
     run.expect_agreement()

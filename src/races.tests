@@ -57,7 +57,15 @@ test "two swaps that are each fine don't together double-book a teacher or break
   })
 }
 
-type Objection = withdraw | cancel | reject | shrink_room | cut_limit | edit_lesson | take_slot
+type Objection =
+  | withdraw
+  | cancel
+  | reject
+  | shrink_room
+  | cut_limit
+  | edit_lesson
+  | take_slot
+  | change_room
 
 test "an approval and a change that rules it out never both succeed" {
   with_server(() => {
@@ -77,6 +85,7 @@ test "an approval and a change that rules it out never both succeed" {
           :edit_lesson => scheduler()
             .put("/lessons/2", scene.lesson_json(2, "05T09:00").put("version", 1).finish())
           :take_slot => scene.try_publish(3, "03T09:30", class: 1)
+          :change_room => scene.give_room(ann, swap, 1, 3)
           :shrink_room => scheduler().patch("/rooms/2", `{"capacity":10}`)
           :cut_limit => scheduler().patch("/teachers/1", `{"daily_minutes":60}`)
         },
@@ -220,5 +229,127 @@ test "a consent that's sent again by a retry doesn't undo its withdrawal" {
     expect retrying.put("{swap}/consent", "").json_at("consented") == "[1,2]"
     _ = (bo.delete("{swap}/consent"), retrying.put("{swap}/consent", ""))
     expect approve(swap).text_at("error") == "Teacher 2 doesn't consent."
+  })
+}
+
+// ## Changing a room
+
+test "a consent to the old room never counts for one that arrives with it" {
+  with_server(() => {
+    (ann, bo, _) = add_school()
+    swap = scene.propose(ann, [publish(1, "02T09:00"), publish(2, "03T10:00")])
+
+    // Bo's read may be his first of an earlier change, which the server then records.
+    if each(false, true) { _ = scene.give_room(ann, swap, 1, 1) }
+    (read, _) = simulate(
+      only: [],
+      () => tasks.all(
+        () => {
+          shown = bo.get(swap)
+          _ = bo.put("{swap}/consent", "")
+          shown
+        },
+        () => scene.give_room(scheduler(), swap, 1, 3),
+      ),
+    )
+
+    now = scheduler().get(swap)
+    expect now.int_at("moves.0.to.room_id") == 3
+    expect now.json_at("consented")
+      == if read.json_at("moves") == now.json_at("moves") { "[2]" } else { "[]" }
+  })
+}
+
+test "a room that changes while a read waits for its turn is either shown or still unread" {
+  with_server(() => {
+    (ann, bo, _) = add_school()
+    swap = scene.propose(ann, [publish(1, "02T09:00"), publish(2, "03T10:00")])
+    _ = scene.give_room(ann, swap, 1, 1)
+    (_, _, read) = tasks.all(
+      () => hold_up_writes(600ms),
+      () => {
+        wait(100ms)
+        scene.give_room(scheduler(), swap, 1, 3)
+      },
+      () => {
+        wait(200ms)
+        bo.get(swap)
+      },
+    )
+
+    expect (read.int_at("moves.0.to.room_id"), bo.put("{swap}/consent", "").status()) is (3, 200)
+      | (1, 409)
+  })
+}
+
+test "a read with no change to record doesn't wait for a write" {
+  with_server(() => {
+    (ann, bo, _) = add_school()
+    swap = scene.propose(ann, [publish(1, "02T09:00"), publish(2, "03T10:00")])
+    _ = (scene.give_room(ann, swap, 1, 3), bo.get(swap))
+    until = Clock.now() + 600ms
+    _ = tasks.all(
+      () => hold_up_writes(600ms),
+      () => {
+        wait(100ms)
+        for client in [ann, bo, scheduler()] { expect client.get(swap).status() == 200 }
+        expect Clock.now() < until
+      },
+    )
+  })
+}
+
+test "rooms that are changed together are both kept" {
+  with_server(() => {
+    (ann, _, _) = add_school()
+    swap = scene.propose(ann, [publish(1, "02T09:00"), publish(2, "03T10:00")])
+    _ = simulate(
+      only: [],
+      () => tasks.all(
+        () => scene.give_room(ann, swap, 1, 3),
+        () => scene.give_room(scheduler(), swap, 2, 2),
+      ),
+    )
+    expect scene.column(ann.get(swap), "moves", "to.room_id") == ["3", "2"]
+  })
+}
+
+test "whatever fails, a room changes only together with the end of its consents" {
+  set_time_limit(120s)
+  with_server(() => {
+    (ann, bo, _) = add_school()
+    swap = agree([ann, bo], [publish(1, "02T09:00"), publish(2, "03T10:00")])
+    reply = simulate(() => scene.give_room(ann, swap, 1, 3))
+    now = scheduler().get(swap)
+    outcome = (
+      now.int_at("moves.0.to.room_id"),
+      now.int_at("consented.size"),
+      bo.put("{swap}/consent", "").status(),
+    )
+    expect outcome is (3, 0, 409) | (2, 2, 200)
+    if reply.end is :status(200) { expect outcome.0 == 3 }
+  })
+}
+
+test "a room change that waits for its turn until after the expiry, or a lockout, is refused" {
+  with_server(() => {
+    (ann, _, _) = add_school()
+    swap = scene.propose(ann, [publish(1, "02T09:00"), publish(2, "03T10:00")])
+    is_locked_out = each(false, true)
+    if not is_locked_out { move_clock(samples.march("02T09:00") - 400ms - Clock.now()) }
+    (_, _, late) = tasks.all(
+      () => hold_up_writes(600ms),
+      () => {
+        wait(100ms)
+        if is_locked_out { _ = scheduler().post("/teachers/1/token", "") }
+      },
+      () => {
+        wait(200ms)
+        scene.give_room(ann, swap, 1, 3)
+      },
+    )
+
+    expect late.status() == if is_locked_out { 401 } else { 409 }
+    expect scheduler().get(swap).int_at("moves.0.to.room_id") == 2
   })
 }

@@ -22,6 +22,7 @@ test "a teacher can send 1,000 writes with a key in a day" {
     expect scene.try_record_absence(with_key(ann, 1001), 1, "02T09:00", "02T10:00").status() == 429
     absence = scene.record_absence(ann, 1, "02T09:00", "02T10:00")
     expect with_key(ann, 1002).delete(absence).status() == 429
+    expect scene.give_room(with_key(ann, 1003), "/proposals/1", 1, 3).status() == 429
 
     // That holds up nobody else, and Ann can still withdraw.
     expect with_key(bo, 0).put(consent, "").status() == 200
@@ -43,13 +44,14 @@ fn table_sizes() -> List<List<Text?>> {
 
 // Sends each kind of write that a teacher has. The first proposal stays pending.
 fn write_everything(client: fn(Int) -> TestClient, round: Int) {
-  _ = try_propose(client(6 * round), [1, 2])
-  _ = client(6 * round + 1).put("/proposals/1/consent", "")
-  _ = client(6 * round + 2).delete("/proposals/1/consent")
-  _ = client(6 * round + 3).post("/proposals/{round + 2}/cancel", "")
-  absence = scene.try_record_absence(client(6 * round + 4), 1, "02T09:00", "02T10:00")
+  _ = try_propose(client(7 * round), [1, 2])
+  _ = client(7 * round + 1).put("/proposals/1/consent", "")
+  _ = client(7 * round + 2).delete("/proposals/1/consent")
+  _ = client(7 * round + 3).post("/proposals/{round + 2}/cancel", "")
+  _ = scene.give_room(client(7 * round + 6), "/proposals/1", 1, round % 3 + 1)
+  absence = scene.try_record_absence(client(7 * round + 4), 1, "02T09:00", "02T10:00")
   if absence.status() == 201 {
-    _ = client(6 * round + 5).delete("/teachers/1/absences/{absence.int_at("id")}")
+    _ = client(7 * round + 5).delete("/teachers/1/absences/{absence.int_at("id")}")
   }
 }
 
