@@ -65,6 +65,32 @@ claim before approval.approve(situation) inside db.change {
     }
 }
 
+// A room is only changed if, once the turn had come, the proposal was loaded as pending with that
+// lesson going to another room.
+claim before proposal_rows.set_room(_, proposer, lesson_id, room_id) inside db.change {
+  after access.take_turn returned _ {
+    any proposal_rows.find(_, _, id, now) returned found {
+      id == proposer.proposal_id
+        and database.now(_) returned now
+        and found.status == :pending
+        and any move in found.moves { move.lesson.id == lesson_id and move.to.room_id != room_id }
+    }
+  } and access.take_turn returned _
+}
+
+claim never uses access.ForProposer.moves except [proposal_rows.set_room]
+claim never uses access.ForProposer.consents except [proposal_rows.set_room]
+
+// A consent is only saved if its transaction found no change that its teacher has yet to read.
+claim before proposal_rows.add_consent(_, teacher, id) inside db.change {
+  proposal_rows.has_unread_change(_, id, teacher.id) returned false
+}
+
+claim never uses access.Teacher.own_consents except [
+  proposal_rows.add_consent,
+  proposals.withdraw_consent,
+]
+
 // No route or start writes before its turn has come, apart from the migrations.
 claim before db.Db.write inside db.change, db.transaction { access.take_turn returned _ }
 

@@ -142,6 +142,13 @@ pub fn mark_read(edit tx: Tx, teacher: Teacher, id: ProposalId) {
   tx.execute("delete from {teacher.own_unread_changes()} where proposal_id = {id}")
 }
 
+pub fn add_consent(edit tx: Tx, teacher: Teacher, id: ProposalId) {
+  tx.execute("""
+    insert into {teacher.own_consents()} (proposal_id, teacher_id) values ({id}, {teacher.id})
+    on conflict do nothing
+    """)
+}
+
 pub fn decide(
   edit tx: Tx,
   proposals: sql.Writable<Proposals, sql.Everyone>,

@@ -168,10 +168,7 @@ fn give_consent(teacher: Teacher, edit tx: Tx, id: ProposalId) -> Proposal {
     )
   }
 
-  tx.execute("""
-    insert into {teacher.own_consents()} (proposal_id, teacher_id) values ({id}, {teacher.id})
-    on conflict do nothing
-    """)
+  proposal_rows.add_consent(edit tx, teacher, id)
   proposal_rows.find(edit tx, teacher.proposals(), id, now)
 }
 
