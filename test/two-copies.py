@@ -114,6 +114,37 @@ def largest_swaps(teachers):
         assert (moved["starts_at"], moved["room_id"]) == (slot["starts_at"], slot["room_id"])
 
 
+def change_every_room(teachers):
+    """Each room of the longest cycle is changed on one copy, while its teachers read and consent on the other."""
+    lessons = [publish(teacher, 70 + at, 9) for at, teacher in enumerate(teachers)]
+    swap = agree(teachers, lessons)
+
+    def keep_room(lesson):
+        ok("PATCH", f"{swap}/moves/{lesson['id']}", {"room_id": lesson["room_id"]})
+
+    def read_and_consent(teacher):
+        _, shown = call("GET", swap, token=teacher["token"], copy=1)
+        status, reply = call("PUT", f"{swap}/consent", token=teacher["token"], copy=1)
+        if status == 200:
+            assert reply["moves"] == shown["moves"], (shown, reply)
+        else:
+            assert (status, reply["code"]) == (409, "room_changed"), reply
+
+    with ThreadPoolExecutor(8) as pool:
+        jobs = []
+        for lesson, teacher in zip(lessons, teachers):
+            jobs += [pool.submit(keep_room, lesson), pool.submit(read_and_consent, teacher)]
+        for job in jobs:
+            job.result()
+
+    for teacher in teachers:
+        read_and_consent(teacher)
+    ok("POST", f"{swap}/approve")
+    for lesson, slot in zip(lessons, lessons[1:] + lessons[:1]):
+        moved = ok("GET", f"/lessons/{lesson['id']}")
+        assert (moved["starts_at"], moved["room_id"]) == (slot["starts_at"], lesson["room_id"])
+
+
 def slow_client_holds_nobody_up(teacher):
     """Writes take turns, so one mustn't get its turn while its body is still on the way."""
     with socket.create_connection(("127.0.0.1", PORTS[0])) as slow:
@@ -172,6 +203,7 @@ def main():
         teachers = [add_teacher(f"Teacher {n}") for n in range(LONGEST_CYCLE)]
         race_for_one_day(teachers)
         largest_swaps(teachers)
+        change_every_room(teachers)
         slow_client_holds_nobody_up(teachers[0])
         race_for_one_name()
         another_zone_is_refused(settings, teachers[0])
