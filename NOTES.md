@@ -2,7 +2,7 @@
 
 ## Open questions about the spec
 The ticket for changing a room doesn't say what becomes of consent. A room is one of the terms, so rule 5 decided these two:
-- **Should a room change end everyone's consent, or only that of the lesson's teacher?** It ends everyone's, including the proposer's, since each consented to the whole swap.
+- **Should a room change end everyone's consent, or only that of the lesson's teacher?** It ends everyone's, including the proposer's, since each consented to the whole swap. That isn't taken as withdrawing another's consent (rule 6), since the terms that it was given to are gone.
 - **May a consent be made to name the terms that it's for?** It has no body today, and the ticket adds none. So that a consent to the old room can't count for the new one, it's refused until that teacher has fetched the proposal again. But the server only knows what it has sent. If their app fetches it without showing it, or a fetch overtakes a consent that's still on its way, the consent counts. A revision number in each consent would close that gap, but every client would have to send it.
 
 ## Rules that must always hold

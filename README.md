@@ -60,6 +60,7 @@ Callers send `Authorization: Bearer TOKEN`. A list is `{"items": […], "next": 
 | `GET /lessons/:id/swaps` | its teacher, scheduler | The swaps that would work for it, on the days from `from` to `to` |
 | `POST /proposals` | a teacher in the cycle | Each lesson gets the next one's start and room, or the `room_id` beside its `lesson_id` |
 | `GET /proposals`, `/proposals/:id` | scheduler, affected teachers | The terms, the consents and the `status`, by which the list filters |
+| `PATCH /proposals/:id/moves/:lesson_id` | its proposer, scheduler | Sets the `room_id` that this lesson would go to, which ends every consent |
 | `GET /proposals/:id/obstacles` | scheduler, affected teachers | What an approval would be refused for now |
 | `PUT`, `DELETE /proposals/:id/consent` | affected teachers | Gives or withdraws their own consent |
 | `POST /proposals/:id/cancel` | its proposer | Ends it |
@@ -73,6 +74,13 @@ A proposal is `pending` until it's `approved`, `rejected`, `canceled`, `expired`
 A refused swap gets 409, with sentences in `error` and the same facts in `reasons`. A reason's `kind` is `consent_missing`, `double_booked`, `room_overfull`, `over_daily_limit`, `teacher_away`, `lesson_changed` or `not_pending`.
 
 A contest names a teacher, a class or a room, the rival `proposal_ids`, and a `cause`. That's `same_lesson` if both swaps move one lesson, `same_time` if both would need it at once, or `same_day` if both draw on a teacher's limit for one day.
+
+## Changing a room in a swap
+While a proposal is pending, its proposer or the scheduler can send `{"room_id": 3}` to `PATCH /proposals/1/moves/2`, and lesson 2 will go to room 3 if the swap is approved. The reply is the proposal, with the same id, proposer and expiry. Any room is accepted, even one that's booked or too small, and the obstacles, the competition report and the approval then go by it. This spends no quota, and changes no published lesson. Naming the room that the lesson already goes to changes nothing.
+
+**A room is one of the terms, so changing it ends everyone's consent.** Each teacher has to read `GET /proposals/1` before they consent again, and until then their consent gets 409 `room_changed`. A proposer who made the change has read it in the reply. The server takes that `GET` to mean that the teacher has seen the new room, so an app should show what it fetches there. A teacher's first read of a change is recorded, and so waits its turn as a write does.
+
+Stop the copies of a build from before room changes when you upgrade. They don't record that read, and can't be started on that database again.
 
 ## Absences
 An absence starts and ends on a whole minute. It shows its `id`, `teacher_id`, both times, and `lesson_ids`, which are the teacher's lessons that overlap it now, by start. Touching at an end isn't overlapping. Absences may overlap each other and published lessons, and recording or removing one changes no lesson, consent or proposal's status. A teacher can have 1,000, counting past ones, and another gets 409 `too_many_absences`.
@@ -100,6 +108,8 @@ A proof sees which functions are called, and with what, but not what a SQL state
 - Lessons that pass never put a teacher, class or room in two places at one instant, or push anyone over their limit on any day.
 - When the check refuses, each of its `reasons` is true in every id and number, and none is left out. But a proposal that's decided or expired gets just that reason, and an outdated one just its changed lessons. Writing reasons as JSON loses none of them.
 - A proposal is only marked as approved in a transaction that has checked it, and has saved each of its lessons just as the terms say. That check gets the proposal, the time and the timetable around the new slots just as that transaction loaded them. Any other lesson that's added or changed is checked for the same constraints, in its own transaction.
+- A room is only changed in a transaction that, once its turn had come, loaded that proposal as pending, with that lesson going to another room. Working out the status is only tested.
+- The route that gives consent only saves one if its transaction looked for a change that the teacher hasn't read, and found none. Recording changes and reads is only tested.
 - No route writes, or asks what day a lesson is on, until it has taken the lock by which writes take turns. Nor does a start save its zone until then.
 - The check gives the same answer on a part of the timetable as on all of it, if that part has the lessons that clash with the moved ones or share their teachers' days, their limits and the absences that they meet. That the query finds those is only tested.
 - A swap's `contests` list every rival for each teacher, class or room and each cause, and no others. Approving a swap that isn't listed can't move one of this swap's lessons, or make it break a constraint. The list of missing consents has exactly the affected teachers who haven't consented. Finding the pending swaps is only tested.
@@ -110,16 +120,18 @@ A proof sees which functions are called, and with what, but not what a SQL state
 **Checked by the database at each commit,** whichever program writes:
 - There's no double booking, and no lesson is placed in too small a room or over a limit. The database alone refuses a limit that's tightened past what's published.
 - No lesson is added in its teacher's absence, or left in one by a change of its teacher, start or length.
-- A proposal's terms, expiry and decision never change, and nor do its consents once it's decided.
+- A proposal's terms never change, apart from the rooms that its lessons go to. Nor do its expiry and decision, or its consents once it's decided.
+- A room only changes in a proposal that's undecided and not outdated, by a transaction that began before the expiry and leaves it no consent. No consent is added for a teacher who's recorded as not having read a change.
 - An approval has every consent, and every lesson as the terms say in all of its fields. Its transaction began before the expiry, though it may commit after it.
 
-The database can't tell whether another program gave a lesson the right day, and only refuses it a room's or a class's name that's an exact repeat. It also lets one move a lesson with no proposal, as the scheduler can.
+The database can't tell whether another program gave a lesson the right day, and only refuses it a room's or a class's name that's an exact repeat. It also lets one move a lesson with no proposal, as the scheduler can, or change a proposal's room without recording who has yet to read it.
 
 **Only tested:**
 - Loading and saving the right rows, and working out a lesson's day. The query for a swap's surroundings is tried a minute either side of each of its edges.
 - Loading the absences that a check needs, an absence's `lesson_ids`, and an absence that arrives together with a change.
 - Loading a search's lessons and their surroundings, and cutting its swaps into pages with a `next`. Random searches are compared with the plain model, and a swap from each is proposed and approved.
 - That a page of a fortnight's search takes under a second in a term of 9,750 lessons, even if every teacher has 1,000 absences. That's in test/full-term.py, which needs `psql`.
+- That a room change touches no lesson and no other proposal, and that a teacher who was last sent the old room can't consent. The tests race a change with a read, a consent, an approval and another change, inject crashes, and change a proposal from before the upgrade.
 - Which starts are refused, and that every copy dates lessons by the school's zone. Random starts, lessons and swaps are compared with a plain model, and a start races a lesson.
 - That no room or class is added under a name that's taken, with names that are typed at random, and two that are sent together.
 - That the routes pass a cycle on in the order that it was sent, and reply with the whole of the proved reasons and contests.
