@@ -73,7 +73,7 @@ A proposal is `pending` until it's `approved`, `rejected`, `canceled`, `expired`
 
 A refused swap gets 409, with sentences in `error` and the same facts in `reasons`. A reason's `kind` is `consent_missing`, `double_booked`, `room_overfull`, `over_daily_limit`, `teacher_away`, `lesson_changed` or `not_pending`.
 
-A contest names a teacher, a class or a room, the rival `proposal_ids`, and a `cause`. That's `same_lesson` if both swaps move one lesson, `same_time` if both would need it at once, or `same_day` if both draw on a teacher's limit for one day.
+A contest names a teacher, a class or a room, the rival `proposal_ids`, and a `cause`. That's `same_lesson` if both swaps move one lesson, `same_time` if both would need it at once, or `same_day` if both draw on a teacher's limit for one day. `same_lesson` is listed for that lesson's teacher and class, and never for a room.
 
 ## Changing a room in a swap
 While a proposal is pending, its proposer or the scheduler can send `{"room_id": 3}` to `PATCH /proposals/1/moves/2`, and lesson 2 will go to room 3 if the swap is approved. The reply is the proposal, with the same id, proposer and expiry. Any room is accepted, even one that's booked or too small, and the obstacles, the competition report and the approval then go by it. This spends no quota, and changes no published lesson. Naming the room that the lesson already goes to changes nothing.
@@ -101,21 +101,37 @@ With `rooms=own`, the default, each lesson keeps its room, and with `rooms=slot`
 A search saves nothing, spends no quota, ignores pending proposals and holds up no write. A lesson that has started gets 409 `lesson_started`, and a range in which the class has over 100 lessons, started or not, gets 400 `range_too_wide`.
 
 ## What's proved, and what isn't
-A proof sees which functions are called, and with what, but not what a SQL statement does. So each is about the rows that the server has loaded, and the values that it hands over to be saved. A lesson's day is the date that's saved with it. The proofs assume that a lesson's version number doesn't overflow.
+The proofs can't see inside SQL. They're about the rows that the server has loaded, and the values that it passes to the functions that save them. **It's only tested that those statements load and save the right rows, and that no other statement makes the same change.** The proofs take a lesson's day to be the date that's saved with it, and assume that its version number doesn't overflow.
 
-**Proved:**
-- The check of a swap passes exactly when the proposal is undecided and unexpired, its lessons are as they were proposed, all of their teachers consent, and the moved lessons double-book nobody, fit their rooms, keep within their teachers' limits and overlap none of their absences, unless a lesson keeps its teacher, start and length.
-- Lessons that pass never put a teacher, class or room in two places at one instant, or push anyone over their limit on any day.
-- When the check refuses, each of its `reasons` is true in every id and number, and none is left out. But a proposal that's decided or expired gets just that reason, and an outdated one just its changed lessons. Writing reasons as JSON loses none of them.
-- A proposal is only marked as approved in a transaction that has checked it, and has saved each of its lessons just as the terms say. That check gets the proposal, the time and the timetable around the new slots just as that transaction loaded them. Any other lesson that's added or changed is checked for the same constraints, in its own transaction.
-- A room is only changed in a transaction that, once its turn had come, loaded that proposal as pending, with that lesson going to another room. Working out the status is only tested.
-- The route that gives consent only saves one if its transaction looked for a change that the teacher hasn't read, and found none. Recording changes and reads is only tested.
-- No route writes, or asks what day a lesson is on, until it has taken the lock by which writes take turns. Nor does a start save its zone until then.
-- The check gives the same answer on a part of the timetable as on all of it, if that part has the lessons that clash with the moved ones or share their teachers' days, their limits and the absences that they meet. That the query finds those is only tested.
-- A swap's `contests` list every rival for each teacher, class or room and each cause, and no others. Approving a swap that isn't listed can't move one of this swap's lessons, or make it break a constraint. The list of missing consents has exactly the affected teachers who haven't consented. Finding the pending swaps is only tested.
-- A search offers only cycles of its lesson and one or two of those that were loaded for its range, where those haven't started, no two have the same teacher and the moves break no constraint. It leaves none of those out, unless it belongs to another page. Pairs come first, and then the order is by start. None is given twice on a page, or has another's place in the order, so long as no two of the class's lessons start together.
-- An offer's lessons keep their rooms or take their slots', as was asked. A cycle passes the search's check exactly if it would pass an approval's, with every consent, at the same moment and on the same loaded timetable.
+**Proved of the check that an approval makes:**
+- A swap passes exactly when all of these hold:
+  - The proposal is undecided and hasn't expired.
+  - Its lessons are as they were when it was proposed.
+  - Each of their teachers has a consent on record.
+  - The moved lessons double-book nobody, fit their rooms and keep within their teachers' limits.
+  - None of them overlaps its teacher's absence, unless it keeps its start.
+- Lessons that pass never put a teacher, class or room in two places at once, or push anyone over their limit on any day.
+- A refusal's `reasons` are true in every id and number, and none is left out, even when they're written as JSON. But a proposal that's decided or expired gets just that reason, and an outdated one just its changed lessons.
+- The check needs only the lessons that clash with the moved ones or share their teachers' days, with the limits and absences that apply. The whole timetable would give the same answer.
+
+**Proved of changes:**
 - Each lesson in a cycle gets the next one's slot, and keeps its teacher, class, subject and length. The expiry that's worked out is never after one of them starts.
+- A proposal is only marked as approved after it has passed the check and each of its lessons has been saved as the terms say, all in one transaction. The check uses the proposal, the time and the surrounding timetable that this transaction loaded. It's only tested that it compares the proposal with its lessons as they now stand.
+- A lesson that the scheduler adds or edits is checked for the same constraints, in the transaction that saves it.
+- A proposal's room is only changed if the proposal is pending, and that lesson was going to another room. Working out the status is only tested. That the change ends everyone's consent isn't proved, but the database checks it.
+- A consent is only saved if the server finds no room change that its teacher has yet to read. Recording changes and reads is only tested.
+- Writes take turns by a lock. No route writes or works out a lesson's day before it has the lock, and no start saves its zone. That the lock is taken before the proposal is read is proved for a room change, and only tested for an approval or a consent.
+
+**Proved of the competition report:**
+- A swap's `contests` list all of its rivals and no others, for each teacher, class or room and each cause. Finding the pending swaps is only tested.
+- If a swap isn't listed as my swap's rival, approving it can't move one of my swap's lessons, or make mine break a constraint. That holds until a room is changed in either.
+- `needs_consent_from` has exactly the affected teachers who haven't consented.
+
+**Proved of a search:**
+- It offers only cycles of my lesson and one or two others from the range. Those haven't started, no two of the lessons have the same teacher, and the moves break no constraint. It leaves out no such cycle, unless that belongs to another page.
+- Pairs come first, and then the order is by start. No cycle is given twice on a page, or ties with another in the order, so long as no two of the class's lessons start together.
+- An offer's lessons keep their rooms or take their slots', as was asked.
+- A cycle passes the search's check exactly when it would pass an approval's, given every consent, the same moment and the same timetable.
 
 **Checked by the database at each commit,** whichever program writes:
 - There's no double booking, and no lesson is placed in too small a room or over a limit. The database alone refuses a limit that's tightened past what's published.
