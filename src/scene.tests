@@ -222,3 +222,32 @@ pub fn slots() -> List<Text> {
     """)
     .map(row => row[0] else panic("these columns can't be null"))
 }
+
+// A lesson of class 1, at a time such as "2030-03-04T09:00".
+pub fn lesson_at(when: Str, teacher: Int, room: Int, minutes: Int = 60) -> json.Writer {
+  json.object()
+    .put("subject", "Maths")
+    .put("teacher_id", teacher)
+    .put("class_id", 1)
+    .put("room_id", room)
+    .put("starts_at", "{when}:00Z")
+    .put("minutes", minutes)
+}
+
+pub const trade_json: Str = `{"cycle":[{"lesson_id":1,"room_id":1},{"lesson_id":2,"room_id":2}]}`
+
+// On 2030-03-04, a class of 20 has lesson 1 with Ann in room 1 at 09:00, and lesson 2 with Bo in
+// room 2 at 10:00. In proposal 1, which is Ann's, they trade starts and keep their rooms. Rooms 1
+// to 3 hold 30, and room 4 holds 20. The steps are given Ann, Bo and Cy.
+pub fn with_trade(steps: fn(TestClient, TestClient, TestClient)) {
+  with_server(() => {
+    teachers = ["Ann", "Bo", "Cy"].map(name => add_teacher(name).client)
+    _ = add_class("7A")
+    for name in ["Lab", "Gym", "Hall"] { _ = add_room(name) }
+    _ = add_room("Studio", 20)
+    _ = scheduler().post("/lessons", lesson_at("2030-03-04T09:00", 1, 1).finish())
+    _ = scheduler().post("/lessons", lesson_at("2030-03-04T10:00", 2, 2).finish())
+    expect teachers[0].post("/proposals", trade_json).status() == 201
+    steps(teachers[0], teachers[1], teachers[2])
+  })
+}
