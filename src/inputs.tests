@@ -1,6 +1,8 @@
 // Requests that have something which their route doesn't take.
-import server/scenarios
-import ./scene { scheduler, with_trade }
+import json
+import server/scenarios { Reply, TestClient, anonymous }
+import server/test_db
+import ./scene { lesson_at, scheduler, with_trade }
 
 with scenarios
 
@@ -20,5 +22,142 @@ test "a no isn't taken for a consent, an approval or a cancellation" {
     expect scheduler().call("DELETE", "/lessons/1", `{"version": 1}`).status() == 400
     expect ann.get("/lessons").body == published.body
     expect scheduler().post("/proposals/1/approve", "").status() == 200
+  })
+}
+
+// ## Every route
+
+// A request that works, and that has every field that its route takes.
+data Sample {
+  route: Text,
+  ids: List<Int>,  // These go in the route's path.
+  by: TestClient,
+  denied: List<TestClient>,  // They'd get a 403 or a 404 for it.
+  body: Text,
+  query: Text,
+}
+
+fn Sample.new(
+  route: Str,
+  ids: [Int],
+  by: TestClient,
+  denied: [TestClient],
+  body: Str = `{}`,
+  query: Str = "",
+) -> Sample {
+  Sample { route, ids, by, denied, body, query }
+}
+
+fn Sample.method(self) -> Str { @route.cut(' ').0 }
+
+fn Sample.send(self) -> Reply {
+  var path: Text = @route.trim_prefix("{@method()} ")
+  for at, name in @route.split('/').filter(part => part.starts_with(":")) {
+    path = path.replace(name, "{@ids[at]}")
+  }
+
+  @by.call(@method(), "{path}?{@query}", @body)
+}
+
+fn Sample.fields(self) -> List<Text> { json.decode<Map<Text, json.RawJson>>(@body).keys() }
+
+// Tries each route in turn, and then sends its sample, which later ones may need.
+fn for_each_route(try_it: fn(Sample, [Sample])) {
+  with_trade((ann, bo, cy) => {
+    for _ in 0..2 { _ = ann.post("/proposals", scene.trade_json) }
+    _ = ann.put("/proposals/1/consent", "")
+    (boss, lesson) = (scheduler(), lesson_at("2030-03-05T09:00", 1, 1).finish())
+    edited = lesson_at("2030-03-05T10:00", 1, 1).put("version", 1).finish()
+    absence = scene.absence_json("2030-03-06T09:00:00Z", "2030-03-06T10:00:00Z")
+    samples = [
+      Sample("GET /teachers", [], ann, []),
+      Sample("POST /teachers", [], boss, [ann], `{"name":"Di","daily_minutes":60}`),
+      Sample("PATCH /teachers/:id", [4], boss, [ann], `{"daily_minutes":90}`),
+      Sample("POST /teachers/:id/token", [4], boss, [ann]),
+      Sample("GET /classes", [], ann, []),
+      Sample("POST /classes", [], boss, [ann], `{"name":"7B","students":20}`),
+      Sample("PATCH /classes/:id", [2], boss, [ann], `{"students":21}`),
+      Sample("GET /rooms", [], ann, []),
+      Sample("POST /rooms", [], boss, [ann], `{"name":"Shed","capacity":5}`),
+      Sample("PATCH /rooms/:id", [5], boss, [ann], `{"capacity":6}`),
+      Sample("POST /teachers/:id/absences", [1], ann, [bo], absence),
+      Sample("GET /teachers/:id/absences", [1], ann, [bo]),
+      Sample("DELETE /teachers/:id/absences/:absence_id", [1, 1], ann, [bo]),
+      Sample("GET /lessons", [], ann, []),
+      Sample("GET /lessons/:id", [1], ann, []),
+      Sample("POST /lessons", [], boss, [ann], lesson),
+      Sample("PUT /lessons/:id", [3], boss, [ann], edited),
+      Sample("DELETE /lessons/:id", [3], boss, [ann]),
+      Sample("GET /lessons/:id/swaps", [1], ann, [bo], query: "from=2030-03-04&to=2030-03-04"),
+      Sample("GET /competition", [], boss, [ann]),
+      Sample("GET /proposals", [], ann, []),
+      Sample("POST /proposals", [], ann, [boss, cy], scene.trade_json),
+      Sample("PATCH /proposals/:id/moves/:lesson_id", [2, 1], ann, [bo, cy], `{"room_id":3}`),
+      Sample("HEAD /proposals/:id", [2], bo, [cy]),
+      Sample("GET /proposals/:id", [2], bo, [cy]),
+      Sample("GET /proposals/:id/obstacles", [2], bo, [cy]),
+      Sample("POST /proposals/:id/cancel", [2], ann, [boss, bo, cy]),
+      Sample("POST /proposals/:id/reject", [3], boss, [ann, cy]),
+      Sample("PUT /proposals/:id/consent", [1], bo, [boss, cy]),
+      Sample("POST /proposals/:id/approve", [1], boss, [ann, cy]),
+      Sample("DELETE /proposals/:id/consent", [4], bo, [boss, cy]),
+    ]
+
+    // So a new route needs a sample.
+    served = scenarios.served_routes().map(((method, path)) => "{method} {path}")
+    expect Set.of(served) == Set.of(samples.map(sample => sample.route) + ["GET /healthz"])
+
+    for sample in samples {
+      before = all_rows()
+      try_it(sample, samples)
+      expect all_rows() == before
+      expect sample.send().status() is 200 | 201 | 204
+    }
+  })
+}
+
+// Every row of each table, including any that's added later.
+fn all_rows() -> List<List<Text?>> {
+  test_db.rows("""
+    select query_to_xml(format('select * from %I t order by t::text', tablename), true, false, '')::text
+    from pg_tables where schemaname = 'public' order by tablename
+    """)
+}
+
+// Whoever would get a 401, a 403 or a proposal's 404 for the sample still does once it's spoiled.
+fn expect_other_refusals_first(sample: Sample, spoil: fn(Sample) -> Sample) {
+  var refused = (sample.denied + [anonymous()]).map(by => Sample { ..sample, by })
+  if sample.route.contains("/proposals/:id") {
+    refused.push(Sample { ..sample, ids: [99] + sample.ids[1..] })
+  }
+
+  for request in refused {
+    status = request.send().status()
+    expect status is 401 | 403 | 404
+    expect spoil(request).send().status() == status
+  }
+}
+
+fn Sample.with_field(self, name: Str) -> Sample {
+  rest = if @body == `{}` { "}" } else { ",{@body[1..]}" }
+  Sample { ..self, body: "\{{json.quote(name)}:1{rest}" }
+}
+
+test "every route refuses a body that isn't an object of its own fields, and changes nothing" {
+  set_time_limit(120s)
+  for_each_route((sample, samples) => {
+    for body in ["[]", "null", "false", "0", `"no"`, "no", " ", "consent=false", `{} {}`] {
+      expect Sample { ..sample, body }.send().status() == 400
+    }
+
+    // Another route's field is the likeliest to be sent by mistake.
+    for name in Set.of(samples.flat_map(other => other.fields()) + ["consent", "id"]) {
+      if sample.fields().has(name) { continue }
+      reply = sample.with_field(name).send()
+      expect reply.status() == 400
+      if sample.method() != "HEAD" { expect reply.text_at("field") == name }
+    }
+
+    expect_other_refusals_first(sample, request => request.with_field("consent"))
   })
 }
