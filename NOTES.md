@@ -19,8 +19,10 @@ The ticket for changing a room doesn't say what becomes of consent. A room is on
 11. Only I and the scheduler can list, add or remove my absences.
 12. Only the scheduler and I can change a room in my proposal, and only while it's pending.
 13. Changing a room in a proposal changes no published lesson and no other proposal, and never puts off its expiry.
+14. A request with a field that its route doesn't take is refused, and changes nothing.
 
 ## Other rules
+- A `GET`'s body is held to the same rule as a write's, so it can only be empty or `{}`.
 - A lesson is one dated occurrence, not a weekly series. It starts on a whole minute, lasts 1 to 1,440 minutes, and may start just as another ends.
 - A limit is in minutes, and all of a lesson counts toward the day on which it starts, even if it crosses midnight.
 - Zones are told apart by name. A start with a new one is checked against the `day` that each lesson has, and a refusal names the one with the lowest id and exits with 2. A zone that passes is saved before the server listens, and stays even if that then fails.

@@ -44,6 +44,8 @@ A lesson's `day`, and so each teacher's limit, goes by the school's one zone, wh
 ## Routes
 Callers send `Authorization: Bearer TOKEN`. A list is `{"items": […], "next": …}`, and takes `limit`, and `after` with the last page's `next`. A write that's repeated with the same `Idempotency-Key` header within a day takes effect once, except that a token is always new. A teacher can send 1,000 such writes a day.
 
+A request gets 400, and changes nothing, if its body isn't a JSON object, or has a field that its route doesn't take. Where a route needs no field, no body and `{}` both work. That 400 comes after a 401, a 403, and the 404 for an unknown or hidden proposal.
+
 | Route | Who | What |
 |-|-|-|
 | `GET /teachers`, `/classes`, `/rooms` | anyone signed in | Lists them |

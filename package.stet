@@ -13,6 +13,9 @@ limits src/main.stet
   only src/lessons may use src/access.all_absences
   nobody may use db.unchecked
 
+  // Other modules read a request through typed inputs.
+  only src/inputs may use http.Request.any_sent
+
   // Copies' clocks differ, so the time comes from the database.
   only deps/server may use Clock.now
 

@@ -3,11 +3,12 @@ import error
 import json { Json }
 import sql { Row }
 import server/db { Page, Tx }
-import server/http { Created, SignedIn }
+import server/http { Created, Later, SignedIn }
 import server/owned
 import server/row
 import server/verbs { Verbs }
 import ./access { AbsenceId, Absences, ForTeacher, LessonId, TeacherId, User }
+import ./inputs { Nothing }
 import ./lessons { Start }
 import ./school { Teacher }
 
@@ -46,9 +47,11 @@ fn list_absences(
   edit tx: Tx,
   id: TeacherId,
   paging: owned.Wanted<100>,
+  rest: Later<Nothing>,
 ) -> Page<Absence> {
   absences = access.absences_of(user, id)
   check_teacher_exists(edit tx, id)
+  _ = rest.read()
   tx.page<Absence>(with_lessons(absences), "starts_at, id", paging.page())
 }
 
@@ -76,6 +79,6 @@ fn add_absence(teacher: ForTeacher, edit tx: Tx, new: NewAbsence) -> Created<Abs
   Created(row.required(tx.find<Absence>(with_lessons(teacher.absences().read_only()), id)))
 }
 
-fn remove_absence(teacher: ForTeacher, edit tx: Tx, absence_id: AbsenceId) {
+fn remove_absence(teacher: ForTeacher, edit tx: Tx, absence_id: AbsenceId, _rest: Nothing) {
   tx.must_change("delete from {teacher.absences()} where id = {absence_id}")
 }

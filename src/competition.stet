@@ -7,6 +7,7 @@ import server/verbs { Verbs }
 import ./access { ProposalId, TeacherId, User }
 import ./contests { Contest }
 import ./database
+import ./inputs { Nothing }
 import ./proposal_rows
 
 pub fn add_routes(edit router: http.Router<User>) {
@@ -28,6 +29,7 @@ fn report(
   scheduler: Staff<User>,
   request: http.Request,
   paging: owned.Wanted<20>,
+  _rest: Nothing,
 ) -> Page<Standing> {
   (pending, bids) = db.snapshot(tx => {
     now = database.now(edit tx)

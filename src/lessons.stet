@@ -11,6 +11,7 @@ import server/row
 import server/verbs { Verbs }
 import ./access { ClassId, LessonId, RoomId, Scheduler, TeacherId, User }
 import ./calendar
+import ./inputs { Nothing }
 import ./reasons { Reason }
 import ./refusal
 import ./school { Class, Name, Room, Teacher }
@@ -31,7 +32,12 @@ data Filter is http.Query {
   room_id: RoomId? = none,
 }
 
-fn list_lessons(_: SignedIn<User>, filter: Filter, paging: owned.Wanted<500>) -> Page<Lesson> {
+fn list_lessons(
+  _: SignedIn<User>,
+  filter: Filter,
+  paging: owned.Wanted<500>,
+  _rest: Nothing,
+) -> Page<Lesson> {
   var rows = access.lessons()
   if filter.day is some(day) { rows = rows.where("day = {day}") }
   if filter.teacher_id is some(id) { rows = rows.where("teacher_id = {id}") }
@@ -40,7 +46,7 @@ fn list_lessons(_: SignedIn<User>, filter: Filter, paging: owned.Wanted<500>) ->
   db.page<Lesson>(rows, "starts_at, id", paging.page())
 }
 
-fn show_lesson(_: SignedIn<User>, id: LessonId) -> Lesson {
+fn show_lesson(_: SignedIn<User>, id: LessonId, _rest: Nothing) -> Lesson {
   error.found(db.find<Lesson>(access.lessons(), id))
 }
 
@@ -126,7 +132,7 @@ pub fn save(edit tx: Tx, scheduler: Scheduler, before: Lesson, after: Lesson) {
   tx.save(scheduler.lessons(), before, after)
 }
 
-fn cancel_lesson(scheduler: Scheduler, edit tx: Tx, id: LessonId) {
+fn cancel_lesson(scheduler: Scheduler, edit tx: Tx, id: LessonId, _rest: Nothing) {
   tx.must_change("delete from {scheduler.lessons()} where id = {id}")
 }
 

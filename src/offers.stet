@@ -9,6 +9,7 @@ import server/owned
 import server/verbs { Verbs }
 import ./access { LessonId, User }
 import ./database
+import ./inputs { Nothing }
 import ./lessons
 import ./proposals { NewLink }
 import ./refusal
@@ -36,6 +37,7 @@ fn list_offers(
   id: LessonId,
   filter: Later<Filter>,
   paging: owned.Wanted<100>,
+  rest: Later<Nothing>,
 ) -> Page<Offer> {
   wanted = paging.page()
   after = wanted.after.map(
@@ -46,6 +48,7 @@ fn list_offers(
     lesson = error.found(tx.find<Lesson>(access.lessons(), id))
     access.refuse_other_teachers(user.id, lesson.teacher_id)
     if lesson.starts_at <= now { fail refusal.lesson_started(id) }
+    _ = rest.read()
     load_search(edit tx, lesson, filter.read(), now)
   })
 

@@ -1,14 +1,16 @@
-// The routes by which swaps are proposed, consented to and decided.
+// The routes by which swaps are proposed, consented to and decided. An input that's `Later` is read
+// once the caller is known not to get a 403 or a 404.
 import error
 import json { Json }
 import server/db { Page, Tx }
-import server/http { Created, MaybeStaff }
+import server/http { Created, Later, MaybeStaff }
 import server/owned
 import server/row
 import server/verbs { Verbs }
 import ./access { ForProposer, LessonId, ProposalId, RoomId, Scheduler, Teacher, User }
 import ./approval { Approval, Refused, Situation }
 import ./database
+import ./inputs { Nothing }
 import ./lessons
 import ./proposal { Proposal, Status }
 import ./proposal_rows
@@ -40,13 +42,19 @@ fn list_proposals(
   edit tx: Tx,
   filter: Filter,
   paging: owned.Wanted<100>,
+  _rest: Nothing,
 ) -> Page<Proposal> {
   now = database.now(edit tx)
   proposal_rows.page(edit tx, access.visible_proposals(user), filter.status, now, paging.page())
 }
 
 // This only writes, and so only waits for a turn, when a teacher first reads a changed proposal.
-fn show_proposal(user: MaybeStaff<User>, request: http.Request, id: ProposalId) -> Proposal {
+fn show_proposal(
+  user: MaybeStaff<User>,
+  request: http.Request,
+  id: ProposalId,
+  rest: Later<Nothing>,
+) -> Proposal {
   (found, is_unread) = db.snapshot(tx => {
     now = database.now(edit tx)
     (
@@ -56,6 +64,7 @@ fn show_proposal(user: MaybeStaff<User>, request: http.Request, id: ProposalId) 
     )
   })
 
+  _ = rest.read()
   if not is_unread or request.method == "HEAD" { return found }
 
   // It's loaded again, since another room may have changed before the turn came.
@@ -75,13 +84,23 @@ data NewProposal is Json { cycle: Cycle }
 
 // The constraints aren't checked yet, since only the timetable at the approval matters. And the
 // proposer doesn't consent by this, since a lesson may have changed after they last saw it.
-fn add_proposal(teacher: Teacher, edit tx: Tx, new: NewProposal) -> Created<Proposal> {
-  now = database.now(edit tx)
-  cycle = load_cycle(edit tx, new.cycle)
-  if not cycle.any(link => link.lesson.teacher_id == teacher.id) {
-    fail error.forbidden("One of the lessons has to be yours.", code: "not_your_lesson")
+fn add_proposal(
+  teacher: Teacher,
+  edit tx: Tx,
+  raw: http.Body,
+  body: Later<NewProposal>,
+) -> Created<Proposal> {
+  new = body.read() catch malformed {
+    // This skips unknown fields, since a cycle of other teachers' lessons gets its 403 first.
+    if json.try_decode<NewProposal>(raw.bytes.utf8_lossy()) is some(meant) {
+      _ = load_cycle(edit tx, teacher, meant.cycle) catch error.Error { status: 400, .. } { [] }
+    }
+
+    fail malformed
   }
 
+  now = database.now(edit tx)
+  cycle = load_cycle(edit tx, teacher, new.cycle)
   if cycle.first_where(link => link.lesson.starts_at <= now) is some(link) {
     fail refusal.lesson_started(link.lesson.id)
   }
@@ -91,7 +110,7 @@ fn add_proposal(teacher: Teacher, edit tx: Tx, new: NewProposal) -> Created<Prop
   Created(proposal_rows.find(edit tx, teacher.proposals(), id, now))
 }
 
-fn load_cycle(edit tx: Tx, links: [NewLink]) -> List<Link> {
+fn load_cycle(edit tx: Tx, teacher: Teacher, links: [NewLink]) -> List<Link> {
   var cycle = List<Link>()
   for at, NewLink { lesson_id, room_id } in links {
     if cycle.any(link => link.lesson.id == lesson_id) {
@@ -109,6 +128,10 @@ fn load_cycle(edit tx: Tx, links: [NewLink]) -> List<Link> {
     }
 
     cycle.push(Link { lesson, room_id })
+  }
+
+  if not cycle.any(link => link.lesson.teacher_id == teacher.id) {
+    fail error.forbidden("One of the lessons has to be yours.", code: "not_your_lesson")
   }
 
   cycle
@@ -157,9 +180,10 @@ fn not_pending(status: Status) -> error.Error {
 
 // A consent names no terms. So one from a teacher who hasn't been sent the new room is refused,
 // since it would be for the old one.
-fn give_consent(teacher: Teacher, edit tx: Tx, id: ProposalId) -> Proposal {
+fn give_consent(teacher: Teacher, edit tx: Tx, id: ProposalId, rest: Later<Nothing>) -> Proposal {
   now = database.now(edit tx)
   status = proposal_rows.find(edit tx, teacher.proposals(), id, now).status
+  _ = rest.read()
   if status != :pending { fail not_pending(status) }
   if proposal_rows.has_unread_change(edit tx, id, teacher.id) {
     fail error.conflict(
@@ -173,9 +197,15 @@ fn give_consent(teacher: Teacher, edit tx: Tx, id: ProposalId) -> Proposal {
 }
 
 // This works even on an expired proposal, which would be pending again if the clock went back.
-fn withdraw_consent(teacher: Teacher, edit tx: Tx, id: ProposalId) -> Proposal {
+fn withdraw_consent(
+  teacher: Teacher,
+  edit tx: Tx,
+  id: ProposalId,
+  rest: Later<Nothing>,
+) -> Proposal {
   now = database.now(edit tx)
   status = proposal_rows.find(edit tx, teacher.proposals(), id, now).status
+  _ = rest.read()
   if status.is_decided() { fail not_pending(status) }
   tx.execute("delete from {teacher.own_consents()} where proposal_id = {id}")
   proposal_rows.find(edit tx, teacher.proposals(), id, now)
@@ -183,18 +213,20 @@ fn withdraw_consent(teacher: Teacher, edit tx: Tx, id: ProposalId) -> Proposal {
 
 // ## Deciding
 
-fn cancel(teacher: Teacher, edit tx: Tx, id: ProposalId) -> Proposal {
+fn cancel(teacher: Teacher, edit tx: Tx, id: ProposalId, rest: Later<Nothing>) -> Proposal {
   now = database.now(edit tx)
   found = proposal_rows.find(edit tx, teacher.proposals(), id, now)
   if found.proposed_by != teacher.id { fail error.forbidden("Only its proposer can cancel it.") }
+  _ = rest.read()
   if found.status != :pending { fail not_pending(found.status) }
   proposal_rows.decide(edit tx, teacher.own_proposals(), id, :canceled, now)
   proposal_rows.find(edit tx, teacher.proposals(), id, now)
 }
 
-fn reject(scheduler: Scheduler, edit tx: Tx, id: ProposalId) -> Proposal {
+fn reject(scheduler: Scheduler, edit tx: Tx, id: ProposalId, rest: Later<Nothing>) -> Proposal {
   now = database.now(edit tx)
   status = proposal_rows.find(edit tx, scheduler.proposals().read_only(), id, now).status
+  _ = rest.read()
   if status != :pending { fail not_pending(status) }
   proposal_rows.decide(edit tx, scheduler.proposals(), id, :rejected, now)
   proposal_rows.find(edit tx, scheduler.proposals().read_only(), id, now)
@@ -210,14 +242,20 @@ fn load_situation(edit tx: Tx, take proposal: Proposal, now: Moment) -> Situatio
 data Obstacles is Json { reasons: List<Reason> }
 
 // What an approval would be refused for, if it came now.
-fn show_obstacles(user: MaybeStaff<User>, edit tx: Tx, id: ProposalId) -> Obstacles {
+fn show_obstacles(
+  user: MaybeStaff<User>,
+  edit tx: Tx,
+  id: ProposalId,
+  rest: Later<Nothing>,
+) -> Obstacles {
   now = database.now(edit tx)
   found = proposal_rows.find(edit tx, access.visible_proposals(user), id, now)
+  _ = rest.read()
   Obstacles { reasons: load_situation(edit tx, found, now).obstacles() }
 }
 
 // A refusal leaves the proposal as it was, so it can be approved once the obstacles are gone.
-fn approve(scheduler: Scheduler, edit tx: Tx, id: ProposalId) -> Proposal {
+fn approve(scheduler: Scheduler, edit tx: Tx, id: ProposalId, rest: Later<Nothing>) -> Proposal {
   // A swap that passes the check isn't turned down, or left half done.
   claim before refusal.because(_) { approval.approve failed _ }
   claim if succeeds { proposal_rows.decide(decision: :approved) returned _ }
@@ -228,6 +266,7 @@ fn approve(scheduler: Scheduler, edit tx: Tx, id: ProposalId) -> Proposal {
 
   now = database.now(edit tx)
   found = proposal_rows.find(edit tx, scheduler.proposals().read_only(), id, now)
+  _ = rest.read()
   situation = load_situation(edit tx, found, now)
   approved = approval.approve(situation) catch refused { fail refusal.because(refused.reasons) }
   save_swap(edit tx, scheduler, approved)

@@ -11,6 +11,7 @@ import server/owned
 import server/row
 import server/verbs { Verbs }
 import ./access { ClassId, RoomId, Scheduler, TeacherId, User }
+import ./inputs { Nothing }
 import ./reasons { Resource }
 import ./refusal
 
@@ -44,7 +45,7 @@ type Paging = owned.Wanted<500>
 pub data Teacher is Json, Row { id: TeacherId, name: Text, daily_minutes: Int }
 data NewTeacher is Json { name: Name, daily_minutes: DailyMinutes }
 
-fn list_teachers(_: SignedIn<User>, paging: Paging) -> Page<Teacher> {
+fn list_teachers(_: SignedIn<User>, paging: Paging, _rest: Nothing) -> Page<Teacher> {
   db.page<Teacher>(access.teachers(), "id", paging.page())
 }
 
@@ -65,7 +66,12 @@ fn set_daily_limit(scheduler: Scheduler, edit tx: Tx, id: TeacherId, new: DailyL
 }
 
 // The teacher's last token stops working.
-fn replace_token(scheduler: Scheduler, edit tx: Tx, id: TeacherId) -> http.Response {
+fn replace_token(
+  scheduler: Scheduler,
+  edit tx: Tx,
+  id: TeacherId,
+  _rest: Nothing,
+) -> http.Response {
   token = auth.new_token()
   tx.must_change("update {scheduler.teachers()} set token_hash = {token.hash} where id = {id}")
   http.json_with_token(201, "token", token)
@@ -94,7 +100,7 @@ fn refuse_taken_name(edit tx: Tx, resource: Resource, existing: sql.Rows<Named>,
 pub data Class is Json, Row { id: ClassId, name: Text, students: Int }
 data NewClass is Json { name: Name, students: HeadCount }
 
-fn list_classes(_: SignedIn<User>, paging: Paging) -> Page<Class> {
+fn list_classes(_: SignedIn<User>, paging: Paging, _rest: Nothing) -> Page<Class> {
   db.page<Class>(access.classes(), "id", paging.page())
 }
 
@@ -121,7 +127,7 @@ fn set_class_size(scheduler: Scheduler, edit tx: Tx, id: ClassId, new: ClassSize
 pub data Room is Json, Row { id: RoomId, name: Text, capacity: Int }
 data NewRoom is Json { name: Name, capacity: HeadCount }
 
-fn list_rooms(_: SignedIn<User>, paging: Paging) -> Page<Room> {
+fn list_rooms(_: SignedIn<User>, paging: Paging, _rest: Nothing) -> Page<Room> {
   db.page<Room>(access.rooms(), "id", paging.page())
 }
 
