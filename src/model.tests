@@ -15,6 +15,7 @@ data Swap {
   proposer: Int,
   was: List<Entry>,
   to_be: List<Entry>,
+  version: Int = 1,
   consents: Set<Int>,
   behind: Set<Int> = Set(),  // The teachers who haven't seen its latest rooms.
   decision: Text? = none,
@@ -376,6 +377,23 @@ fn Run.propose(edit self) {
   @school.swaps.push(Swap { proposer: was[0].teacher, was, to_be, consents })
 }
 
+// Sends a consent or an approval that names any version, or none. If the swap is pending at
+// another, that has to change nothing, and it's sent again with the right one.
+fn Run.send_with_version(edit self, at: Int, send: fn(Str) -> Reply) -> Reply {
+  swap = @school.swaps[at]
+  if @rng.below(3) == 0 { return send("") }
+  named = @rng.below(swap.version + 2)
+  before = scheduler().get("/proposals/{at + 1}")
+  reply = send(json.object().put("version", named).finish())
+  if named == swap.version or @school.status(swap) != "pending" or reply.status() == 404 {
+    return reply
+  }
+
+  expect reply.status() == 409 and reply.text_at("code") == "wrong_version"
+  expect scheduler().get("/proposals/{at + 1}").body == before.body
+  send(json.object().put("version", swap.version).finish())
+}
+
 type Act = consent | withdraw | cancel | reject
 
 // Any teacher tries this on any swap, except that it's the scheduler who rejects.
@@ -384,7 +402,7 @@ fn Run.act(edit self, act: Act) { @act_as(@rng.below(@school.swaps.size), @rng.b
 fn Run.act_as(edit self, at: Int, teacher: Int, act: Act) {
   (path, client) = ("/proposals/{at + 1}", @teachers[teacher])
   reply = match act {
-    :consent => client.put("{path}/consent", "")
+    :consent => @send_with_version(at, body => client.put("{path}/consent", body))
     :withdraw => client.delete("{path}/consent")
     :cancel => client.post("{path}/cancel", "")
     :reject => scheduler().post("{path}/reject", "")
@@ -456,6 +474,7 @@ fn Run.change_room(edit self) {
   }
 
   if swap.to_be != @school.swaps[at].to_be {
+    swap.version += 1
     swap.consents = Set()
     swap.behind = Set.of(swap.was.map(lesson => lesson.teacher).filter(other => other != caller))
     @school.swaps[at] = swap
@@ -481,7 +500,8 @@ fn Run.approve(edit self, at: Int) {
   objections = before.objections(before.swaps[at])
   expect_reasons(scheduler().get("/proposals/{at + 1}/obstacles"), objections)
   report = json.parse(scheduler().get("/competition").body)
-  @school.place(before.swaps[at].to_be, objections, scene.approve("/proposals/{at + 1}"))
+  reply = @send_with_version(at, body => scheduler().post("/proposals/{at + 1}/approve", body))
+  @school.place(before.swaps[at].to_be, objections, reply)
   if not objections.is_empty() { return }
   @school.swaps[at].decision = "approved"
 
@@ -511,6 +531,7 @@ fn Run.expect_agreement(self) {
   expect scene.slots() == @school.lessons.map(lesson => "{lesson.when()} in {lesson.room + 1}")
   listed = scheduler().get("/proposals")
   expect scene.column(listed, "items", "status") == @school.swaps.map(swap => @school.status(swap))
+  expect scene.column(listed, "items", "version") == @school.swaps.map(swap => "{swap.version}")
   for at, swap in @school.swaps {
     expect scene.column(listed, "items.{at}.moves", "to.room_id")
       == swap.to_be.map(lesson => "{lesson.room + 1}")

@@ -1,6 +1,7 @@
 // Consents and approvals that name the version of the proposal that they're for.
 import json
-import server/scenarios { Reply, TestClient }
+import tasks
+import server/scenarios { Reply, TestClient, wait }
 import ./scene { give_room, refused_for, scheduler, slots, with_trade }
 
 with scenarios
@@ -59,5 +60,58 @@ test "an approval doesn't count for a room that the scheduler never saw" {
 
     expect approve(3).int_at("version") == 3 and slots()[0] == "04T10:00 in 2"
     expect refused_for(approve(2)) == ["not_pending"]
+  })
+}
+
+// ## At the same time
+
+// Sends this together with a room change, or soon after, while both teachers' apps fetch the new
+// room. Ann consents to it, and so does Bo if he's to agree too.
+fn race_a_room_change(
+  ann: TestClient,
+  bo: TestClient,
+  bo_agrees: Bool,
+  send: fn() -> Reply,
+) -> Reply {
+  delay = each(0ms, 20ms, 10s)
+  (reply, _) = simulate(
+    only: [],
+    () => tasks.all(
+      () => {
+        wait(delay)
+        send()
+      },
+      () => {
+        _ = (give_room(ann, swap, 2, hall), bo.get(swap), consent(ann, 2))
+        if bo_agrees { _ = consent(bo, 2) }
+      },
+    ),
+  )
+  reply
+}
+
+test "a consent that names its version never counts for a room that arrives with it" {
+  with_trade((ann, bo, _) => {
+    reply = race_a_room_change(ann, bo, false, () => consent(bo, 1))
+    expect if reply.status() == 200 {
+      reply.int_at("version") == 1
+    } else {
+      conflict(reply) == "wrong_version"
+    }
+
+    now = ann.get(swap)
+    expect now.int_at("version") == 2 and now.json_at("consented") == "[1]"
+  })
+}
+
+test "an approval that names its version never counts for a room that arrives with it" {
+  with_trade((ann, bo, _) => {
+    for teacher in [ann, bo] { expect consent(teacher, 1).status() == 200 }
+    reply = race_a_room_change(ann, bo, true, () => approve(1))
+    if reply.status() == 200 {
+      expect slots() == ["04T10:00 in 1", "04T09:00 in 2"]
+    } else {
+      expect conflict(reply) == "wrong_version" and slots() == ["04T09:00 in 1", "04T10:00 in 2"]
+    }
   })
 }
