@@ -1,9 +1,7 @@
 # Notes
 
 ## Open questions about the spec
-The ticket for changing a room doesn't say what becomes of consent. A room is one of the terms, so rule 5 decided these two:
-- **Should a room change end everyone's consent, or only that of the lesson's teacher?** It ends everyone's, including the proposer's, since each consented to the whole swap. That isn't taken as withdrawing another's consent (rule 6), since the terms that it was given to are gone.
-- **May a consent be made to name the terms that it's for?** It has no body today, and the ticket adds none. So that a consent to the old room can't count for the new one, it's refused until that teacher has fetched the proposal again. But the server only knows what it has sent. If their app fetches it without showing it, or a fetch overtakes a consent that's still on its way, the consent counts. A revision number in each consent would close that gap, but every client would have to send it.
+None.
 
 ## Rules that must always hold
 1. A swap moves all of its lessons or none, and at most once, even when approvals arrive together.
@@ -20,6 +18,7 @@ The ticket for changing a room doesn't say what becomes of consent. A room is on
 12. Only the scheduler and I can change a room in my proposal, and only while it's pending.
 13. Changing a room in a proposal changes no published lesson and no other proposal, and never puts off its expiry.
 14. A request with a field that its route doesn't take is refused, and changes nothing.
+15. If I name the version that I consent to or approve, that counts for those terms alone, even when a room change arrives with it.
 
 ## Other rules
 - A `GET`'s body is held to the same rule as a write's, so it can only be empty or `{}`.
@@ -40,6 +39,8 @@ The ticket for changing a room doesn't say what becomes of consent. A room is on
 - A proposal is accepted even if it couldn't be approved yet, and a refused approval leaves it as it was.
 - Proposing isn't consenting. The proposer consents like anyone else, after seeing the terms as they were saved.
 - Only a proposal's rooms can be edited. Any change to one of its lessons outdates it for good, even if the lesson is changed back, or saved just as it was. A change to a capacity, a class's size or a limit doesn't.
+- A room change ends everyone's consent, including the proposer's, since each consented to the whole swap. That isn't withdrawing another's consent (rule 6), since the terms that it was given to are gone.
+- A `version` of null gets 400, and isn't taken as naming none. Reusing an `Idempotency-Key` for another version gets 409 `key_reused`, before the version is looked at.
 - Changing a room back is a change like any other, and brings no consent back.
 - After a room change, only `GET /proposals/:id` counts as reading the new terms, or the reply to the teacher who made that change. The list, the obstacles, a `HEAD` and the reply to a withdrawal don't.
 - A room change is refused for the first of these: a proposal that's unknown or hidden from the caller, one that isn't theirs, a malformed body, a lesson that isn't in the cycle, an unknown room, and a proposal that isn't pending.

@@ -24,12 +24,13 @@ Once it's up, this swaps two lessons. It needs curl, jq and GNU date.
     send $S POST /lessons '{"subject": "Art", "teacher_id": 2, "class_id": 1, "room_id": 1, "starts_at": "'$DAY'T10:00:00Z", "minutes": 60}'
 
     send $ANN POST /proposals '{"cycle": [{"lesson_id": 1}, {"lesson_id": 2}]}'
-    send $ANN PUT /proposals/1/consent
-    send $S GET /competition               # It still needs teacher 2.
-    send $S POST /proposals/1/approve      # 409: "Teacher 2 doesn't consent."
-    send $BO PUT /proposals/1/consent
-    send $S POST /proposals/1/approve
-    send $BO GET "/lessons?day=$DAY"       # Art now comes first.
+    send $ANN PUT /proposals/1/consent '{"version": 1}'
+    send $S GET /competition                            # It still needs teacher 2.
+    send $S POST /proposals/1/approve '{"version": 1}'  # 409: "Teacher 2 doesn't consent."
+    send $BO GET /proposals/1                           # The terms, and their version.
+    send $BO PUT /proposals/1/consent '{"version": 1}'
+    send $S POST /proposals/1/approve '{"version": 1}'
+    send $BO GET "/lessons?day=$DAY"                    # Art now comes first.
 
 ## The school's time zone
 A lesson's `day`, and so each teacher's limit, goes by the school's one zone, which the database remembers. A start with that `TIME_ZONE` always goes ahead. A start with another is refused if it would put any published lesson, past or future, on another day. It then exits with an error that names both zones and the lesson. Otherwise its zone becomes the school's, for the copies that are already running too. Proposals and consents are untouched.
@@ -61,12 +62,12 @@ A request gets 400, and changes nothing, if its body isn't a JSON object, or has
 | `DELETE /lessons/:id` | scheduler | Cancels one |
 | `GET /lessons/:id/swaps` | its teacher, scheduler | The swaps that would work for it, on the days from `from` to `to` |
 | `POST /proposals` | a teacher in the cycle | Each lesson gets the next one's start and room, or the `room_id` beside its `lesson_id` |
-| `GET /proposals`, `/proposals/:id` | scheduler, affected teachers | The terms, the consents and the `status`, by which the list filters |
+| `GET /proposals`, `/proposals/:id` | scheduler, affected teachers | The terms, their `version`, the consents and the `status`, by which the list filters |
 | `PATCH /proposals/:id/moves/:lesson_id` | its proposer, scheduler | Sets the `room_id` that this lesson would go to, which ends every consent |
 | `GET /proposals/:id/obstacles` | scheduler, affected teachers | What an approval would be refused for now |
-| `PUT`, `DELETE /proposals/:id/consent` | affected teachers | Gives or withdraws their own consent |
+| `PUT`, `DELETE /proposals/:id/consent` | affected teachers | Gives or withdraws their own consent. `PUT` may name a `version` |
 | `POST /proposals/:id/cancel` | its proposer | Ends it |
-| `POST /proposals/:id/approve`, `/reject` | scheduler | Decides it |
+| `POST /proposals/:id/approve`, `/reject` | scheduler | Decides it. An approval may name a `version` |
 | `GET /competition` | scheduler | Each pending swap's `needs_consent_from` and `contests` |
 
 A room can't have the same name as another room, or a class as another class. Adding one gets 409 `name_taken`, with the id and name of the one that's there. Two names are the same if they match once their letters are in lower case, white space at the ends is dropped, and each inner run of it is one space. Tabs and no-break spaces are white space. **Any other difference makes another name,** such as "Hall2" and "Hall 2", "Ecole" and "École", or an accent that's typed as a separate character. A name is saved and shown as it was typed. Twins that a database already has both still work, and a refusal names the one with the lowest id.
@@ -82,7 +83,11 @@ While a proposal is pending, its proposer or the scheduler can send `{"room_id":
 
 **A room is one of the terms, so changing it ends everyone's consent.** Each teacher has to read `GET /proposals/1` before they consent again, and until then their consent gets 409 `room_changed`. A proposer who made the change has read it in the reply. The server takes that `GET` to mean that the teacher has seen the new room, so an app should show what it fetches there. A teacher's first read of a change is recorded, and so waits its turn as a write does.
 
-Stop the copies of a build from before room changes when you upgrade. They don't record that read, and can't be started on that database again.
+**Name the version that you saw.** A proposal's `version` is 1 when it's made, and goes up by one with each change of room, even a change back. A consent or an approval may have the body `{"version": 2}`. If the proposal is pending at another version, that gets 409 `wrong_version`, ahead of its other 409s, and changes nothing. A consent that names the right one still needs that `GET` first.
+
+**One that names no version counts for the rooms as they are when it arrives.** So a teacher can consent to a room that only their other screen has fetched, and the scheduler can approve one that they never saw.
+
+Stop the copies of a build from before versions when you upgrade. They ignore a version that's named, and can't be started on that database again. Proposals that are already there begin at version 1, and keep their consents.
 
 ## Absences
 An absence starts and ends on a whole minute. It shows its `id`, `teacher_id`, both times, and `lesson_ids`, which are the teacher's lessons that overlap it now, by start. Touching at an end isn't overlapping. Absences may overlap each other and published lessons, and recording or removing one changes no lesson, consent or proposal's status. A teacher can have 1,000, counting past ones, and another gets 409 `too_many_absences`.
@@ -122,7 +127,8 @@ The proofs can't see inside SQL. They're about the rows that the server has load
 - A lesson that the scheduler adds or edits is checked for the same constraints, in the transaction that saves it.
 - A proposal's room is only changed if the proposal is pending, and that lesson was going to another room. Working out the status is only tested. That the change ends everyone's consent isn't proved, but the database checks it.
 - A consent is only saved if the server finds no room change that its teacher has yet to read. Recording changes and reads is only tested.
-- Writes take turns by a lock. No route writes or works out a lesson's day before it has the lock, and no start saves its zone. That the lock is taken before the proposal is read is proved for a room change, and only tested for an approval or a consent.
+- If a consent or an approval names a version, it only takes effect on a pending proposal that was loaded at that version. Raising the version with a room is only tested, and the database checks it.
+- Writes take turns by a lock. No route writes or works out a lesson's day before it has the lock, and no start saves its zone. A room change, a consent and an approval each read the proposal once they have it.
 
 **Proved of the competition report:**
 - A swap's `contests` list all of its rivals and no others, for each teacher, class or room and each cause. Finding the pending swaps is only tested.
@@ -139,7 +145,7 @@ The proofs can't see inside SQL. They're about the rows that the server has load
 - There's no double booking, and no lesson is placed in too small a room or over a limit. The database alone refuses a limit that's tightened past what's published.
 - No lesson is added in its teacher's absence, or left in one by a change of its teacher, start or length.
 - A proposal's terms never change, apart from the rooms that its lessons go to. Nor do its expiry and decision, or its consents once it's decided.
-- A room only changes in a proposal that's undecided and not outdated, by a transaction that began before the expiry and leaves it no consent. No consent is added for a teacher who's recorded as not having read a change.
+- A room only changes in a proposal that's undecided and not outdated, by a transaction that began before the expiry and leaves it no consent and a higher version. A version never goes down. No consent is added for a teacher who's recorded as not having read a change.
 - An approval has every consent, and every lesson as the terms say in all of its fields. Its transaction began before the expiry, though it may commit after it.
 
 The database can't tell whether another program gave a lesson the right day, and only refuses it a room's or a class's name that's an exact repeat. It also lets one move a lesson with no proposal, as the scheduler can, or change a proposal's room without recording who has yet to read it.
@@ -150,6 +156,7 @@ The database can't tell whether another program gave a lesson the right day, and
 - Loading a search's lessons and their surroundings, and cutting its swaps into pages with a `next`. Random searches are compared with the plain model, and a swap from each is proposed and approved.
 - That a page of a fortnight's search takes under a second in a term of 9,750 lessons, even if every teacher has 1,000 absences. That's in test/full-term.py, which needs `psql`.
 - That a room change touches no lesson and no other proposal, and that a teacher who was last sent the old room can't consent. The tests race a change with a read, a consent, an approval and another change, inject crashes, and change a proposal from before the upgrade.
+- That a wrong version gets `wrong_version` and a right one doesn't. The tests name versions at random, race them with a room change, and approve a proposal from before the upgrade.
 - Which starts are refused, and that every copy dates lessons by the school's zone. Random starts, lessons and swaps are compared with a plain model, and a start races a lesson.
 - That no room or class is added under a name that's taken, with names that are typed at random, and two that are sent together.
 - That the routes pass a cycle on in the order that it was sent, and reply with the whole of the proved reasons and contests.

@@ -340,6 +340,10 @@ pub fn ForProposer.proposal(self) -> sql.Rows<Proposals> {
   Proposals.rows().where("id = {@proposal_id}").read_only()
 }
 
+pub fn ForProposer.writable_proposal(self) -> sql.Writable<Proposals, sql.Everyone> {
+  Proposals.rows().restrict_to("id = {@proposal_id}")
+}
+
 pub fn ForProposer.moves(self) -> sql.Writable<Moves, sql.Everyone> {
   Moves.rows().restrict_to("proposal_id = {@proposal_id}")
 }

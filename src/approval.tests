@@ -7,6 +7,7 @@ fn agreed() -> Situation {
   published: List<Lesson> = [lesson(1, "02T09:00"), lesson(2, "03T10:00")]
   proposal = Proposal {
     id: ProposalId(1),
+    version: 1,
     status: :pending,
     proposed_by: TeacherId(1),
     proposed_at: march("01T09:00"),

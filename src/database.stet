@@ -345,6 +345,29 @@ pub Migrations is db.Schema {
             and unread_change.teacher_id = new.teacher_id)
         """,
     ),
+
+    // An older build would ignore the version that a consent or an approval names, so it mustn't
+    // start.
+    db.step(
+      "add_proposal_version",
+      "alter table proposal add column version bigint not null default 1",
+    ).block_rollback(),
+
+    // Together, these keep one version from ever standing for two sets of rooms. An `=` on `xmin`
+    // would add a row to the library's st_rule_turns with each change.
+    db_rules.on_update(
+      "version_rises_until_decided",
+      "proposal",
+      "new.version = old.version + case when new.decision is null then 1 else 0 end",
+    ),
+    db_rules.on_update(
+      "version_follows_rooms",
+      "move",
+      """
+        not exists (
+          select 1 from proposal where proposal.id = new.proposal_id and proposal.xmin <> new.xmin)
+        """,
+    ),
   ]
 }
 

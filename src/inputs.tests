@@ -98,8 +98,8 @@ fn for_each_route(try_it: fn(Sample, [Sample])) {
       Sample("GET /proposals/:id/obstacles", [2], bo, [cy]),
       Sample("POST /proposals/:id/cancel", [2], ann, [boss, bo, cy]),
       Sample("POST /proposals/:id/reject", [3], boss, [ann, cy]),
-      Sample("PUT /proposals/:id/consent", [1], bo, [boss, cy]),
-      Sample("POST /proposals/:id/approve", [1], boss, [ann, cy]),
+      Sample("PUT /proposals/:id/consent", [1], bo, [boss, cy], `{"version":1}`),
+      Sample("POST /proposals/:id/approve", [1], boss, [ann, cy], `{"version":1}`),
       Sample("DELETE /proposals/:id/consent", [4], bo, [boss, cy]),
     ]
 

@@ -14,8 +14,10 @@ import ./approval
 import ./calendar
 import ./competition
 import ./database
+import ./inputs
 import ./lessons
 import ./offers
+import ./proposal { Proposal }
 import ./proposal_rows
 import ./proposals
 import ./refusal
@@ -78,12 +80,37 @@ claim before proposal_rows.set_room(_, proposer, lesson_id, room_id) inside db.c
   } and access.take_turn returned _
 }
 
+claim never uses access.ForProposer.writable_proposal except [proposal_rows.set_room]
 claim never uses access.ForProposer.moves except [proposal_rows.set_room]
 claim never uses access.ForProposer.consents except [proposal_rows.set_room]
 
 // A consent is only saved if its transaction found no change that its teacher has yet to read.
 claim before proposal_rows.add_consent(_, teacher, id) inside db.change {
   proposal_rows.has_unread_change(_, id, teacher.id) returned false
+}
+
+// If the request names a version, a pending proposal is only consented to or approved at that
+// version.
+spec fn is_as_seen(found: Proposal) -> Bool {
+  any inputs.read_body<proposals.Seen>(_) returned seen {
+    if found.status == :pending and seen.version is some(named) { named == found.version }
+  }
+}
+
+claim before proposal_rows.add_consent(_, _, id) inside db.change {
+  access.take_turn returned _ and after access.take_turn returned _ {
+    any proposal_rows.find(_, _, sought, _) returned found {
+      sought == id and found.status == :pending and is_as_seen(found)
+    }
+  }
+}
+
+claim before approval.approve(situation) inside db.change {
+  after access.take_turn returned _ {
+    any proposal_rows.find(_, _, _, _) returned found {
+      identical(found, situation.proposal) and is_as_seen(found)
+    }
+  }
 }
 
 claim never uses access.Teacher.own_consents except [

@@ -17,6 +17,7 @@ pub fn Status.is_decided(self) -> Bool { self is :approved | :rejected | :cancel
 
 pub data Proposal is Json {
   id: ProposalId,
+  version: Int,  // This goes up by one with each change of room.
   status: Status,
   proposed_by: TeacherId,
   proposed_at: Moment,

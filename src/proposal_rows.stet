@@ -10,6 +10,7 @@ import ./terms { Move }
 
 data Header is Row {
   id: ProposalId,
+  version: Int,
   status: Status,
   proposed_by: TeacherId,
   proposed_at: Moment,
@@ -20,7 +21,7 @@ data Header is Row {
 // Only a decision is stored. The other statuses are worked out, so no job has to keep them true.
 fn headers(proposals: sql.Rows<Proposals>, now: Moment) -> sql.Rows<Header> {
   """
-    select id, proposed_by, proposed_at, expires_at, decided_at, case
+    select id, version, proposed_by, proposed_at, expires_at, decided_at, case
       when decision is not null then decision
       when expires_at <= {now} then 'expired'
       when exists (
@@ -47,13 +48,14 @@ fn with_details(edit tx: Tx, found: [Header]) -> List<Proposal> {
   )
 
   found.map(header => {
-    Header { id, status, proposed_by, proposed_at, expires_at, decided_at } = header
+    Header { id, version, status, proposed_by, proposed_at, expires_at, decided_at } = header
     moves = move_rows.filter(stored => stored.proposal_id == id).map(stored => stored.move)
     consented =
       consent_rows.filter(stored => stored.proposal_id == id).map(stored => stored.teacher_id)
     needs_consent_from = terms.missing_consents(moves, consented)
     Proposal {
       id,
+      version,
       status,
       proposed_by,
       proposed_at,
@@ -119,6 +121,7 @@ pub fn set_room(edit tx: Tx, proposer: ForProposer, lesson_id: LessonId, room_id
   tx.must_change(
     "update {proposer.moves()} set to_room_id = {room_id} where lesson_id = {lesson_id}"
   )
+  tx.must_change("update {proposer.writable_proposal()} set version = version + 1")
   tx.execute("delete from {proposer.consents()}")
 
   // Whoever makes the change gets the new terms in their reply. The others have yet to read them.

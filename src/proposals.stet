@@ -10,7 +10,7 @@ import server/verbs { Verbs }
 import ./access { ForProposer, LessonId, ProposalId, RoomId, Scheduler, Teacher, User }
 import ./approval { Approval, Refused, Situation }
 import ./database
-import ./inputs { Nothing }
+import ./inputs { Fields, Nothing }
 import ./lessons
 import ./proposal { Proposal, Status }
 import ./proposal_rows
@@ -178,13 +178,29 @@ fn not_pending(status: Status) -> error.Error {
   refusal.because([:not_pending(NotPending { status })])
 }
 
-// A consent names no terms. So one from a teacher who hasn't been sent the new room is refused,
-// since it would be for the old one.
-fn give_consent(teacher: Teacher, edit tx: Tx, id: ProposalId, rest: Later<Nothing>) -> Proposal {
+// The version that a consent or an approval is for. A null is refused, since its sender meant to
+// name one.
+pub data Seen { version: Int? = none }
+pub Seen is Json { null_is_none = false }
+
+fn refuse_other_version(found: Proposal, seen: Seen) {
+  if found.status == :pending and seen.version is some(named) and named != found.version {
+    fail error.conflict("The proposal is at version {found.version}.", code: "wrong_version")
+  }
+}
+
+// A consent needn't name a version. So one from a teacher who hasn't been sent the new room is
+// refused, since it would be for the old one.
+fn give_consent(
+  teacher: Teacher,
+  edit tx: Tx,
+  id: ProposalId,
+  seen: Later<Fields<Seen>>,
+) -> Proposal {
   now = database.now(edit tx)
-  status = proposal_rows.find(edit tx, teacher.proposals(), id, now).status
-  _ = rest.read()
-  if status != :pending { fail not_pending(status) }
+  found = proposal_rows.find(edit tx, teacher.proposals(), id, now)
+  refuse_other_version(found, seen.read().value)
+  if found.status != :pending { fail not_pending(found.status) }
   if proposal_rows.has_unread_change(edit tx, id, teacher.id) {
     fail error.conflict(
       "A room has been changed. Read /proposals/{id.value} again before you consent.",
@@ -255,7 +271,12 @@ fn show_obstacles(
 }
 
 // A refusal leaves the proposal as it was, so it can be approved once the obstacles are gone.
-fn approve(scheduler: Scheduler, edit tx: Tx, id: ProposalId, rest: Later<Nothing>) -> Proposal {
+fn approve(
+  scheduler: Scheduler,
+  edit tx: Tx,
+  id: ProposalId,
+  seen: Later<Fields<Seen>>,
+) -> Proposal {
   // A swap that passes the check isn't turned down, or left half done.
   claim before refusal.because(_) { approval.approve failed _ }
   claim if succeeds { proposal_rows.decide(decision: :approved) returned _ }
@@ -266,7 +287,7 @@ fn approve(scheduler: Scheduler, edit tx: Tx, id: ProposalId, rest: Later<Nothin
 
   now = database.now(edit tx)
   found = proposal_rows.find(edit tx, scheduler.proposals().read_only(), id, now)
-  _ = rest.read()
+  refuse_other_version(found, seen.read().value)
   situation = load_situation(edit tx, found, now)
   approved = approval.approve(situation) catch refused { fail refusal.because(refused.reasons) }
   save_swap(edit tx, scheduler, approved)

@@ -167,13 +167,15 @@ test "the database itself refuses to add to the terms, even before anyone consen
 
     // Nor can it come in with a room change, once there's a lesson 9 for it to move.
     for date in 10..17 { _ = publish(1, "{date}T09:00") }
-    expect write_directly([change_a_room, add_a_move]).contains("terms_are_written_at_once")
-    expect write_directly(["update move set to_room_id = 3", add_a_move])
+    expect write_directly([change_a_room, next_version, add_a_move])
+      .contains("terms_are_written_at_once")
+    expect write_directly(["update move set to_room_id = 3", next_version, add_a_move])
       .contains("room_change_leaves_a_move_alone")
   })
 }
 
 const change_a_room: Sql = "update move set to_room_id = 3 where position = 0"
+const next_version: Sql = "update proposal set version = version + 1"
 
 test "the database itself lets only a move's room change, and only with no consent left" {
   with_server(() => {
@@ -202,7 +204,21 @@ test "the database itself lets only a move's room change, and only with no conse
 
     _ = ann.put("{swap}/consent", "")
     expect write_directly([change_a_room]).contains("room_change_ends_consents")
-    expect write_directly([change_a_room, "delete from consent"]) == "saved"
+    expect write_directly([change_a_room, next_version, "delete from consent"]) == "saved"
+  })
+}
+
+test "the database itself never lets one version stand for two sets of rooms" {
+  with_server(() => {
+    (ann, _, _) = add_school()
+    _ = propose(ann, [publish(1, "02T09:00"), publish(2, "03T10:00")])
+    attempts: List<(List<Sql>, Text)> = [
+      ([change_a_room], "version_follows_rooms"),
+      ([change_a_room, "update proposal set version = version"], "version_rises_until_decided"),
+      ([change_a_room, next_version], "saved"),
+      (["update proposal set version = 1"], "version_rises_until_decided"),
+    ]
+    for (statements, rule) in attempts { expect write_directly(statements).contains(rule) }
   })
 }
 

@@ -21,6 +21,11 @@ pub fn with_upgrade_in(time_zone: Str, inserts: [Sql], scene: fn()) {
   run_on(database.Migrations.steps[..27], inserts, time_zone, scene)
 }
 
+// The database is as the last build without proposals' versions left it, and has these rows.
+pub fn with_upgrade_to_versions(inserts: [Sql], scene: fn()) {
+  run_on(database.Migrations.steps[..38], inserts, "UTC", scene)
+}
+
 fn run_on(migrations: [db.Step], inserts: [Sql], time_zone: Str, scene: fn()) {
   settings = ["SCHEDULER_TOKEN={scheduler_token}", "TIME_ZONE={time_zone}"]
   test_db.run(main.main, migrations, settings: settings, inserts: inserts, scene)
