@@ -153,3 +153,11 @@ test "an absence that's on its way when a teacher is locked out isn't recorded" 
     expect scheduler().get(anns).json_at("items") == "[]"
   })
 }
+
+test "a list of absences is refused for its teacher before its query" {
+  scene.with_trade((ann, _, _) => {
+    expect ann.get("/teachers/2/absences?limit=0").status() == 403
+    expect scheduler().get("/teachers/99/absences?limit=0").status() == 404
+    expect ann.get("/teachers/1/absences?limit=0").status() == 400
+  })
+}

@@ -91,6 +91,20 @@ test "a search is for the lesson's teacher and the scheduler, and needs a good q
   })
 }
 
+test "a search is refused for its lesson before its query" {
+  scene.with_trade((ann, bo, _) => {
+    _ = scheduler().post("/lessons", scene.lesson_at("2026-06-01T10:00", 1, 4, 120).finish())
+    for bad in ["limit=0", "after=junk"] {
+      search = "swaps?from=2030-03-04&to=2030-03-04&{bad}"
+      expect scheduler().get("/lessons/99/{search}").status() == 404
+      expect bo.get("/lessons/1/{search}").status() == 403
+      started = ann.get("/lessons/3/{search}")
+      expect started.status() == 409 and started.text_at("code") == "lesson_started"
+      expect ann.get("/lessons/1/{search}").status() == 400
+    }
+  })
+}
+
 test "a lesson that has started isn't swapped, but counts toward a range's 100" {
   with_server(() => {
     (ann, bo, _) = add_school_with_lessons()
