@@ -1,5 +1,6 @@
 // Requests that have something which their route doesn't take.
 import json
+import url
 import server/scenarios { Reply, TestClient, anonymous }
 import server/test_db
 import ./scene { lesson_at, scheduler, with_trade }
@@ -27,7 +28,7 @@ test "a no isn't taken for a consent, an approval or a cancellation" {
 
 // ## Every route
 
-// A request that works, and that has every field that its route takes.
+// A request that works, and that has every field and parameter that its route takes.
 data Sample {
   route: Text,
   ids: List<Int>,  // These go in the route's path.
@@ -61,36 +62,42 @@ fn Sample.send(self) -> Reply {
 
 fn Sample.fields(self) -> List<Text> { json.decode<Map<Text, json.RawJson>>(@body).keys() }
 
+fn Sample.parameters(self) -> List<Text> { url.parse_query(@query).map(param => param.name) }
+
 // Tries each route in turn, and then sends its sample, which later ones may need.
 fn for_each_route(try_it: fn(Sample, [Sample])) {
   with_trade((ann, bo, cy) => {
     for _ in 0..2 { _ = ann.post("/proposals", scene.trade_json) }
     _ = ann.put("/proposals/1/consent", "")
+    _ = scheduler().post("/lessons", lesson_at("2026-06-01T10:00", 1, 1).finish())
     (boss, lesson) = (scheduler(), lesson_at("2030-03-05T09:00", 1, 1).finish())
     edited = lesson_at("2030-03-05T10:00", 1, 1).put("version", 1).finish()
     absence = scene.absence_json("2030-03-06T09:00:00Z", "2030-03-06T10:00:00Z")
+    paging = "limit=1&after="
+    lessons = "day=2030-03-04&teacher_id=1&class_id=1&room_id=1&{paging}"
+    search = "from=2030-03-04&to=2030-03-04&rooms=own&{paging}"
     samples = [
-      Sample("GET /teachers", [], ann, []),
+      Sample("GET /teachers", [], ann, [], query: paging),
       Sample("POST /teachers", [], boss, [ann], `{"name":"Di","daily_minutes":60}`),
       Sample("PATCH /teachers/:id", [4], boss, [ann], `{"daily_minutes":90}`),
       Sample("POST /teachers/:id/token", [4], boss, [ann]),
-      Sample("GET /classes", [], ann, []),
+      Sample("GET /classes", [], ann, [], query: paging),
       Sample("POST /classes", [], boss, [ann], `{"name":"7B","students":20}`),
       Sample("PATCH /classes/:id", [2], boss, [ann], `{"students":21}`),
-      Sample("GET /rooms", [], ann, []),
+      Sample("GET /rooms", [], ann, [], query: paging),
       Sample("POST /rooms", [], boss, [ann], `{"name":"Shed","capacity":5}`),
       Sample("PATCH /rooms/:id", [5], boss, [ann], `{"capacity":6}`),
       Sample("POST /teachers/:id/absences", [1], ann, [bo], absence),
-      Sample("GET /teachers/:id/absences", [1], ann, [bo]),
+      Sample("GET /teachers/:id/absences", [1], ann, [bo], query: paging),
       Sample("DELETE /teachers/:id/absences/:absence_id", [1, 1], ann, [bo]),
-      Sample("GET /lessons", [], ann, []),
+      Sample("GET /lessons", [], ann, [], query: lessons),
       Sample("GET /lessons/:id", [1], ann, []),
       Sample("POST /lessons", [], boss, [ann], lesson),
-      Sample("PUT /lessons/:id", [3], boss, [ann], edited),
-      Sample("DELETE /lessons/:id", [3], boss, [ann]),
-      Sample("GET /lessons/:id/swaps", [1], ann, [bo], query: "from=2030-03-04&to=2030-03-04"),
-      Sample("GET /competition", [], boss, [ann]),
-      Sample("GET /proposals", [], ann, []),
+      Sample("PUT /lessons/:id", [4], boss, [ann], edited),
+      Sample("DELETE /lessons/:id", [4], boss, [ann]),
+      Sample("GET /lessons/:id/swaps", [1], ann, [bo], query: search),
+      Sample("GET /competition", [], boss, [ann], query: paging),
+      Sample("GET /proposals", [], ann, [], query: "status=pending&{paging}"),
       Sample("POST /proposals", [], ann, [boss, cy], scene.trade_json),
       Sample("PATCH /proposals/:id/moves/:lesson_id", [2, 1], ann, [bo, cy], `{"room_id":3}`),
       Sample("HEAD /proposals/:id", [2], bo, [cy]),
@@ -124,16 +131,28 @@ fn all_rows() -> List<List<Text?>> {
     """)
 }
 
-// Whoever would get a 401, a 403 or a proposal's 404 for the sample still does once it's spoiled.
+// There's no row 99, and lesson 3 has started.
+fn Sample.ids_refused_first(self) -> List<Int> {
+  if @route == "GET /lessons/:id/swaps" { return [99, 3] }
+  if @route == "GET /teachers/:id/absences" or @route.contains("/proposals/:id") {
+    [99]
+  } else {
+    []
+  }
+}
+
+// A request that's refused for who sends it, or what it's about, still is once it's spoiled.
 fn expect_other_refusals_first(sample: Sample, spoil: fn(Sample) -> Sample) {
   var refused = (sample.denied + [anonymous()]).map(by => Sample { ..sample, by })
-  if sample.route.contains("/proposals/:id") {
-    refused.push(Sample { ..sample, ids: [99] + sample.ids[1..] })
+  for id in sample.ids_refused_first() {
+    for by in [sample.by, scheduler()] {
+      refused.push(Sample { ..sample, by, ids: [id] + sample.ids[1..] })
+    }
   }
 
   for request in refused {
     status = request.send().status()
-    expect status is 401 | 403 | 404
+    expect status is 401 | 403 | 404 | 409
     expect spoil(request).send().status() == status
   }
 }
@@ -159,5 +178,19 @@ test "every route refuses a body that isn't an object of its own fields, and cha
     }
 
     expect_other_refusals_first(sample, request => request.with_field("consent"))
+  })
+}
+
+fn Sample.with_parameter(self, name: Str, value: Str) -> Sample {
+  others = @query.split('&').filter(pair => not pair.starts_with("{name}="))
+  Sample { ..self, query: "{others.join("&")}&{name}={value}" }
+}
+
+test "on every route, a parameter's bad value is refused after the caller and the path" {
+  for_each_route((sample, _) => {
+    for name in sample.parameters() {
+      expect sample.with_parameter(name, "junk").send().status() == 400
+      expect_other_refusals_first(sample, request => request.with_parameter(name, "junk"))
+    }
   })
 }
