@@ -30,7 +30,7 @@ None.
 - Publishing or changing a lesson is refused for the same constraints as a swap. The scheduler needs no consent for it, and may do it to a past lesson.
 - A lesson that's in its teacher's absence can't be shortened or shifted, unless that takes it clear of the absence.
 - Absences that the scheduler records count toward the teacher's 1,000, and removing one frees its place. The same times can be recorded twice.
-- A teacher gets 403 for the absences of any other id, even one that no teacher has.
+- A teacher gets 403 for the absences of any other id, even one that no teacher has. When listing them, that and the scheduler's 404 come before a bad query.
 - A colleague can't list my absences, but can work out that I'm away at a lesson's time, from a proposal's obstacles or from what a search leaves out.
 - A search is refused for the first of these: an unknown lesson, another teacher's, one that has started, a bad query, and too wide a range. Its own lesson counts toward the 100 only if it's in the range.
 - Each page of a search goes by the timetable as it then is, and carries on from the starts of the last swap on the page before, even if that swap is gone.

@@ -46,13 +46,13 @@ fn list_absences(
   user: SignedIn<User>,
   edit tx: Tx,
   id: TeacherId,
-  paging: owned.Wanted<100>,
+  paging: Later<owned.Wanted<100>>,
   rest: Later<Nothing>,
 ) -> Page<Absence> {
   absences = access.absences_of(user, id)
   check_teacher_exists(edit tx, id)
   _ = rest.read()
-  tx.page<Absence>(with_lessons(absences), "starts_at, id", paging.page())
+  tx.page<Absence>(with_lessons(absences), "starts_at, id", paging.read().page())
 }
 
 const max_absences = 1000

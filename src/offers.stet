@@ -36,30 +36,26 @@ fn list_offers(
   request: http.Request,
   id: LessonId,
   filter: Later<Filter>,
-  paging: owned.Wanted<100>,
+  paging: Later<owned.Wanted<100>>,
   rest: Later<Nothing>,
 ) -> Page<Offer> {
-  wanted = paging.page()
-  after = wanted.after.map(
-    cursor => error.check_field("after", position_of(cursor), "isn't a page's `next`")
-  )
-  loaded = db.snapshot(tx => {
+  (loaded, after, limit) = db.snapshot(tx => {
     now = database.now(edit tx)
     lesson = error.found(tx.find<Lesson>(access.lessons(), id))
     access.refuse_other_teachers(user.id, lesson.teacher_id)
     if lesson.starts_at <= now { fail refusal.lesson_started(id) }
     _ = rest.read()
-    load_search(edit tx, lesson, filter.read(), now)
+    wanted = paging.read().page()
+    position = wanted.after.map(
+      cursor => error.check_field("after", position_of(cursor), "isn't a page's `next`")
+    )
+    (load_search(edit tx, lesson, filter.read(), now), position, wanted.limit)
   })
 
-  found = request.compute(() => loaded.swaps(after, wanted.limit + 1))
+  found = request.compute(() => loaded.swaps(after, limit + 1))
   Page {
-    items: found.first_items(wanted.limit).map(partners => Offer(loaded.moves(partners))),
-    next: if found.size > wanted.limit {
-      some(cursor_at(found[wanted.limit - 1].position()))
-    } else {
-      none
-    },
+    items: found.first_items(limit).map(partners => Offer(loaded.moves(partners))),
+    next: if found.size > limit { some(cursor_at(found[limit - 1].position())) } else { none },
   }
 }
 
