@@ -26,6 +26,27 @@ test "a no isn't taken for a consent, an approval or a cancellation" {
   })
 }
 
+test "a misspelled filter doesn't list everything, and a stray parameter doesn't do anything" {
+  with_trade((ann, bo, cy) => {
+    for (reply, name) in [
+      (ann.get("/lessons?date=2030-03-05"), "date"),
+      (ann.get("/proposals?state=approved"), "state"),
+      (ann.get("/rooms?x=1"), "x"),
+      (ann.get("/lessons/1/swaps?from=2030-03-04&to=2030-03-04&room=slot"), "room"),
+      (ann.get("/lessons/1/swaps?form=2030-03-04&to=2030-03-04"), "form"),
+      (bo.put("/proposals/1/consent?version=1", ""), "version"),
+      (scheduler().delete("/lessons/1?version=1"), "version"),
+    ] {
+      expect reply.status() == 400 and reply.text_at("field") == name
+    }
+
+    expect ann.get("/proposals/1").json_at("consented") == "[]"
+    listed = ann.get("/lessons?day=2030-03-04&teacher_id=1&limit=1")
+    expect scene.column(listed, "items", "id") == ["1"]
+    expect cy.get("/proposals/1?x=1").status() == 404
+  })
+}
+
 // ## Every route
 
 // A request that works, and that has every field and parameter that its route takes.
