@@ -215,3 +215,23 @@ test "on every route, a parameter's bad value is refused after the caller and th
     }
   })
 }
+
+test "every route refuses a parameter that it doesn't take by name, and changes nothing" {
+  set_time_limit(120s)
+  for_each_route((sample, samples) => {
+    known = samples.flat_map(other => other.parameters() + other.fields())
+    for name in Set.of(known + ["x", "id", "Limit", "limit[]"]) {
+      if sample.parameters().has(name) { continue }
+      for value in ["1", ""] {
+        reply = sample.with_parameter(name.percent_encode(), value).send()
+        expect reply.status() == 400
+        if sample.method() != "HEAD" { expect reply.text_at("field") == name }
+      }
+    }
+
+    // It's named even if the request lacks what it should have had.
+    bare = Sample { ..sample, body: "", query: "x" }.send()
+    if sample.method() != "HEAD" { expect bare.text_at("field") == "x" }
+    expect_other_refusals_first(sample, request => request.with_parameter("x", "1"))
+  })
+}
