@@ -17,10 +17,11 @@ None.
 11. Only I and the scheduler can list, add or remove my absences.
 12. Only the scheduler and I can change a room in my proposal, and only while it's pending.
 13. Changing a room in a proposal changes no published lesson and no other proposal, and never puts off its expiry.
-14. A request with a field that its route doesn't take is refused, and changes nothing.
+14. A request with a field or a parameter that its route doesn't take is refused, and changes nothing.
 15. If I name the version that I consent to or approve, that counts for those terms alone, even when a room change arrives with it.
 
 ## Other rules
+- A parameter with an empty value still has to be one that its route takes. An empty filter, as in `/lessons?day=`, filters nothing.
 - A `GET`'s body is held to the same rule as a write's, so it can only be empty or `{}`.
 - A lesson is one dated occurrence, not a weekly series. It starts on a whole minute, lasts 1 to 1,440 minutes, and may start just as another ends.
 - A limit is in minutes, and all of a lesson counts toward the day on which it starts, even if it crosses midnight.

@@ -45,7 +45,7 @@ A lesson's `day`, and so each teacher's limit, goes by the school's one zone, wh
 ## Routes
 Callers send `Authorization: Bearer TOKEN`. A list is `{"items": […], "next": …}`, and takes `limit`, and `after` with the last page's `next`. A write that's repeated with the same `Idempotency-Key` header within a day takes effect once, except that a token is always new. A teacher can send 1,000 such writes a day.
 
-A request gets 400, and changes nothing, if its body isn't a JSON object, or has a field that its route doesn't take. Where a route needs no field, no body and `{}` both work. That 400 comes after a 401, a 403, and the 404 for an unknown or hidden proposal.
+A request gets 400, and changes nothing, if its body isn't a JSON object, or has a field that its route doesn't take. Where a route needs no field, no body and `{}` both work. A query parameter that the route doesn't take gets 400 too, with its name in `field`. These come after a 401, a 403, and the 404 for an unknown or hidden proposal.
 
 | Route | Who | What |
 |-|-|-|
@@ -161,6 +161,7 @@ The database can't tell whether another program gave a lesson the right day, and
 - That no room or class is added under a name that's taken, with names that are typed at random, and two that are sent together.
 - That the routes pass a cycle on in the order that it was sent, and reply with the whole of the proved reasons and contests.
 - That the lock keeps writes apart, and that a swap is all or nothing. The tests race requests, inject crashes and lost replies, and run two real copies on one database.
+- That each route refuses a body, a field or a parameter that it doesn't take, with no row changed, and the order of those refusals. The tests fail if the server has a route that they don't try.
 - Who may call each route, that a replaced token can't write, and that a teacher can't keep adding to the database.
 - That a copy whose clock is wrong gives the same answers. The compiler refuses code that reads the server's own date.
 - That a teacher who isn't affected learns nothing of a proposal's terms, consents, cancellation or rejection. They can tell from the ids how many proposals have been made, and everyone sees an approved swap in the timetable.

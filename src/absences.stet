@@ -8,7 +8,7 @@ import server/owned
 import server/row
 import server/verbs { Verbs }
 import ./access { AbsenceId, Absences, ForTeacher, LessonId, TeacherId, User }
-import ./inputs { Nothing }
+import ./inputs { NoQuery, Nothing, Only }
 import ./lessons { Start }
 import ./school { Teacher }
 
@@ -42,16 +42,18 @@ fn check_teacher_exists(edit tx: Tx, id: TeacherId) {
   _ = error.found(tx.find<Teacher>(access.teachers(), id))
 }
 
+type Paging = owned.Wanted<100>
+
 fn list_absences(
   user: SignedIn<User>,
   edit tx: Tx,
   id: TeacherId,
-  paging: Later<owned.Wanted<100>>,
-  rest: Later<Nothing>,
+  only: Later<Only<Paging>>,
+  paging: Later<Paging>,
 ) -> Page<Absence> {
   absences = access.absences_of(user, id)
   check_teacher_exists(edit tx, id)
-  _ = rest.read()
+  _ = only.read()
   tx.page<Absence>(with_lessons(absences), "starts_at, id", paging.read().page())
 }
 
@@ -59,7 +61,12 @@ const max_absences = 1000
 
 data NewAbsence is Json { starts_at: Start, ends_at: Start }
 
-fn add_absence(teacher: ForTeacher, edit tx: Tx, new: NewAbsence) -> Created<Absence> {
+fn add_absence(
+  teacher: ForTeacher,
+  edit tx: Tx,
+  _no_query: NoQuery,
+  new: NewAbsence,
+) -> Created<Absence> {
   if new.ends_at <= new.starts_at {
     fail error.bad_request("An absence has to end after it starts.")
   }

@@ -7,7 +7,7 @@ import server/verbs { Verbs }
 import ./access { ProposalId, TeacherId, User }
 import ./contests { Contest }
 import ./database
-import ./inputs { Nothing }
+import ./inputs { Only }
 import ./proposal_rows
 
 pub fn add_routes(edit router: http.Router<User>) {
@@ -24,12 +24,14 @@ data Standing is Json {
   contests: List<Contest>,
 }
 
+type Paging = owned.Wanted<20>
+
 // Each swap on the page is compared with all that are pending, and not only with those on the page.
 fn report(
   scheduler: Staff<User>,
   request: http.Request,
-  paging: owned.Wanted<20>,
-  _rest: Nothing,
+  _only: Only<Paging>,
+  paging: Paging,
 ) -> Page<Standing> {
   (pending, bids) = db.snapshot(tx => {
     now = database.now(edit tx)

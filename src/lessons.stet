@@ -11,7 +11,7 @@ import server/row
 import server/verbs { Verbs }
 import ./access { ClassId, LessonId, RoomId, Scheduler, TeacherId, User }
 import ./calendar
-import ./inputs { Nothing }
+import ./inputs { NoQuery, Nothing, Only }
 import ./reasons { Reason }
 import ./refusal
 import ./school { Class, Name, Room, Teacher }
@@ -32,11 +32,13 @@ data Filter is http.Query {
   room_id: RoomId? = none,
 }
 
+type Paging = owned.Wanted<500>
+
 fn list_lessons(
   _: SignedIn<User>,
+  _only: Only<Filter, Paging>,
   filter: Filter,
-  paging: owned.Wanted<500>,
-  _rest: Nothing,
+  paging: Paging,
 ) -> Page<Lesson> {
   var rows = access.lessons()
   if filter.day is some(day) { rows = rows.where("day = {day}") }
@@ -78,7 +80,12 @@ fn NewLesson.check_ids(self, edit tx: Tx) {
   _ = error.check_field("room_id", tx.find<Room>(access.rooms(), @room_id), "isn't a room's id")
 }
 
-fn add_lesson(scheduler: Scheduler, edit tx: Tx, new: NewLesson) -> Created<Lesson> {
+fn add_lesson(
+  scheduler: Scheduler,
+  edit tx: Tx,
+  _no_query: NoQuery,
+  new: NewLesson,
+) -> Created<Lesson> {
   claim if succeeds {
     any refuse_faults(_, checked, were) returned _ { checked == result.value and were.is_empty() }
   }
@@ -101,7 +108,13 @@ fn add_lesson(scheduler: Scheduler, edit tx: Tx, new: NewLesson) -> Created<Less
 // a swap could put one of its lessons back.
 data ChangedLesson is Json { version: Int, lesson: format.Flat<NewLesson> }
 
-fn change_lesson(scheduler: Scheduler, edit tx: Tx, id: LessonId, change: ChangedLesson) -> Lesson {
+fn change_lesson(
+  scheduler: Scheduler,
+  edit tx: Tx,
+  id: LessonId,
+  _no_query: NoQuery,
+  change: ChangedLesson,
+) -> Lesson {
   before = error.found(tx.find<Lesson>(access.lessons(), id))
   if before.version != change.version {
     fail error.conflict("The lesson is now at version {before.version}.", code: "wrong_version")

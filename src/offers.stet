@@ -9,7 +9,7 @@ import server/owned
 import server/verbs { Verbs }
 import ./access { LessonId, User }
 import ./database
-import ./inputs { Nothing }
+import ./inputs { Only }
 import ./lessons
 import ./proposals { NewLink }
 import ./refusal
@@ -22,6 +22,7 @@ pub fn add_routes(edit router: http.Router<User>) {
 }
 
 data Filter is http.Query { from: Date, to: Date, rooms: RoomChoice = :own }
+type Paging = owned.Wanted<100>
 data Offer is Json { cycle: List<NewLink>, moves: List<Move> }
 
 fn Offer.new(take moves: List<Move>) -> Offer {
@@ -35,16 +36,16 @@ fn list_offers(
   user: SignedIn<User>,
   request: http.Request,
   id: LessonId,
+  only: Later<Only<Filter, Paging>>,
   filter: Later<Filter>,
-  paging: Later<owned.Wanted<100>>,
-  rest: Later<Nothing>,
+  paging: Later<Paging>,
 ) -> Page<Offer> {
   (loaded, after, limit) = db.snapshot(tx => {
     now = database.now(edit tx)
     lesson = error.found(tx.find<Lesson>(access.lessons(), id))
     access.refuse_other_teachers(user.id, lesson.teacher_id)
     if lesson.starts_at <= now { fail refusal.lesson_started(id) }
-    _ = rest.read()
+    _ = only.read()
     wanted = paging.read().page()
     position = wanted.after.map(
       cursor => error.check_field("after", position_of(cursor), "isn't a page's `next`")

@@ -10,7 +10,7 @@ import server/verbs { Verbs }
 import ./access { ForProposer, LessonId, ProposalId, RoomId, Scheduler, Teacher, User }
 import ./approval { Approval, Refused, Situation }
 import ./database
-import ./inputs { Fields, Nothing }
+import ./inputs { Fields, NoQuery, Nothing, Only }
 import ./lessons
 import ./proposal { Proposal, Status }
 import ./proposal_rows
@@ -36,13 +36,14 @@ pub fn add_routes(edit router: http.Router<User>) {
 // ## Reading
 
 data Filter is http.Query { status: Status? = none }
+type Paging = owned.Wanted<100>
 
 fn list_proposals(
   user: MaybeStaff<User>,
   edit tx: Tx,
+  _only: Only<Filter, Paging>,
   filter: Filter,
-  paging: owned.Wanted<100>,
-  _rest: Nothing,
+  paging: Paging,
 ) -> Page<Proposal> {
   now = database.now(edit tx)
   proposal_rows.page(edit tx, access.visible_proposals(user), filter.status, now, paging.page())
@@ -87,10 +88,11 @@ data NewProposal is Json { cycle: Cycle }
 fn add_proposal(
   teacher: Teacher,
   edit tx: Tx,
+  no_query: Later<NoQuery>,
   raw: http.Body,
   body: Later<NewProposal>,
 ) -> Created<Proposal> {
-  new = body.read() catch malformed {
+  (_, new) = (no_query.read(), body.read()) catch malformed {
     // This skips unknown fields, since a cycle of other teachers' lessons gets its 403 first.
     if json.try_decode<NewProposal>(raw.bytes.utf8_lossy()) is some(meant) {
       _ = load_cycle(edit tx, teacher, meant.cycle) catch error.Error { status: 400, .. } { [] }
@@ -160,7 +162,13 @@ fn check_quota(edit tx: Tx, teacher: Teacher, now: Moment) {
 data NewRoom is Json { room_id: RoomId }
 
 // As when proposing, the constraints aren't checked yet.
-fn change_room(proposer: ForProposer, edit tx: Tx, lesson_id: LessonId, new: NewRoom) -> Proposal {
+fn change_room(
+  proposer: ForProposer,
+  edit tx: Tx,
+  lesson_id: LessonId,
+  _no_query: NoQuery,
+  new: NewRoom,
+) -> Proposal {
   now = database.now(edit tx)
   found = proposal_rows.find(edit tx, proposer.proposal(), proposer.proposal_id, now)
   move = error.found(found.moves.first_where(move => move.lesson.id == lesson_id))

@@ -11,7 +11,7 @@ import server/owned
 import server/row
 import server/verbs { Verbs }
 import ./access { ClassId, RoomId, Scheduler, TeacherId, User }
-import ./inputs { Nothing }
+import ./inputs { NoQuery, Nothing, Only }
 import ./reasons { Resource }
 import ./refusal
 
@@ -45,11 +45,16 @@ type Paging = owned.Wanted<500>
 pub data Teacher is Json, Row { id: TeacherId, name: Text, daily_minutes: Int }
 data NewTeacher is Json { name: Name, daily_minutes: DailyMinutes }
 
-fn list_teachers(_: SignedIn<User>, paging: Paging, _rest: Nothing) -> Page<Teacher> {
+fn list_teachers(_: SignedIn<User>, _only: Only<Paging>, paging: Paging) -> Page<Teacher> {
   db.page<Teacher>(access.teachers(), "id", paging.page())
 }
 
-fn add_teacher(scheduler: Scheduler, edit tx: Tx, new: NewTeacher) -> Created<Teacher> {
+fn add_teacher(
+  scheduler: Scheduler,
+  edit tx: Tx,
+  _no_query: NoQuery,
+  new: NewTeacher,
+) -> Created<Teacher> {
   Created(row.required(tx.execute_one<Teacher>("""
     insert into {scheduler.teachers()} (name, daily_minutes)
     values ({new.name}, {new.daily_minutes}) returning id, name, daily_minutes
@@ -58,7 +63,13 @@ fn add_teacher(scheduler: Scheduler, edit tx: Tx, new: NewTeacher) -> Created<Te
 
 data DailyLimit is Json { daily_minutes: DailyMinutes }
 
-fn set_daily_limit(scheduler: Scheduler, edit tx: Tx, id: TeacherId, new: DailyLimit) -> Teacher {
+fn set_daily_limit(
+  scheduler: Scheduler,
+  edit tx: Tx,
+  id: TeacherId,
+  _no_query: NoQuery,
+  new: DailyLimit,
+) -> Teacher {
   error.found(tx.execute_one<Teacher>("""
     update {scheduler.teachers()} set daily_minutes = {new.daily_minutes} where id = {id}
     returning id, name, daily_minutes
@@ -100,11 +111,16 @@ fn refuse_taken_name(edit tx: Tx, resource: Resource, existing: sql.Rows<Named>,
 pub data Class is Json, Row { id: ClassId, name: Text, students: Int }
 data NewClass is Json { name: Name, students: HeadCount }
 
-fn list_classes(_: SignedIn<User>, paging: Paging, _rest: Nothing) -> Page<Class> {
+fn list_classes(_: SignedIn<User>, _only: Only<Paging>, paging: Paging) -> Page<Class> {
   db.page<Class>(access.classes(), "id", paging.page())
 }
 
-fn add_class(scheduler: Scheduler, edit tx: Tx, new: NewClass) -> Created<Class> {
+fn add_class(
+  scheduler: Scheduler,
+  edit tx: Tx,
+  _no_query: NoQuery,
+  new: NewClass,
+) -> Created<Class> {
   refuse_taken_name(edit tx, :class, "select id, name from {access.classes()}", new.name)
   Created(row.required(tx.execute_one<Class>("""
     insert into {scheduler.classes()} (name, students) values ({new.name}, {new.students})
@@ -114,7 +130,13 @@ fn add_class(scheduler: Scheduler, edit tx: Tx, new: NewClass) -> Created<Class>
 
 data ClassSize is Json { students: HeadCount }
 
-fn set_class_size(scheduler: Scheduler, edit tx: Tx, id: ClassId, new: ClassSize) -> Class {
+fn set_class_size(
+  scheduler: Scheduler,
+  edit tx: Tx,
+  id: ClassId,
+  _no_query: NoQuery,
+  new: ClassSize,
+) -> Class {
   error.found(
     tx.execute_one<Class>(
       "update {scheduler.classes()} set students = {new.students} where id = {id} returning *"
@@ -127,11 +149,11 @@ fn set_class_size(scheduler: Scheduler, edit tx: Tx, id: ClassId, new: ClassSize
 pub data Room is Json, Row { id: RoomId, name: Text, capacity: Int }
 data NewRoom is Json { name: Name, capacity: HeadCount }
 
-fn list_rooms(_: SignedIn<User>, paging: Paging, _rest: Nothing) -> Page<Room> {
+fn list_rooms(_: SignedIn<User>, _only: Only<Paging>, paging: Paging) -> Page<Room> {
   db.page<Room>(access.rooms(), "id", paging.page())
 }
 
-fn add_room(scheduler: Scheduler, edit tx: Tx, new: NewRoom) -> Created<Room> {
+fn add_room(scheduler: Scheduler, edit tx: Tx, _no_query: NoQuery, new: NewRoom) -> Created<Room> {
   refuse_taken_name(edit tx, :room, "select id, name from {access.rooms()}", new.name)
   Created(row.required(tx.execute_one<Room>("""
     insert into {scheduler.rooms()} (name, capacity) values ({new.name}, {new.capacity})
@@ -141,7 +163,13 @@ fn add_room(scheduler: Scheduler, edit tx: Tx, new: NewRoom) -> Created<Room> {
 
 data Capacity is Json { capacity: HeadCount }
 
-fn set_capacity(scheduler: Scheduler, edit tx: Tx, id: RoomId, new: Capacity) -> Room {
+fn set_capacity(
+  scheduler: Scheduler,
+  edit tx: Tx,
+  id: RoomId,
+  _no_query: NoQuery,
+  new: Capacity,
+) -> Room {
   error.found(
     tx.execute_one<Room>(
       "update {scheduler.rooms()} set capacity = {new.capacity} where id = {id} returning *"
