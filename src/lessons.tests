@@ -141,3 +141,20 @@ test "the scheduler changes a lesson that they've seen as it is, within the cons
     expect scheduler().put("/lessons/1", clashing).text_at("day") == "2027-03-03"
   })
 }
+
+test "a past lesson's subject can be corrected after its class has grown and its limit has fallen" {
+  scene.with_trade((_, _, _) => {
+    _ = scheduler().post("/lessons", scene.lesson_at("2026-06-01T10:00", 1, 4, 120).finish())
+    expect scheduler().patch("/classes/1", `{"students":21}`).status() == 200
+    expect scheduler().patch("/teachers/1", `{"daily_minutes":100}`).status() == 200
+
+    same = scene.lesson_at("2026-06-01T10:00", 1, 4, 120).put("version", 1).finish()
+    corrected = scheduler().put("/lessons/3", same.replace("Maths", "Art"))
+    expect corrected.status() == 200 and corrected.int_at("version") == 2
+    expect scheduler().get("/lessons/3").text_at("subject") == "Art"
+
+    later = scene.lesson_at("2026-06-01T11:00", 1, 4, 120).put("version", 2).finish()
+    expect refused_for(scheduler().put("/lessons/3", later))
+      == ["room_overfull", "over_daily_limit"]
+  })
+}
