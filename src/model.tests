@@ -138,8 +138,11 @@ fn School.faults(self, placed: [Entry]) -> List<Text> {
     }
   }
 
-  // Looking at just these lessons has to agree with looking at the whole timetable.
-  expect Set.of(found.map(text => json.parse(text).at("kind").text())) == next.broken_rules()
+  // Looking at just these lessons has to agree with looking at the whole timetable, apart from
+  // what lessons that are over had already come to break.
+  kinds = Set.of(found.map(text => json.parse(text).at("kind").text()))
+  expect next.broken_rules().has_all(kinds)
+    and kinds.union(@broken_rules()).has_all(next.broken_rules())
 
   // A whole timetable may have lessons in absences. It's only putting one there that's refused.
   for lesson in placed {
@@ -286,12 +289,19 @@ fn Run.edit_lesson(edit self) {
 
 fn Run.save(edit self, entry: Entry) {
   reply = scheduler().put("/lessons/{entry.id}", entry.body().put("version", entry.edits).finish())
-  @school.place([entry], @school.faults([entry]), reply)
+  var faults = @school.faults([entry])
+  if @school.lessons.has(Entry { ..entry, edits: entry.edits - 1 }) {
+    faults.retain(
+      fault => not fault.contains("room_overfull") and not fault.contains("over_daily_limit")
+    )
+  }
+
+  @school.place([entry], faults, reply)
 }
 
-// Changes at most one thing about each lesson whose teacher is away.
-fn Run.adjust_missed_lessons(edit self) {
-  for was in @school.lessons.filter(lesson => @school.absences.any(away => away.misses(lesson))) {
+// Changes at most one thing about each of these lessons.
+fn Run.adjust(edit self, lessons: [Entry]) {
+  for was in lessons {
     other = random_entry(edit @rng, was.id)
     var entry = Entry { ..was, edits: was.edits + 1 }
     match @rng.below(5) {
@@ -304,6 +314,10 @@ fn Run.adjust_missed_lessons(edit self) {
 
     @save(entry)
   }
+}
+
+fn Run.adjust_missed_lessons(edit self) {
+  @adjust(@school.lessons.filter(lesson => @school.absences.any(away => away.misses(lesson))))
 }
 
 fn Run.record_absence(edit self) {
@@ -344,7 +358,8 @@ fn Run.change_limit(edit self) {
   }
 
   reply = scheduler().patch("/{path}/{n + 1}", json.object().put(field, value).finish())
-  expect reply.status() == if next.broken_rules().is_empty() { 200 } else { 409 }
+  are_all_over = @school.lessons.all(lesson => lesson.start + lesson.length <= @school.now)
+  expect reply.status() == if are_all_over or next.broken_rules().is_empty() { 200 } else { 409 }
   if reply.status() == 200 { @school = next }
 }
 
@@ -600,6 +615,26 @@ test "the server agrees with a plain model of the spec" (seed: u64) {
     for _ in 0..6 { run.record_absence() }
     run.adjust_missed_lessons()
     run.expect_absences()
+  })
+}
+
+test "whatever a past lesson has come to break, it's only refused if it's placed anew" (seed: u64) {
+  set_time_limit(5m)
+  scene.with_server(() => {
+    (ann, bo, cy) = scene.add_school()
+    var run = Run { teachers: [ann, bo, cy], rng: random.new(seed) }
+    while run.school.lessons.size < 10 { run.publish() }
+
+    // Every lesson ends.
+    run.school.now = 22
+    move_clock(34h + 30m * run.school.now)
+    for _ in 0..2 {
+      for _ in 0..8 { run.change_limit() }
+      for was in copy run.school.lessons { run.save(Entry { ..was, edits: was.edits + 1 }) }
+      run.adjust(copy run.school.lessons)
+      run.publish()
+      run.expect_agreement()
+    }
   })
 }
 
