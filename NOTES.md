@@ -28,7 +28,7 @@ None.
 - Zones are told apart by name. A start with a new one is checked against the `day` that each lesson has, and a refusal names the one with the lowest id and exits with 2. A zone that passes is saved before the server listens, and stays even if that then fails.
 - A class is a name and a head count, and classes have no students in common.
 - Tightening a capacity, a class's size or a limit past what's published is refused, until the lessons have been moved or canceled. Lessons that are over don't count.
-- Publishing or changing a lesson is refused for the same constraints as a swap. The scheduler needs no consent for it, and may do it to a past lesson.
+- Publishing or changing a lesson is refused for the same constraints as a swap, unless only its subject changes. The scheduler needs no consent for it, and may do it to a past lesson.
 - A lesson that's in its teacher's absence can't be shortened or shifted, unless that takes it clear of the absence.
 - Absences that the scheduler records count toward the teacher's 1,000, and removing one frees its place. The same times can be recorded twice.
 - A teacher gets 403 for the absences of any other id, even one that no teacher has. When listing them, that and the scheduler's 404 come before a bad query.

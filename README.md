@@ -39,6 +39,7 @@ A lesson's `day`, and so each teacher's limit, goes by the school's one zone, wh
 
 **To correct a zone,** start a copy with the right one.
 - If that's refused, use a copy in the school's zone to cancel the lesson that it names, or to move it to a time whose date is the same in both. Repeat that until the start goes ahead, and then put those lessons back, which checks them against the limits.
+- A past lesson may be refused then, if its class has outgrown its room or its teacher's limit has been lowered. Raise that room's capacity or that limit, publish the lesson, and lower the number again.
 - Then give every copy the right `TIME_ZONE`, or one that restarts would change the zone back, or be refused.
 - If the zone is right, but an older build gave a lesson the wrong `day`, `PUT` that lesson again as it is. That dates it by the school's zone, and checks the limit.
 
@@ -71,6 +72,8 @@ A request gets 400, and changes nothing, if its body isn't a JSON object, or has
 | `GET /competition` | scheduler | Each pending swap's `needs_consent_from` and `contests` |
 
 A room can't have the same name as another room, or a class as another class. Adding one gets 409 `name_taken`, with the id and name of the one that's there. Two names are the same if they match once their letters are in lower case, white space at the ends is dropped, and each inner run of it is one space. Tabs and no-break spaces are white space. **Any other difference makes another name,** such as "Hall2" and "Hall 2", "Ecole" and "École", or an accent that's typed as a separate character. A name is saved and shown as it was typed. Twins that a database already has both still work, and a refusal names the one with the lowest id.
+
+An edit that keeps a lesson's teacher, class, room, start, length and `day` isn't refused for a room's size or a limit, so a past lesson's subject can always be corrected.
 
 A proposal is `pending` until it's `approved`, `rejected`, `canceled`, `expired` (after a week, or when its earliest lesson starts) or `outdated` (one of its lessons was changed, swapped or canceled).
 
@@ -124,7 +127,7 @@ The proofs can't see inside SQL. They're about the rows that the server has load
 **Proved of changes:**
 - Each lesson in a cycle gets the next one's slot, and keeps its teacher, class, subject and length. The expiry that's worked out is never after one of them starts.
 - A proposal is only marked as approved after it has passed the check and each of its lessons has been saved as the terms say, all in one transaction. The check uses the proposal, the time and the surrounding timetable that this transaction loaded. It's only tested that it compares the proposal with its lessons as they now stand.
-- A lesson that the scheduler adds or edits is checked for the same constraints, in the transaction that saves it.
+- A lesson that the scheduler adds or edits is checked for the same constraints, in the transaction that saves it, unless the edit changes nothing but its subject. It's only tested that such an edit gets through.
 - A proposal's room is only changed if the proposal is pending, and that lesson was going to another room. Working out the status is only tested. That the change ends everyone's consent isn't proved, but the database checks it.
 - A consent is only saved if the server finds no room change that its teacher has yet to read. Recording changes and reads is only tested.
 - If a consent or an approval names a version, it only takes effect on a pending proposal that was loaded at that version. Raising the version with a room is only tested, and the database checks it.
@@ -142,7 +145,7 @@ The proofs can't see inside SQL. They're about the rows that the server has load
 - A cycle passes the search's check exactly when it would pass an approval's, given every consent, the same moment and the same timetable.
 
 **Checked by the database at each commit,** whichever program writes:
-- There's no double booking, and no lesson is placed in too small a room or over a limit. The database alone refuses a limit that's tightened past what's published.
+- There's no double booking, and no lesson is placed in too small a room or over a limit. A change that keeps a lesson's teacher, class, room, start, length and day doesn't count as placing it. The database alone refuses a limit that's tightened past what's published.
 - No lesson is added in its teacher's absence, or left in one by a change of its teacher, start or length.
 - A proposal's terms never change, apart from the rooms that its lessons go to. Nor do its expiry and decision, or its consents once it's decided.
 - A room only changes in a proposal that's undecided and not outdated, by a transaction that began before the expiry and leaves it no consent and a higher version. A version never goes down. No consent is added for a teacher who's recorded as not having read a change.

@@ -368,6 +368,22 @@ pub Migrations is db.Schema {
           select 1 from proposal where proposal.id = new.proposal_id and proposal.xmin <> new.xmin)
         """,
     ),
+
+    // A lesson that's over may no longer fit, and its subject can still be corrected.
+    db_rules.on_update(
+      "moved_lesson_fits",
+      "lesson",
+      """
+        (new.teacher_id = old.teacher_id and new.class_id = old.class_id
+          and new.room_id = old.room_id and new.starts_at = old.starts_at
+          and new.minutes = old.minutes and new.day = old.day)
+        or ((select students from class where id = new.class_id)
+            <= (select capacity from room where id = new.room_id)
+          and (select sum(minutes) from lesson where teacher_id = new.teacher_id and day = new.day)
+            <= (select daily_minutes from teacher where id = new.teacher_id))
+        """,
+    ),
+    db_rules.drop("changed_lesson_fits"),
   ]
 }
 

@@ -135,7 +135,12 @@ fn change_lesson(
     minutes,
   }
 
-  refuse_faults(edit tx, after, were: [before])
+  // A lesson that stays as it's placed can't break anything more, and one that's over may no longer
+  // fit its room or its limit.
+  if after != (Lesson { ..before, version: after.version, subject }) {
+    refuse_faults(edit tx, after, were: [before])
+  }
+
   save(edit tx, scheduler, before, after)
   after
 }

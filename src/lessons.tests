@@ -101,8 +101,8 @@ test "the database itself refuses a lesson that breaks a constraint" {
       ("teacher_id = 1", "teacher_is_booked_once"),
       ("class_id = 1", "class_is_booked_once"),
       ("room_id = 1", "room_is_booked_once"),
-      ("class_id = 4, room_id = 3", "changed_lesson_fits"),
-      ("minutes = 121", "changed_lesson_fits"),
+      ("class_id = 4, room_id = 3", "moved_lesson_fits"),
+      ("minutes = 121", "moved_lesson_fits"),
       ("minutes = 120", "saved"),
     ]
     for (change, rule) in attempts {
@@ -156,5 +156,28 @@ test "a past lesson's subject can be corrected after its class has grown and its
     later = scene.lesson_at("2026-06-01T11:00", 1, 4, 120).put("version", 2).finish()
     expect refused_for(scheduler().put("/lessons/3", later))
       == ["room_overfull", "over_daily_limit"]
+  })
+}
+
+test "the database itself lets only the subject change in a lesson that no longer fits" {
+  scene.with_trade((_, _, _) => {
+    _ = scheduler().post("/lessons", scene.lesson_at("2026-06-01T10:00", 1, 4, 120).finish())
+    _ = (scene.add_class("7B", 21), scene.add_room("Shed", 20))
+    _ = scheduler().patch("/classes/1", `{"students":21}`)
+    changes: List<Sql> = [
+      "teacher_id = 2",
+      "class_id = 2",
+      "room_id = 5",
+      "starts_at = '2026-06-01T11:00Z'",
+      "minutes = 119",
+      "day = '2026-06-02'",
+    ]
+    for change in changes {
+      expect write_directly(["update lesson set version = 2, {change} where id = 3"])
+        .contains("moved_lesson_fits")
+    }
+
+    expect write_directly(["update lesson set version = 2, subject = 'Art' where id = 3"])
+      == "saved"
   })
 }

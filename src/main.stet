@@ -22,6 +22,7 @@ import ./proposal_rows
 import ./proposals
 import ./refusal
 import ./school
+import ./timetable { Lesson }
 
 // A proposal is only marked as approved in a transaction whose check of that proposal has passed,
 // and which has saved each of its lessons just as the terms say.
@@ -35,13 +36,14 @@ claim before proposal_rows.decide(_, _, id, decision, _) inside db.change {
   }
 }
 
-// A lesson is only changed by an approved swap's terms, or by the scheduler's edit that was
-// checked.
+// A lesson is only changed by an approved swap's terms, or by the scheduler's edit that was checked
+// or that changes only its subject.
 claim before lessons.save(_, _, was, saved) inside db.change {
   (any approval.approve(_) returned approved {
     any move in approved.situation.proposal.moves { was == move.lesson and saved == move.moved() }
   })
     or any lessons.refuse_faults(_, checked, were) returned _ { checked == saved and were == [was] }
+    or saved == Lesson { ..was, version: was.version + 1, subject: saved.subject }
 }
 
 claim never uses access.Scheduler.lessons except [

@@ -77,6 +77,28 @@ test "a lesson that's over holds up a change of zone, until it's canceled" {
   })
 }
 
+fn set_numbers(capacity: Int, daily_minutes: Int) {
+  room = scheduler().patch("/rooms/1", json.object().put("capacity", capacity).finish())
+  ann = scheduler().patch("/teachers/1", json.object().put("daily_minutes", daily_minutes).finish())
+  expect room.status() == 200 and ann.status() == 200
+}
+
+test "a past lesson that no longer fits is put back by raising the numbers for a moment" {
+  with_server(() => {
+    add_ann()
+    _ = publish_on("server", "2026-06-01T23:30:00Z")
+    set_numbers(capacity: 24, daily_minutes: 59)
+    expect scheduler().delete("/lessons/1").status() == 204
+    expect start_in("Europe/London", "second") == "serving"
+    expect scene.refused_for(publish_on("second", "2026-06-01T23:30:00Z"))
+      == ["room_overfull", "over_daily_limit"]
+
+    set_numbers(capacity: 30, daily_minutes: 60)
+    expect publish_on("second", "2026-06-01T23:30:00Z").text_at("day") == "2026-06-02"
+    set_numbers(capacity: 24, daily_minutes: 59)
+  })
+}
+
 test "a change of zone leaves proposals and consents as they were" {
   with_server(() => {
     (ann, bo, _) = scene.add_school()
@@ -131,6 +153,14 @@ test "a lesson that an old build dated wrongly is dated again when it's saved" {
     same = hour_at("2030-03-04T20:00:00Z").put("version", 1).finish()
     expect scheduler().put("/lessons/1", same).text_at("day") == "2030-03-05"
     expect scene.refused_for(publish_on("server", "2030-03-05T01:00:00Z")) == ["over_daily_limit"]
+  })
+}
+
+test "a lesson that's dated again is checked against its new day's limit" {
+  with_old_database("Pacific/Auckland", () => {
+    expect publish_on("server", "2030-03-05T01:00:00Z").status() == 201
+    same = hour_at("2030-03-04T20:00:00Z").put("version", 1).finish()
+    expect scene.refused_for(scheduler().put("/lessons/1", same)) == ["over_daily_limit"]
   })
 }
 
