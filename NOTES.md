@@ -27,7 +27,7 @@ None.
 - A limit is in minutes, and all of a lesson counts toward the day on which it starts, even if it crosses midnight.
 - Zones are told apart by name. A start with a new one is checked against the `day` that each lesson has, and a refusal names the one with the lowest id and exits with 2. A zone that passes is saved before the server listens, and stays even if that then fails.
 - A class is a name and a head count, and classes have no students in common.
-- Tightening a capacity, a class's size or a limit past what's published is refused, until the lessons have been moved or canceled. Lessons that are over don't count.
+- Tightening a capacity, a class's size or a limit past what's published is refused, until the lessons have been moved or canceled. Lessons that are over don't count against a capacity or a class's size. A lower limit counts the whole of any day on which the teacher has a lesson that isn't over, including that day's lessons that are.
 - Publishing or changing a lesson is refused for the same constraints as a swap, unless only its subject changes. The scheduler needs no consent for it, and may do it to a past lesson.
 - A lesson that's in its teacher's absence can't be shortened or shifted, unless that takes it clear of the absence.
 - Absences that the scheduler records count toward the teacher's 1,000, and removing one frees its place. The same times can be recorded twice.
@@ -39,7 +39,8 @@ None.
 - A room goes with the slot, unless the proposal names one for that lesson. A lesson always keeps its teacher, its class and its length.
 - A proposal is accepted even if it couldn't be approved yet, and a refused approval leaves it as it was.
 - Proposing isn't consenting. The proposer consents like anyone else, after seeing the terms as they were saved.
-- Only a proposal's rooms can be edited. Any change to one of its lessons outdates it for good, even if the lesson is changed back, or saved just as it was. A change to a capacity, a class's size or a limit doesn't.
+- Only a proposal's rooms can be edited. Any change to one of its lessons outdates it, and it's never pending again, even if the lesson is changed back, or saved just as it was. A change to a capacity, a class's size or a limit doesn't outdate it.
+- An outdated proposal shows as `expired` after its expiry, and a refusal then says only that.
 - A room change ends everyone's consent, including the proposer's, since each consented to the whole swap. That isn't withdrawing another's consent (rule 6), since the terms that it was given to are gone.
 - A `version` of null gets 400, and isn't taken as naming none. Reusing an `Idempotency-Key` for another version gets 409 `key_reused`, before the version is looked at.
 - Changing a room back is a change like any other, and brings no consent back.

@@ -9,7 +9,7 @@ Postgres 14 or later has to be installed. This starts the server on a developmen
     stet build
     kit/bin/with-database tmp/main &
 
-To use your own database, set `DATABASE_URL` and run the program by itself. Any number of copies can share one. `HOST` and `PORT` say where it listens, and `HOSTS` lists the names that it answers to.
+To use your own database, set `DATABASE_URL` and run the program by itself. Any number of copies can share one. Their writes take turns, so a copy that freezes in the middle of one holds up the others' writes, which may then get 503. `HOST` and `PORT` say where it listens, and `HOSTS` lists the names that it answers to.
 
 Once it's up, this swaps two lessons. It needs curl, jq and GNU date.
 
@@ -44,7 +44,7 @@ A lesson's `day`, and so each teacher's limit, goes by the school's one zone, wh
 - If the zone is right, but an older build gave a lesson the wrong `day`, `PUT` that lesson again as it is. That dates it by the school's zone, and checks the limit.
 
 ## Routes
-Callers send `Authorization: Bearer TOKEN`. A list is `{"items": […], "next": …}`, and takes `limit`, and `after` with the last page's `next`. A write that's repeated with the same `Idempotency-Key` header within a day takes effect once, except that a token is always new. A teacher can send 1,000 such writes a day.
+Callers send `Authorization: Bearer TOKEN`. A list is `{"items": […], "next": …}`, and takes `limit`, and `after` with the last page's `next`. A write that's repeated with the same `Idempotency-Key` header within a day takes effect once, except that a token is always new. The repeat gets the first reply, even if that's no longer true, as when a room change has since ended the consent that it shows. A teacher can send 1,000 such writes a day.
 
 A request gets 400, and changes nothing, if its body isn't a JSON object, or has a field that its route doesn't take. Where a route needs no field, no body and `{}` both work. A query parameter that the route doesn't take gets 400 too, with its name in `field`. These come after a 401, a 403, and the 404 for an unknown or hidden proposal.
 
