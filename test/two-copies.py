@@ -130,16 +130,29 @@ def change_every_room(teachers):
         else:
             assert (status, reply["code"]) == (409, "room_changed"), reply
 
+    def consent_on_first_of_two_screens(teacher):
+        shown, _ = [call("GET", swap, token=teacher["token"], copy=1)[1] for _ in range(2)]
+        status, reply = call("PUT", f"{swap}/consent", {"version": shown["version"]}, teacher["token"], copy=1)
+        if status == 200:
+            assert reply["moves"] == shown["moves"], (shown, reply)
+        else:
+            assert (status, reply["code"]) == (409, "wrong_version"), reply
+
     with ThreadPoolExecutor(8) as pool:
         jobs = []
-        for lesson, teacher in zip(lessons, teachers):
-            jobs += [pool.submit(keep_room, lesson), pool.submit(read_and_consent, teacher)]
+        for lesson, teacher, other in zip(lessons, teachers, teachers[::-1]):
+            jobs += [
+                pool.submit(keep_room, lesson),
+                pool.submit(read_and_consent, teacher),
+                pool.submit(consent_on_first_of_two_screens, other),
+            ]
         for job in jobs:
             job.result()
 
     for teacher in teachers:
         read_and_consent(teacher)
-    ok("POST", f"{swap}/approve")
+    assert call("POST", f"{swap}/approve", {"version": LONGEST_CYCLE})[1]["code"] == "wrong_version"
+    ok("POST", f"{swap}/approve", {"version": LONGEST_CYCLE + 1})
     for lesson, slot in zip(lessons, lessons[1:] + lessons[:1]):
         moved = ok("GET", f"/lessons/{lesson['id']}")
         assert (moved["starts_at"], moved["room_id"]) == (slot["starts_at"], lesson["room_id"])
@@ -161,6 +174,17 @@ def slow_client_holds_nobody_up(teacher):
             raise AssertionError(slow.recv(100))
         except BlockingIOError:
             pass
+
+
+def largest_stray_inputs(teacher):
+    """The headers may have 32 KB, and the body 64 KiB."""
+    for path, field in [("/lessons?" + "x&" * 16_000, "x"), ("/rooms?" + "y" * 32_000, "y" * 32_000)]:
+        status, reply = call("GET", path)
+        assert (status, reply["field"]) == (400, field), (status, reply)
+    fields = {f"f{n}": 0 for n in range(5000)}
+    for method, path, token in [("DELETE", "/lessons/1", SCHEDULER), ("POST", "/proposals", teacher["token"])]:
+        status, reply = call(method, path, fields, token)
+        assert (status, reply["field"]) == (400, "f0"), (status, reply)
 
 
 def race_for_one_name():
@@ -205,6 +229,7 @@ def main():
         largest_swaps(teachers)
         change_every_room(teachers)
         slow_client_holds_nobody_up(teachers[0])
+        largest_stray_inputs(teachers[0])
         race_for_one_name()
         another_zone_is_refused(settings, teachers[0])
     finally:
