@@ -130,7 +130,7 @@ The proofs can't see inside SQL. They're about the rows that the server has load
 - A lesson that the scheduler adds or edits is checked for the same constraints, in the transaction that saves it, unless the edit changes nothing but its subject. It's only tested that such an edit gets through.
 - A proposal's room is only changed if the proposal is pending, and that lesson was going to another room. Working out the status is only tested. That the change ends everyone's consent isn't proved, but the database checks it.
 - A consent is only saved if the server finds no room change that its teacher has yet to read. Recording changes and reads is only tested.
-- If a consent or an approval names a version, it only takes effect on a pending proposal that was loaded at that version. Raising the version with a room is only tested, and the database checks it.
+- A consent or an approval that names a version is never saved if the proposal was loaded as pending at another. That a room change raises the version isn't proved, but the database checks it.
 - Writes take turns by a lock. No route writes or works out a lesson's day before it has the lock, and no start saves its zone. A room change, a consent and an approval each read the proposal once they have it.
 
 **Proved of the competition report:**
