@@ -63,6 +63,17 @@ test "an approval doesn't count for a room that the scheduler never saw" {
   })
 }
 
+test "a repeated consent gets its first reply, and its key can't stand for another version" {
+  with_trade((ann, bo, _) => {
+    retrying = bo.with_header("idempotency-key", "a")
+    first = consent(retrying, 1)
+    _ = (give_room(ann, swap, 2, hall), bo.get(swap))
+    expect first.status() == 200 and consent(retrying, 1).body == first.body
+    expect conflict(consent(retrying, 2)) == "key_reused"
+    expect ann.get(swap).json_at("consented") == "[]"
+  })
+}
+
 // ## At the same time
 
 // Sends this together with a room change, or soon after, while both teachers' apps fetch the new
