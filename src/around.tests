@@ -3,12 +3,12 @@
 // it has to load.
 import time
 import server/db
-import server/scenarios { Reply }
+import server/scenarios
 import server/test_db
 import ./access { ClassId, RoomId, TeacherId }
 import ./lessons
 import ./samples { lesson, march }
-import ./scene { add_school, column, publish, scheduler, with_server }
+import ./scene { add_school, column, publish, scheduler, try_publish, with_server }
 import ./timetable { Lesson, Minutes, Timetable }
 
 with scenarios
@@ -102,27 +102,22 @@ test "a swap's surroundings have each lesson once, none of its own, and all of i
   })
 }
 
-fn try_publish_at(starts_at: Str, minutes: Int) -> Reply {
-  body = scene.lesson_json(1, "02T09:00", minutes).finish()
-  scheduler().post("/lessons", body.replace("2027-03-02T09:00", starts_at))
-}
-
 test "a day on which the clocks go back counts as one, for all of its 25 hours" {
   scene.with_server_in("Europe/London", () => {
     _ = add_school()
-    expect try_publish_at("2027-10-30T23:00", 60).text_at("day") == "2027-10-31"
-    expect try_publish_at("2027-10-31T23:59", 61).text_at("error")
+    expect try_publish(1, "2027-10-30T23:00:00Z", 60).text_at("day") == "2027-10-31"
+    expect try_publish(1, "2027-10-31T23:59:00Z", 61).text_at("error")
       == "Teacher 1 would teach 121 minutes on 2027-10-31, over their limit of 120."
-    expect try_publish_at("2027-11-01T00:00", 61).status() == 201
+    expect try_publish(1, "2027-11-01T00:00:00Z", 61).status() == 201
   })
 }
 
 test "the first and last starts are checked like any other, in any time zone" {
   scene.with_server_in(each("Pacific/Kiritimati", "Pacific/Pago_Pago"), () => {
     _ = add_school()
-    for starts_at in ["1970-01-01T00:00", "9998-12-31T23:59"] {
-      expect try_publish_at(starts_at, 120).status() == 201
-      expect column(try_publish_at(starts_at, 1), "reasons", "kind")
+    for starts_at in ["1970-01-01T00:00:00Z", "9998-12-31T23:59:00Z"] {
+      expect try_publish(1, starts_at, 120).status() == 201
+      expect column(try_publish(1, starts_at, 1), "reasons", "kind")
         == ["double_booked", "double_booked", "double_booked", "over_daily_limit"]
     }
   })

@@ -29,8 +29,8 @@ test "an absence holds up a swap that everyone has consented to, until it's out 
 }
 
 fn give_to_ann(id: Int, when: Str, minutes: Int = 60, room: Int = 1) -> Reply {
-  body = lesson_json(1, when, minutes, room: room).put("version", 1).finish()
-  scheduler().put("/lessons/{id}", body.replace("Maths", "Art"))
+  body = lesson_json(1, when, minutes, room: room, subject: "Art", version: 1)
+  scheduler().put("/lessons/{id}", body)
 }
 
 test "a teacher who's away gets no new teaching, but their lesson's room and subject can change" {

@@ -3,7 +3,7 @@ import json
 import url
 import server/scenarios { Reply, TestClient, anonymous }
 import server/test_db
-import ./scene { lesson_at, scheduler, with_trade }
+import ./scene { lesson_json, scheduler, with_trade }
 
 with scenarios
 
@@ -90,9 +90,9 @@ fn for_each_route(try_it: fn(Sample, [Sample])) {
   with_trade((ann, bo, cy) => {
     for _ in 0..2 { _ = ann.post("/proposals", scene.trade_json) }
     _ = ann.put("/proposals/1/consent", "")
-    _ = scheduler().post("/lessons", lesson_at("2026-06-01T10:00", 1, 1).finish())
-    (boss, lesson) = (scheduler(), lesson_at("2030-03-05T09:00", 1, 1).finish())
-    edited = lesson_at("2030-03-05T10:00", 1, 1).put("version", 1).finish()
+    _ = scene.publish(1, "2026-06-01T10:00:00Z")
+    (boss, lesson) = (scheduler(), lesson_json(1, "2030-03-05T09:00:00Z"))
+    edited = lesson_json(1, "2030-03-05T10:00:00Z", version: 1)
     absence = scene.absence_json("2030-03-06T09:00:00Z", "2030-03-06T10:00:00Z")
     paging = "limit=1&after="
     lessons = "day=2030-03-04&teacher_id=1&class_id=1&room_id=1&{paging}"

@@ -11,7 +11,7 @@ with scenarios
 test "teachers see the lessons that the scheduler publishes, in order of time" {
   with_server(() => {
     (ann, _, _) = add_school()
-    expect ann.post("/lessons", lesson_json(1, "02T09:00").finish()).status() == 403
+    expect ann.post("/lessons", lesson_json(1, "02T09:00")).status() == 403
     _ = [publish(1, "03T09:00"), publish(2, "02T09:00", class: 3), publish(1, "02T10:00", room: 2)]
     expect ann.get("/lessons/2").body
       == `{"id":2,"version":1,"subject":"Maths","teacher_id":2,"class_id":3,"room_id":2,`
@@ -67,18 +67,16 @@ test "a day's limit goes by the school's calendar" {
 test "a lesson's bad field is named" {
   with_server(() => {
     _ = add_school()
-    good = lesson_json(1, "02T09:00").finish()
-    for (field, was, now) in [
-      ("teacher_id", `"teacher_id":1`, `"teacher_id":9`),
-      ("class_id", `"class_id":1`, `"class_id":9`),
-      ("room_id", `"room_id":1`, `"room_id":9`),
-      ("minutes", ":60", ":0"),
-      ("minutes", ":60", ":1441"),
-      ("starts_at", ":00Z", ":01Z"),
-      ("starts_at", "2027", "9999"),
-      ("starts_at", "2027", "0000"),
+    for (field, reply) in [
+      ("teacher_id", try_publish(9, "02T09:00", class: 1, room: 1)),
+      ("class_id", try_publish(1, "02T09:00", class: 9)),
+      ("room_id", try_publish(1, "02T09:00", room: 9)),
+      ("minutes", try_publish(1, "02T09:00", minutes: 0)),
+      ("minutes", try_publish(1, "02T09:00", minutes: 1441)),
+      ("starts_at", try_publish(1, "2027-03-02T09:00:01Z")),
+      ("starts_at", try_publish(1, "9999-03-02T09:00:00Z")),
+      ("starts_at", try_publish(1, "0000-03-02T09:00:00Z")),
     ] {
-      reply = scheduler().post("/lessons", good.replace(was, now))
       expect reply.status() == 400 and reply.text_at("field") == field
     }
   })
@@ -122,7 +120,7 @@ test "the scheduler changes a lesson that they've seen as it is, within the cons
   with_server(() => {
     (ann, _, _) = add_school()
     _ = [publish(1, "02T09:00"), publish(2, "03T09:00")]
-    later = lesson_json(1, "02T09:30", minutes: 120).put("version", 1).finish()
+    later = lesson_json(1, "02T09:30", minutes: 120, version: 1)
     expect ann.put("/lessons/1", later).status() == 403
     expect scheduler().put("/lessons/9", later).status() == 404
 
@@ -131,7 +129,7 @@ test "the scheduler changes a lesson that they've seen as it is, within the cons
     expect changed.int_at("version") == 2 and changed.int_at("minutes") == 120
     expect scheduler().put("/lessons/1", later).text_at("code") == "wrong_version"
 
-    clashing = lesson_json(1, "03T09:00", room: 2).put("version", 2).finish()
+    clashing = lesson_json(1, "03T09:00", room: 2, version: 2)
     expect refused_for(scheduler().put("/lessons/1", clashing)) == ["double_booked"]
     expect ann.get("/lessons/1").body == changed.body
 
@@ -144,16 +142,16 @@ test "the scheduler changes a lesson that they've seen as it is, within the cons
 
 test "a past lesson's subject can be corrected after its class has grown and its limit has fallen" {
   scene.with_trade((_, _, _) => {
-    _ = scheduler().post("/lessons", scene.lesson_at("2026-06-01T10:00", 1, 4, 120).finish())
+    _ = publish(1, "2026-06-01T10:00:00Z", 120, room: 4)
     expect scheduler().patch("/classes/1", `{"students":21}`).status() == 200
     expect scheduler().patch("/teachers/1", `{"daily_minutes":100}`).status() == 200
 
-    same = scene.lesson_at("2026-06-01T10:00", 1, 4, 120).put("version", 1).finish()
-    corrected = scheduler().put("/lessons/3", same.replace("Maths", "Art"))
+    art = lesson_json(1, "2026-06-01T10:00:00Z", 120, room: 4, subject: "Art", version: 1)
+    corrected = scheduler().put("/lessons/3", art)
     expect corrected.status() == 200 and corrected.int_at("version") == 2
     expect scheduler().get("/lessons/3").text_at("subject") == "Art"
 
-    later = scene.lesson_at("2026-06-01T11:00", 1, 4, 120).put("version", 2).finish()
+    later = lesson_json(1, "2026-06-01T11:00:00Z", 120, room: 4, version: 2)
     expect refused_for(scheduler().put("/lessons/3", later))
       == ["room_overfull", "over_daily_limit"]
   })
@@ -161,7 +159,7 @@ test "a past lesson's subject can be corrected after its class has grown and its
 
 test "the database itself lets only the subject change in a lesson that no longer fits" {
   scene.with_trade((_, _, _) => {
-    _ = scheduler().post("/lessons", scene.lesson_at("2026-06-01T10:00", 1, 4, 120).finish())
+    _ = publish(1, "2026-06-01T10:00:00Z", 120, room: 4)
     _ = (scene.add_class("7B", 21), scene.add_room("Shed", 20))
     _ = scheduler().patch("/classes/1", `{"students":21}`)
     changes: List<Sql> = [

@@ -263,8 +263,8 @@ fn random_entry(edit rng: random.Rng, id: Int) -> Entry {
   }
 }
 
-fn Entry.body(self) -> json.Writer {
-  scene.lesson_json(@teacher + 1, @when(), @length * 30, @class + 1, @room + 1)
+fn Entry.body(self, version: Int? = none) -> Text {
+  scene.lesson_json(@teacher + 1, @when(), @length * 30, @class + 1, @room + 1, version: version)
 }
 
 data Run {
@@ -278,7 +278,7 @@ fn Run.publish(edit self, class: Int? = none) {
   @last_lesson_id += 1
   var entry = random_entry(edit @rng, @last_lesson_id)
   entry.class = class else entry.class
-  reply = scheduler().post("/lessons", entry.body().finish())
+  reply = scheduler().post("/lessons", entry.body())
   @school.place([entry], @school.faults([entry]), reply)
 }
 
@@ -288,7 +288,7 @@ fn Run.edit_lesson(edit self) {
 }
 
 fn Run.save(edit self, entry: Entry) {
-  reply = scheduler().put("/lessons/{entry.id}", entry.body().put("version", entry.edits).finish())
+  reply = scheduler().put("/lessons/{entry.id}", entry.body(version: entry.edits))
   var faults = @school.faults([entry])
   if @school.lessons.has(Entry { ..entry, edits: entry.edits - 1 }) {
     faults.retain(

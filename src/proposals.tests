@@ -61,7 +61,7 @@ test "a proposal is outdated by a change to its lesson, and expires after a week
     (ann, _, _) = add_school()
     mine = publish(1, "20T09:00")
     swaps = ["21", "22", "23"].map(date => propose(ann, [mine, publish(2, "{date}T09:00")]))
-    _ = scheduler().put("/lessons/2", lesson_json(2, "21T10:00").put("version", 1).finish())
+    _ = scheduler().put("/lessons/2", lesson_json(2, "21T10:00", version: 1))
     _ = scheduler().delete("/lessons/3")
     expect column(ann.get("/proposals?status=outdated"), "items", "id") == ["1", "2"]
     expect column(ann.get("/proposals?status=pending"), "items", "id") == ["3"]
@@ -229,8 +229,7 @@ test "the database itself keeps the rooms of a proposal that isn't pending" {
     match each("canceled", "expired", "outdated") {
       "canceled" => _ = ann.post("{swap}/cancel", "")
       "expired" => move_clock(day)
-      else =>
-        _ = scheduler().put("/lessons/2", lesson_json(2, "03T10:00").put("version", 1).finish())
+      else => _ = scheduler().put("/lessons/2", lesson_json(2, "03T10:00", version: 1))
     }
 
     expect write_directly([change_a_room]).contains("room_changes_while_pending")

@@ -82,8 +82,8 @@ test "an approval and a change that rules it out never both succeed" {
           :withdraw => bo.delete("{swap}/consent")
           :cancel => ann.post("{swap}/cancel", "")
           :reject => scheduler().post("{swap}/reject", "")
-          :edit_lesson => scheduler()
-            .put("/lessons/2", scene.lesson_json(2, "05T09:00").put("version", 1).finish())
+          :edit_lesson =>
+            scheduler().put("/lessons/2", scene.lesson_json(2, "05T09:00", version: 1))
           :take_slot => scene.try_publish(3, "03T09:30", class: 1)
           :change_room => scene.give_room(ann, swap, 1, 3)
           :shrink_room => scheduler().patch("/rooms/2", `{"capacity":10}`)
@@ -189,8 +189,8 @@ test "an absence either stops a change that arrives with it, or shows the lesson
         () => match placing {
           :swap => approve(swap)
           :new_lesson => scene.try_publish(2, "08T09:00")
-          :edit_lesson => scheduler()
-            .put("/lessons/2", scene.lesson_json(2, "08T09:00").put("version", 1).finish())
+          :edit_lesson =>
+            scheduler().put("/lessons/2", scene.lesson_json(2, "08T09:00", version: 1))
         },
         () => scene.try_record_absence(bo, 2, "08T09:00", "08T10:00"),
       ),

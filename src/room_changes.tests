@@ -13,16 +13,6 @@ const hall = 3
 const studio = 4
 const swap: Str = "/proposals/1"
 
-fn lesson_json(subject: Str, teacher: Int, class: Int, room: Int, time: Str) -> json.Writer {
-  json.object()
-    .put("subject", subject)
-    .put("teacher_id", teacher)
-    .put("class_id", class)
-    .put("room_id", room)
-    .put("starts_at", "2030-03-04T{time}:00Z")
-    .put("minutes", 60)
-}
-
 fn propose_trade(teacher: TestClient, first: (Int, Int), second: (Int, Int)) -> Reply {
   links = [first, second].map(
     ((lesson, room)) => json.object().put("lesson_id", lesson).put("room_id", room).finish()
@@ -43,7 +33,7 @@ fn with_swap(steps: fn(TestClient, TestClient, TestClient)) {
       (3, 2, lab, "10:00"),
       (3, 2, hall, "11:00"),
     ] {
-      _ = scheduler().post("/lessons", lesson_json("Maths", teacher, class, room, time).finish())
+      _ = scene.publish(teacher, "2030-03-04T{time}:00Z", class: class, room: room)
     }
 
     expect propose_trade(teachers[0], (1, lab), (2, gym)).status() == 201
@@ -154,8 +144,10 @@ test "only a pending proposal's room can change" {
     status = each("canceled", "outdated", "rejected", "expired", "approved")
     match status {
       "canceled" => _ = ann.post("{swap}/cancel", "")
-      "outdated" => _ = scheduler()
-        .put("/lessons/2", lesson_json("Art", 2, 1, gym, "10:00").put("version", 1).finish())
+      "outdated" => _ = scheduler().put(
+        "/lessons/2",
+        scene.lesson_json(2, "2030-03-04T10:00:00Z", class: 1, subject: "Art", version: 1),
+      )
       "rejected" => _ = scheduler().post("{swap}/reject", "")
       "expired" => move_clock(day * 7)
       else => {

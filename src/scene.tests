@@ -97,22 +97,29 @@ pub fn add_school() -> (TestClient, TestClient, TestClient) {
   (add_teacher("Ann", 120).client, add_teacher("Bo", 120).client, add_teacher("Cy", 120).client)
 }
 
-// `when` is a time in March 2027, such as "02T09:00". The class and the room have the teacher's
-// number, unless they're given.
+// A time such as "02T09:00" is in March 2027. One with a whole date is sent as it's written.
+fn timestamp(when: Str) -> Text {
+  if when.contains("-") { when } else { "2027-03-{when}:00Z" }
+}
+
+// The class and the room have the teacher's number, unless they're given. An edit needs a version.
 pub fn lesson_json(
   teacher: Int,
   when: Str,
   minutes: Int = 60,
   class: Int? = none,
   room: Int? = none,
-) -> json.Writer {
-  json.object()
-    .put("subject", "Maths")
+  subject: Str = "Maths",
+  version: Int? = none,
+) -> Text {
+  body = json.object()
+    .put("subject", subject)
     .put("teacher_id", teacher)
     .put("class_id", class else teacher)
     .put("room_id", room else teacher)
-    .put("starts_at", "2027-03-{when}:00Z")
+    .put("starts_at", timestamp(when))
     .put("minutes", minutes)
+  if version is none { body.finish() } else { body.put("version", version).finish() }
 }
 
 pub fn try_publish(
@@ -122,7 +129,7 @@ pub fn try_publish(
   class: Int? = none,
   room: Int? = none,
 ) -> Reply {
-  scheduler().post("/lessons", lesson_json(teacher, when, minutes, class, room).finish())
+  scheduler().post("/lessons", lesson_json(teacher, when, minutes, class, room))
 }
 
 pub fn publish(
@@ -135,14 +142,12 @@ pub fn publish(
   try_publish(teacher, when, minutes, class, room).int_at("id")
 }
 
-pub fn absence_json(starts_at: Str, ends_at: Str) -> Text {
-  json.object().put("starts_at", starts_at).put("ends_at", ends_at).finish()
+pub fn absence_json(from: Str, to: Str) -> Text {
+  json.object().put("starts_at", timestamp(from)).put("ends_at", timestamp(to)).finish()
 }
 
-// The times are in March 2027, as a lesson's are.
 pub fn try_record_absence(client: TestClient, teacher: Int, from: Str, to: Str) -> Reply {
-  body = absence_json("2027-03-{from}:00Z", "2027-03-{to}:00Z")
-  client.post("/teachers/{teacher}/absences", body)
+  client.post("/teachers/{teacher}/absences", absence_json(from, to))
 }
 
 // Returns the absence's path.
@@ -228,17 +233,6 @@ pub fn slots() -> List<Text> {
     .map(row => row[0] else panic("these columns can't be null"))
 }
 
-// A lesson of class 1, at a time such as "2030-03-04T09:00".
-pub fn lesson_at(when: Str, teacher: Int, room: Int, minutes: Int = 60) -> json.Writer {
-  json.object()
-    .put("subject", "Maths")
-    .put("teacher_id", teacher)
-    .put("class_id", 1)
-    .put("room_id", room)
-    .put("starts_at", "{when}:00Z")
-    .put("minutes", minutes)
-}
-
 pub const trade_json: Str = `{"cycle":[{"lesson_id":1,"room_id":1},{"lesson_id":2,"room_id":2}]}`
 
 // On 2030-03-04, a class of 20 has lesson 1 with Ann in room 1 at 09:00, and lesson 2 with Bo in
@@ -250,8 +244,8 @@ pub fn with_trade(steps: fn(TestClient, TestClient, TestClient)) {
     _ = add_class("7A")
     for name in ["Lab", "Gym", "Hall"] { _ = add_room(name) }
     _ = add_room("Studio", 20)
-    _ = scheduler().post("/lessons", lesson_at("2030-03-04T09:00", 1, 1).finish())
-    _ = scheduler().post("/lessons", lesson_at("2030-03-04T10:00", 2, 2).finish())
+    _ = publish(1, "2030-03-04T09:00:00Z")
+    _ = publish(2, "2030-03-04T10:00:00Z", class: 1)
     expect teachers[0].post("/proposals", trade_json).status() == 201
     steps(teachers[0], teachers[1], teachers[2])
   })

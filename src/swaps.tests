@@ -67,10 +67,8 @@ test "a swap that was fine when it was agreed is refused for what has changed si
 
     (change, expected) = match each(Change.all) {
       :teacher_busy => (
-        scheduler().put(
-          "/lessons/3",
-          lesson_json(1, "03T11:15", minutes: 30, class: 3).put("version", 1).finish(),
-        ),
+        scheduler()
+          .put("/lessons/3", lesson_json(1, "03T11:15", minutes: 30, class: 3, version: 1)),
         "Lessons 1 and 3 would need teacher 1 at the same time.",
       )
       :class_busy => (
@@ -95,7 +93,7 @@ test "a swap that was fine when it was agreed is refused for what has changed si
         "Teacher 1 would teach 120 minutes on 2027-03-03, over their limit of 119.",
       )
       :edited => (
-        scheduler().put("/lessons/2", lesson_json(3, "03T10:00").put("version", 1).finish()),
+        scheduler().put("/lessons/2", lesson_json(3, "03T10:00", version: 1)),
         "Lesson 2 has been changed or canceled since the proposal.",
       )
       :canceled => (

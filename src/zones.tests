@@ -2,7 +2,7 @@
 import json
 import tasks
 import server/scenarios { Reply, kill, wait }
-import ./scene { scheduler, start_in, with_server }
+import ./scene { lesson_json, scheduler, start_in, with_server }
 
 with scenarios
 
@@ -11,19 +11,9 @@ fn add_ann() {
   _ = (scene.add_teacher("Ann", 60), scene.add_class("7A", 25), scene.add_room("Hall", 30))
 }
 
-// An hour of Ann with 7A in the hall.
-fn hour_at(starts_at: Str) -> json.Writer {
-  json.object()
-    .put("subject", "Maths")
-    .put("teacher_id", 1)
-    .put("class_id", 1)
-    .put("room_id", 1)
-    .put("starts_at", starts_at)
-    .put("minutes", 60)
-}
-
+// An hour of Ann with 7A in her room.
 fn publish_on(machine: Str, starts_at: Str) -> Reply {
-  scheduler().with_host(machine).post("/lessons", hour_at(starts_at).finish())
+  scheduler().with_host(machine).post("/lessons", lesson_json(1, starts_at))
 }
 
 fn names_all(message: Str, words: [Str]) -> Bool { words.all(word => message.contains(word)) }
@@ -150,7 +140,7 @@ test "an old database takes even a wrong zone, and a start with the right one co
 
 test "a lesson that an old build dated wrongly is dated again when it's saved" {
   with_old_database("Pacific/Auckland", () => {
-    same = hour_at("2030-03-04T20:00:00Z").put("version", 1).finish()
+    same = lesson_json(1, "2030-03-04T20:00:00Z", version: 1)
     expect scheduler().put("/lessons/1", same).text_at("day") == "2030-03-05"
     expect scene.refused_for(publish_on("server", "2030-03-05T01:00:00Z")) == ["over_daily_limit"]
   })
@@ -159,7 +149,7 @@ test "a lesson that an old build dated wrongly is dated again when it's saved" {
 test "a lesson that's dated again is checked against its new day's limit" {
   with_old_database("Pacific/Auckland", () => {
     expect publish_on("server", "2030-03-05T01:00:00Z").status() == 201
-    same = hour_at("2030-03-04T20:00:00Z").put("version", 1).finish()
+    same = lesson_json(1, "2030-03-04T20:00:00Z", version: 1)
     expect scene.refused_for(scheduler().put("/lessons/1", same)) == ["over_daily_limit"]
   })
 }

@@ -73,14 +73,14 @@ fn Run.start_copy(edit self) {
 fn Run.publish(edit self) {
   @last_lesson_id += 1
   new = Entry { id: @last_lesson_id, version: 1, teacher: 1 + @rng.below(2), hour: @free_hour() }
-  body = scene.lesson_json(new.teacher, new.when()).finish()
+  body = scene.lesson_json(new.teacher, new.when())
   @place_lessons([new], @any_copy().post("/lessons", body))
 }
 
 fn Run.move_lesson(edit self) {
   was = copy @lessons[@rng.below(@lessons.size)]
   new = Entry { ..was, version: was.version + 1, hour: @free_hour() }
-  body = scene.lesson_json(new.teacher, new.when()).put("version", was.version).finish()
+  body = scene.lesson_json(new.teacher, new.when(), version: was.version)
   @place_lessons([new], @any_copy().put("/lessons/{was.id}", body))
 }
 
