@@ -103,8 +103,8 @@ fn for_each_route(try_it: fn(Sample, [Sample])) {
       Sample("PATCH /teachers/:id", [4], boss, [ann], `{"daily_minutes":90}`),
       Sample("POST /teachers/:id/token", [4], boss, [ann]),
       Sample("GET /classes", [], ann, [], query: paging),
-      Sample("POST /classes", [], boss, [ann], `{"name":"7B","students":20}`),
-      Sample("PATCH /classes/:id", [2], boss, [ann], `{"students":21}`),
+      Sample("POST /classes", [], boss, [ann], `{"name":"8A","students":20}`),
+      Sample("PATCH /classes/:id", [4], boss, [ann], `{"students":21}`),
       Sample("GET /rooms", [], ann, [], query: paging),
       Sample("POST /rooms", [], boss, [ann], `{"name":"Shed","capacity":5}`),
       Sample("PATCH /rooms/:id", [5], boss, [ann], `{"capacity":6}`),

@@ -2,8 +2,8 @@ import sql
 import tasks
 import server/scenarios
 import ./scene {
-  add_school, column, lesson_json, publish, refused_for, scheduler, try_publish, with_server,
-  write_directly,
+  add_school, column, lesson_json, publish, refused_for, scheduler, studio, try_publish,
+  with_server, write_directly,
 }
 
 with scenarios
@@ -32,7 +32,7 @@ test "teachers see the lessons that the scheduler publishes, in order of time" {
 test "a lesson that breaks a constraint is refused, with every reason" {
   with_server(() => {
     _ = (add_school(), scene.add_class("Choir", 21), publish(1, "02T09:00"))
-    refused = try_publish(1, "02T09:30", minutes: 61, class: 4, room: 3)
+    refused = try_publish(1, "02T09:30", minutes: 61, class: 4, room: studio)
     expect refused_for(refused) == ["double_booked", "room_overfull", "over_daily_limit"]
     expect refused.json_at("reasons.0")
       == `{"kind":"double_booked","resource":"teacher","id":1,"lesson_id":2,"other_lesson_id":1}`
@@ -99,7 +99,7 @@ test "the database itself refuses a lesson that breaks a constraint" {
       ("teacher_id = 1", "teacher_is_booked_once"),
       ("class_id = 1", "class_is_booked_once"),
       ("room_id = 1", "room_is_booked_once"),
-      ("class_id = 4, room_id = 3", "moved_lesson_fits"),
+      ("class_id = 4, room_id = 4", "moved_lesson_fits"),
       ("minutes = 121", "moved_lesson_fits"),
       ("minutes = 120", "saved"),
     ]
@@ -142,16 +142,16 @@ test "the scheduler changes a lesson that they've seen as it is, within the cons
 
 test "a past lesson's subject can be corrected after its class has grown and its limit has fallen" {
   scene.with_trade((_, _, _) => {
-    _ = publish(1, "2026-06-01T10:00:00Z", 120, room: 4)
+    _ = publish(1, "2026-06-01T10:00:00Z", 120, room: studio)
     expect scheduler().patch("/classes/1", `{"students":21}`).status() == 200
     expect scheduler().patch("/teachers/1", `{"daily_minutes":100}`).status() == 200
 
-    art = lesson_json(1, "2026-06-01T10:00:00Z", 120, room: 4, subject: "Art", version: 1)
+    art = lesson_json(1, "2026-06-01T10:00:00Z", 120, room: studio, subject: "Art", version: 1)
     corrected = scheduler().put("/lessons/3", art)
     expect corrected.status() == 200 and corrected.int_at("version") == 2
     expect scheduler().get("/lessons/3").text_at("subject") == "Art"
 
-    later = lesson_json(1, "2026-06-01T11:00:00Z", 120, room: 4, version: 2)
+    later = lesson_json(1, "2026-06-01T11:00:00Z", 120, room: studio, version: 2)
     expect refused_for(scheduler().put("/lessons/3", later))
       == ["room_overfull", "over_daily_limit"]
   })
@@ -159,12 +159,12 @@ test "a past lesson's subject can be corrected after its class has grown and its
 
 test "the database itself lets only the subject change in a lesson that no longer fits" {
   scene.with_trade((_, _, _) => {
-    _ = publish(1, "2026-06-01T10:00:00Z", 120, room: 4)
-    _ = (scene.add_class("7B", 21), scene.add_room("Shed", 20))
+    _ = publish(1, "2026-06-01T10:00:00Z", 120, room: studio)
+    _ = (scene.add_class("Choir", 21), scene.add_room("Shed", 20))
     _ = scheduler().patch("/classes/1", `{"students":21}`)
     changes: List<Sql> = [
       "teacher_id = 2",
-      "class_id = 2",
+      "class_id = 4",
       "room_id = 5",
       "starts_at = '2026-06-01T11:00Z'",
       "minutes = 119",

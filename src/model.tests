@@ -274,6 +274,13 @@ data Run {
   rng: random.Rng,
 }
 
+// The model uses the school's first three rooms, and has a class just fill the last of them.
+fn Run.start(seed: u64) -> Run {
+  (ann, bo, cy) = scene.add_school()
+  expect scheduler().patch("/rooms/3", `{"capacity":20}`).status() == 200
+  Run { teachers: [ann, bo, cy], rng: random.new(seed) }
+}
+
 fn Run.publish(edit self, class: Int? = none) {
   @last_lesson_id += 1
   var entry = random_entry(edit @rng, @last_lesson_id)
@@ -455,7 +462,7 @@ fn Run.act_as(edit self, at: Int, teacher: Int, act: Act) {
   }
 }
 
-// Anyone tries this on any swap. Caller 3 is the scheduler, and there's no room 3.
+// Anyone tries this on any swap. Caller 3 is the scheduler, and room 3 stands for an unknown one.
 fn Run.change_room(edit self) {
   at = @rng.below(@school.swaps.size)
   var swap = copy @school.swaps[at]
@@ -463,7 +470,8 @@ fn Run.change_room(edit self) {
   candidates = if @rng.below(5) == 0 { copy @school.lessons } else { copy swap.was }
   (lesson_id, room) = (candidates[@rng.below(candidates.size)].id, @rng.below(10) / 3)
   client = if caller == 3 { scheduler() } else { @teachers[caller] }
-  reply = scene.give_room(client, "/proposals/{at + 1}", lesson_id, room + 1)
+  reply =
+    scene.give_room(client, "/proposals/{at + 1}", lesson_id, if room == 3 { 99 } else { room + 1 })
 
   status = @school.status(swap)
   expected = if caller != 3 and caller != swap.proposer {
@@ -580,8 +588,7 @@ fn Run.expect_absences(self) {
 test "the server agrees with a plain model of the spec" (seed: u64) {
   set_time_limit(5m)
   scene.with_server(() => {
-    (ann, bo, cy) = scene.add_school()
-    var run = Run { teachers: [ann, bo, cy], rng: random.new(seed) }
+    var run = Run.start(seed)
     while run.school.lessons.size < 8 { run.publish() }
     for _ in 0..4 { run.propose() }
     for _ in 0..2 { run.record_absence() }
@@ -621,8 +628,7 @@ test "the server agrees with a plain model of the spec" (seed: u64) {
 test "whatever a past lesson has come to break, it's only refused if it's placed anew" (seed: u64) {
   set_time_limit(5m)
   scene.with_server(() => {
-    (ann, bo, cy) = scene.add_school()
-    var run = Run { teachers: [ann, bo, cy], rng: random.new(seed) }
+    var run = Run.start(seed)
     while run.school.lessons.size < 10 { run.publish() }
 
     // Every lesson ends.
@@ -733,8 +739,7 @@ fn Run.search_and_swap(edit self, query: Query) {
 test "a search offers just the swaps that the model would approve, in order" (seed: u64) {
   set_time_limit(5m)
   scene.with_server(() => {
-    (ann, bo, cy) = scene.add_school()
-    var run = Run { teachers: [ann, bo, cy], rng: random.new(seed) }
+    var run = Run.start(seed)
 
     // One class has most of the lessons, and the rest get in their way.
     for _ in 0..4 { run.change_limit() }

@@ -93,7 +93,7 @@ test "a search is for the lesson's teacher and the scheduler, and needs a good q
 
 test "a search is refused for its lesson before its query" {
   scene.with_trade((ann, bo, _) => {
-    _ = publish(1, "2026-06-01T10:00:00Z", 120, room: 4)
+    _ = publish(1, "2026-06-01T10:00:00Z", 120, room: scene.studio)
     for bad in ["limit=0", "after=junk", "x=1"] {
       search = "swaps?from=2030-03-04&to=2030-03-04&{bad}"
       expect scheduler().get("/lessons/99/{search}").status() == 404

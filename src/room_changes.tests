@@ -2,15 +2,11 @@
 import json
 import server/scenarios { Reply, TestClient, day, move_clock }
 import ./scene {
-  approve, column, give_room, refused_for, scheduler, slots, with_server, write_directly,
+  approve, column, give_room, gym, hall, lab, refused_for, scheduler, slots, studio, write_directly,
 }
 
 with scenarios
 
-const lab = 1
-const gym = 2
-const hall = 3
-const studio = 4
 const swap: Str = "/proposals/1"
 
 fn propose_trade(teacher: TestClient, first: (Int, Int), second: (Int, Int)) -> Reply {
@@ -20,24 +16,12 @@ fn propose_trade(teacher: TestClient, first: (Int, Int), second: (Int, Int)) -> 
   teacher.post("/proposals", `{"cycle":[` + links.join(",") + "]}")
 }
 
-// Ann has proposed that lessons 1 and 2 trade starts and keep their rooms. Cy has the lab at 10:00.
-fn with_swap(steps: fn(TestClient, TestClient, TestClient)) {
-  with_server(() => {
-    teachers = ["Ann", "Bo", "Cy"].map(name => scene.add_teacher(name).client)
-    for name in ["7A", "7B"] { _ = scene.add_class(name, 25) }
-    for name in ["Lab", "Gym", "Hall"] { _ = scene.add_room(name, 30) }
-    _ = scene.add_room("Studio", 20)
-    for (teacher, class, room, time) in [
-      (1, 1, lab, "09:00"),
-      (2, 1, gym, "10:00"),
-      (3, 2, lab, "10:00"),
-      (3, 2, hall, "11:00"),
-    ] {
-      _ = scene.publish(teacher, "2030-03-04T{time}:00Z", class: class, room: room)
-    }
-
-    expect propose_trade(teachers[0], (1, lab), (2, gym)).status() == 201
-    steps(teachers[0], teachers[1], teachers[2])
+// Ann's trade would need the lab at 10:00, when Cy has lesson 3 there. His lesson 4 follows it.
+fn with_lab_booked(steps: fn(TestClient, TestClient, TestClient)) {
+  scene.with_trade((ann, bo, cy) => {
+    _ = scene.publish(3, "2030-03-04T10:00:00Z", class: 2, room: lab)
+    _ = scene.publish(3, "2030-03-04T11:00:00Z", class: 2, room: hall)
+    steps(ann, bo, cy)
   })
 }
 
@@ -56,7 +40,7 @@ fn faults() -> List<Text> {
 }
 
 test "the scheduler puts a booked room right, and the swap is approved with the new one" {
-  with_swap((ann, bo, _) => {
+  with_lab_booked((ann, bo, _) => {
     expect faults()
       == [`{"kind":"double_booked","resource":"room","id":1,"lesson_id":1,"other_lesson_id":3}`]
     (before, published) = (ann.get(swap), ann.get("/lessons"))
@@ -80,7 +64,8 @@ test "the scheduler puts a booked room right, and the swap is approved with the 
 }
 
 test "the proposer gives any of its lessons any room, and the obstacles go by it" {
-  with_swap((ann, _, _) => {
+  with_lab_booked((ann, _, _) => {
+    _ = scheduler().patch("/classes/1", `{"students":25}`)
     expect give_room(ann, swap, 1, studio).status() == 200
     expect faults()
       == [`{"kind":"room_overfull","lesson_id":1,"room_id":4,"students":25,"capacity":20}`]
@@ -94,7 +79,7 @@ test "the proposer gives any of its lessons any room, and the obstacles go by it
 }
 
 test "the competition report goes by the new room, and other proposals stay as they were" {
-  with_swap((ann, _, cy) => {
+  with_lab_booked((ann, _, cy) => {
     _ = propose_trade(cy, (3, lab), (4, hall))
     rival = cy.put("/proposals/2/consent", "")
     before = scheduler().get("/competition")
@@ -116,7 +101,7 @@ test "the competition report goes by the new room, and other proposals stay as t
 }
 
 test "a room change that's refused changes nothing" {
-  with_swap((ann, bo, cy) => {
+  with_lab_booked((ann, bo, cy) => {
     read_and_consent([ann, bo])
     before = ann.get(swap)
     expect give_room(bo, swap, 2, hall).status() == 403
@@ -140,7 +125,7 @@ test "a room change that's refused changes nothing" {
 }
 
 test "only a pending proposal's room can change" {
-  with_swap((ann, bo, _) => {
+  with_lab_booked((ann, bo, _) => {
     status = each("canceled", "outdated", "rejected", "expired", "approved")
     match status {
       "canceled" => _ = ann.post("{swap}/cancel", "")
@@ -168,7 +153,7 @@ test "only a pending proposal's room can change" {
 }
 
 test "a room change spends none of the quota, and needs none" {
-  with_swap((ann, _, _) => {
+  with_lab_booked((ann, _, _) => {
     for _ in 0..48 { _ = scene.propose(ann, [1, 2]) }
     expect give_room(ann, swap, 1, hall).status() == 200
     expect scene.try_propose(ann, [1, 2]).status() == 201
@@ -180,7 +165,7 @@ test "a room change spends none of the quota, and needs none" {
 // ## Consent
 
 test "a room change ends every consent, and changing it back brings none back" {
-  with_swap((ann, bo, _) => {
+  with_lab_booked((ann, bo, _) => {
     _ = scheduler().delete("/lessons/3")
     read_and_consent([ann, bo])
     client = each(ann, scheduler())
@@ -199,7 +184,7 @@ fn is_told_to_read(teacher: TestClient) -> Bool {
 }
 
 test "a teacher who last read the old room can't consent until they've read the new one" {
-  with_swap((ann, bo, _) => {
+  with_lab_booked((ann, bo, _) => {
     for room in [hall, gym] {
       _ = (ann.get(swap), bo.get(swap), give_room(scheduler(), swap, 1, room))
       expect is_told_to_read(ann) and is_told_to_read(bo)
@@ -217,7 +202,7 @@ test "a teacher who last read the old room can't consent until they've read the 
 }
 
 test "only a GET of that proposal counts as reading it" {
-  with_swap((ann, bo, _) => {
+  with_lab_booked((ann, bo, _) => {
     other = scene.propose(ann, [1, 2])
     _ = give_room(ann, swap, 1, hall)
     for reply in [
@@ -236,14 +221,14 @@ test "only a GET of that proposal counts as reading it" {
 }
 
 test "a proposer who changes a room has read the reply" {
-  with_swap((ann, bo, _) => {
+  with_lab_booked((ann, bo, _) => {
     _ = (give_room(scheduler(), swap, 2, hall), give_room(ann, swap, 1, gym))
     expect ann.put("{swap}/consent", "").json_at("consented") == "[1]" and is_told_to_read(bo)
   })
 }
 
 test "a teacher with two lessons in the cycle reads a change once" {
-  with_swap((_, bo, cy) => {
+  with_lab_booked((_, bo, cy) => {
     longer = scene.propose(bo, [2, 3, 4])
     expect give_room(bo, longer, 3, gym).status() == 200
     expect cy.put("{longer}/consent", "").text_at("code") == "room_changed"
@@ -253,7 +238,7 @@ test "a teacher with two lessons in the cycle reads a change once" {
 }
 
 test "a retry neither changes a room again nor gives a consent again" {
-  with_swap((ann, bo, _) => {
+  with_lab_booked((ann, bo, _) => {
     [ann_retrying, bo_retrying] = [ann, bo].map(
       client => client.with_header("idempotency-key", "a")
     ) else panic("there are two")
@@ -270,7 +255,7 @@ test "a retry neither changes a room again nor gives a consent again" {
 }
 
 test "the database itself refuses a consent from a teacher who hasn't read a change" {
-  with_swap((ann, _, _) => {
+  with_lab_booked((ann, _, _) => {
     _ = give_room(ann, swap, 1, hall)
     expect write_directly(["insert into consent values (1, 2)"])
       .contains("consent_comes_after_reading")
@@ -279,7 +264,7 @@ test "the database itself refuses a consent from a teacher who hasn't read a cha
 }
 
 test "naming the room that a lesson already goes to keeps the consents" {
-  with_swap((ann, bo, _) => {
+  with_lab_booked((ann, bo, _) => {
     _ = give_room(ann, swap, 1, hall)
     read_and_consent([ann, bo])
     before = ann.get(swap)

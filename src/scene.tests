@@ -86,15 +86,20 @@ pub fn add_room(name: Str, capacity: Int = 30) -> Int {
   scheduler().post("/rooms", body).int_at("id")
 }
 
-// Teacher n, class n and room n, for each n from 1 to 3. Ann, Bo and Cy may each teach two hours a
-// day, and each class has 20 students. Rooms 1 and 2 hold 30, and room 3 holds 20.
-pub fn add_school() -> (TestClient, TestClient, TestClient) {
-  for name in ["7A", "7B", "7C"] { _ = add_class(name) }
-  for (name, capacity) in [("Hall", 30), ("Studio", 30), ("Lab", 20)] {
-    _ = add_room(name, capacity)
-  }
+// The ids of the school's rooms.
+pub const lab = 1
+pub const gym = 2
+pub const hall = 3
+pub const studio = 4
 
-  (add_teacher("Ann", 120).client, add_teacher("Bo", 120).client, add_teacher("Cy", 120).client)
+// Teachers 1 to 3 are Ann, Bo and Cy, and classes 1 to 3 each have 20 students. The studio holds
+// 20, and the other rooms hold 30.
+pub fn add_school(daily_minutes: Int = 120) -> (TestClient, TestClient, TestClient) {
+  for name in ["7A", "7B", "7C"] { _ = add_class(name) }
+  for name in ["Lab", "Gym", "Hall"] { _ = add_room(name) }
+  _ = add_room("Studio", 20)
+  teachers = ["Ann", "Bo", "Cy"].map(name => add_teacher(name, daily_minutes).client)
+  (teachers[0], teachers[1], teachers[2])
 }
 
 // A time such as "02T09:00" is in March 2027. One with a whole date is sent as it's written.
@@ -235,18 +240,15 @@ pub fn slots() -> List<Text> {
 
 pub const trade_json: Str = `{"cycle":[{"lesson_id":1,"room_id":1},{"lesson_id":2,"room_id":2}]}`
 
-// On 2030-03-04, a class of 20 has lesson 1 with Ann in room 1 at 09:00, and lesson 2 with Bo in
-// room 2 at 10:00. In proposal 1, which is Ann's, they trade starts and keep their rooms. Rooms 1
-// to 3 hold 30, and room 4 holds 20. The steps are given Ann, Bo and Cy.
+// The school, with limits of 300 minutes. On 2030-03-04, class 1 has lesson 1 with Ann in the lab
+// at 09:00, and lesson 2 with Bo in the gym at 10:00. In proposal 1, which is Ann's, they trade
+// starts and keep their rooms. The steps are given Ann, Bo and Cy.
 pub fn with_trade(steps: fn(TestClient, TestClient, TestClient)) {
   with_server(() => {
-    teachers = ["Ann", "Bo", "Cy"].map(name => add_teacher(name).client)
-    _ = add_class("7A")
-    for name in ["Lab", "Gym", "Hall"] { _ = add_room(name) }
-    _ = add_room("Studio", 20)
-    _ = publish(1, "2030-03-04T09:00:00Z")
-    _ = publish(2, "2030-03-04T10:00:00Z", class: 1)
-    expect teachers[0].post("/proposals", trade_json).status() == 201
-    steps(teachers[0], teachers[1], teachers[2])
+    (ann, bo, cy) = add_school(daily_minutes: 300)
+    _ = publish(1, "2030-03-04T09:00:00Z", class: 1, room: lab)
+    _ = publish(2, "2030-03-04T10:00:00Z", class: 1, room: gym)
+    expect ann.post("/proposals", trade_json).status() == 201
+    steps(ann, bo, cy)
   })
 }

@@ -3,7 +3,7 @@ import sql
 import server/scenarios { move_clock }
 import ./scene {
   add_school, agree, approve, column, lesson_json, propose, publish, refused_for, scheduler, slots,
-  status_of, with_server, write_directly,
+  status_of, studio, with_server, write_directly,
 }
 
 with scenarios
@@ -61,7 +61,8 @@ type Change =
 test "a swap that was fine when it was agreed is refused for what has changed since" {
   with_server(() => {
     (ann, bo, _) = add_school()
-    swap = agree([ann, bo], [publish(1, "02T09:00", minutes: 90), publish(2, "03T10:00", room: 3)])
+    swap =
+      agree([ann, bo], [publish(1, "02T09:00", minutes: 90), publish(2, "03T10:00", room: studio)])
     _ = publish(1, "03T15:00", minutes: 30)
     expect ann.get("{swap}/obstacles").json_at("reasons") == "[]"
 
@@ -75,18 +76,20 @@ test "a swap that was fine when it was agreed is refused for what has changed si
         scene.try_publish(3, "03T10:00", class: 1, room: 1),
         "Lessons 1 and 4 would need class 1 at the same time.",
       )
-      :room_taken =>
-        (scene.try_publish(3, "03T11:00"), "Lessons 1 and 4 would need room 3 at the same time.")
+      :room_taken => (
+        scene.try_publish(3, "03T11:00", room: studio),
+        "Lessons 1 and 4 would need room 4 at the same time.",
+      )
       :room_shrunk => {
         _ = scheduler().patch("/classes/2", `{"students":10}`)
         (
-          scheduler().patch("/rooms/3", `{"capacity":19}`),
-          "Lesson 1 would put 20 students in room 3, which holds 19.",
+          scheduler().patch("/rooms/4", `{"capacity":19}`),
+          "Lesson 1 would put 20 students in room 4, which holds 19.",
         )
       }
       :class_grown => (
         scheduler().patch("/classes/1", `{"students":21}`),
-        "Lesson 1 would put 21 students in room 3, which holds 20.",
+        "Lesson 1 would put 21 students in room 4, which holds 20.",
       )
       :limit_cut => (
         scheduler().patch("/teachers/1", `{"daily_minutes":119}`),

@@ -2,12 +2,10 @@
 import json
 import tasks
 import server/scenarios { Reply, TestClient, wait }
-import ./scene { give_room, refused_for, scheduler, slots, with_trade }
+import ./scene { give_room, gym, hall, refused_for, scheduler, slots, with_trade }
 
 with scenarios
 
-const gym = 2
-const hall = 3
 const swap: Str = "/proposals/1"
 
 fn naming(version: Int) -> Text { json.object().put("version", version).finish() }

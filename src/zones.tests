@@ -8,10 +8,10 @@ with scenarios
 
 // Ann may teach an hour a day.
 fn add_ann() {
-  _ = (scene.add_teacher("Ann", 60), scene.add_class("7A", 25), scene.add_room("Hall", 30))
+  _ = (scene.add_teacher("Ann", 60), scene.add_class("7A", 25), scene.add_room("Lab", 30))
 }
 
-// An hour of Ann with 7A in her room.
+// An hour of Ann with 7A in the lab.
 fn publish_on(machine: Str, starts_at: Str) -> Reply {
   scheduler().with_host(machine).post("/lessons", lesson_json(1, starts_at))
 }
@@ -113,7 +113,7 @@ fn with_old_database(time_zone: Str, steps: fn()) {
     [
       "insert into teacher (name, daily_minutes) values ('Ann', 60)",
       "insert into class (name, students) values ('7A', 25)",
-      "insert into room (name, capacity) values ('Hall', 30)",
+      "insert into room (name, capacity) values ('Lab', 30)",
       """
         insert into lesson (subject, teacher_id, class_id, room_id, day, starts_at, minutes)
         values ('Maths', 1, 1, 1, '2030-03-04', '2030-03-04T20:00Z', 60)
