@@ -1,5 +1,4 @@
 // These tests find each route by themselves, including any that's added later.
-import json
 import sim
 import server/access_test { Customer }
 import server/request_search
@@ -19,14 +18,8 @@ fn set_up_pair(name: Str) -> Customer {
   ]
   people = pair.map(teacher => teacher.client)
   for _ in 0..2 { _ = agree(people, cycle) }
-  links = cycle.map(id => json.object().put("lesson_id", id).put("room_id", room).finish())
-  made = people[0].post("/proposals", `{"cycle":[` + links.join(",") + "]}")
-  _ = scene.give_room(
-    people[0],
-    "/proposals/{made.int_at("id")}",
-    cycle[0],
-    scene.add_room("{name}'s annex"),
-  )
+  with_rooms = scene.propose(people[0], cycle, [room, room])
+  _ = scene.give_room(people[0], with_rooms, cycle[0], scene.add_room("{name}'s annex"))
   _ = people[0].get("/proposals?after={people[0].get("/proposals?limit=1").text_at("next")}")
   for _ in 0..2 {
     _ = scene.record_absence(people[0], pair[0].id, "02T08:00", "02T12:00")

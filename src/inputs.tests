@@ -88,7 +88,8 @@ fn Sample.parameters(self) -> List<Text> { url.parse_query(@query).map(param => 
 // Tries each route in turn, and then sends its sample, which later ones may need.
 fn for_each_route(try_it: fn(Sample, [Sample])) {
   with_trade((ann, bo, cy) => {
-    for _ in 0..2 { _ = ann.post("/proposals", scene.trade_json) }
+    trade = scene.proposal_json(scene.cycle_json([1, 2], [scene.lab, scene.gym]))
+    for _ in 0..2 { _ = ann.post("/proposals", trade) }
     _ = ann.put("/proposals/1/consent", "")
     _ = scene.publish(1, "2026-06-01T10:00:00Z")
     (boss, lesson) = (scheduler(), lesson_json(1, "2030-03-05T09:00:00Z"))
@@ -119,7 +120,7 @@ fn for_each_route(try_it: fn(Sample, [Sample])) {
       Sample("GET /lessons/:id/swaps", [1], ann, [bo], query: search),
       Sample("GET /competition", [], boss, [ann], query: paging),
       Sample("GET /proposals", [], ann, [], query: "status=pending&{paging}"),
-      Sample("POST /proposals", [], ann, [boss, cy], scene.trade_json),
+      Sample("POST /proposals", [], ann, [boss, cy], trade),
       Sample("PATCH /proposals/:id/moves/:lesson_id", [2, 1], ann, [bo, cy], `{"room_id":3}`),
       Sample("HEAD /proposals/:id", [2], bo, [cy]),
       Sample("GET /proposals/:id", [2], bo, [cy]),

@@ -375,7 +375,7 @@ fn Run.propose(edit self) {
   var was = copy @school.lessons
   @rng.shuffle(edit was)
   was.truncate(2 + @rng.below(2))
-  var to_be = List<Entry>(), links = List<Text>()
+  var to_be = List<Entry>(), rooms = List<Int?>()
   for at, lesson in was {
     next = was[(at + 1) % was.size]
     kept_room = if @rng.below(3) == 0 { some(lesson.room) } else { none }
@@ -386,11 +386,10 @@ fn Run.propose(edit self) {
       edits: lesson.edits + 1,
     })
 
-    link = json.object().put("lesson_id", lesson.id)
-    links.push(link.put("room_id", kept_room.map(room => room + 1)).finish())
+    rooms.push(kept_room.map(room => room + 1))
   }
 
-  reply = @teachers[was[0].teacher].post("/proposals", `{"cycle":[` + links.join(",") + "]}")
+  reply = scene.try_propose(@teachers[was[0].teacher], was.map(lesson => lesson.id), rooms)
   for lesson in was {
     _ = @teachers[lesson.teacher].put("/proposals/{reply.int_at("id")}/consent", "")
   }
@@ -687,10 +686,7 @@ fn School.offers(self, query: Query) -> List<Swap> {
 }
 
 fn Swap.cycle_json(self) -> Text {
-  links = @to_be.map(
-    lesson => json.object().put("lesson_id", lesson.id).put("room_id", lesson.room + 1).finish()
-  )
-  "[{links.join(",")}]"
+  scene.cycle_json(@to_be.map(lesson => lesson.id), @to_be.map(lesson => some(lesson.room + 1)))
 }
 
 data Offer { cycle: Text, moves: Text }
@@ -729,7 +725,7 @@ fn Run.search_and_swap(edit self, query: Query) {
   if offers.is_empty() { return }
 
   at = @rng.below(offers.size)
-  proposed = client.post("/proposals", `{"cycle":` + offers[at].cycle + "}")
+  proposed = client.post("/proposals", scene.proposal_json(offers[at].cycle))
   expect proposed.json_at("moves") == offers[at].moves
   path = "/proposals/{proposed.int_at("id")}"
   for teacher in expected[at].consents { _ = @teachers[teacher].put("{path}/consent", "") }

@@ -7,7 +7,8 @@ import ./scene {
 
 with scenarios
 
-const the_search: Str = "/lessons/1/swaps?from=2027-03-08&to=2027-03-09"
+const the_days: Str = "from=2027-03-08&to=2027-03-09"
+const the_search = "/lessons/1/swaps?{the_days}"
 
 // Each cycle by its lessons' ids, as in "1 3 2".
 fn cycles(reply: Reply) -> List<Text> {
@@ -37,7 +38,7 @@ test "a teacher who's away finds a swap, and it's approved as it came" {
     _ = record_absence(ann, 1, "08T09:00", "08T11:00")
     found = ann.get(the_search)
     expect cycles(found) == ["1 3", "1 3 2"]
-    proposed = ann.post("/proposals", `{"cycle":` + found.json_at("items.1.cycle") + "}")
+    proposed = ann.post("/proposals", scene.proposal_json(found.json_at("items.1.cycle")))
     expect proposed.json_at("moves") == found.json_at("items.1.moves")
     for teacher in [ann, bo, cy] { _ = teacher.put("/proposals/1/consent", "") }
     expect ann.get(the_search).body == found.body  // A pending proposal makes no difference.
@@ -76,7 +77,7 @@ test "a search is for the lesson's teacher and the scheduler, and needs a good q
     expect anonymous().get(the_search).status() == 401
     expect bo.get(the_search).status() == 403
     expect scheduler().get(the_search).body == ann.get(the_search).body
-    expect ann.get(the_search.replace("/1/", "/99/")).status() == 404
+    expect ann.get("/lessons/99/swaps?{the_days}").status() == 404
     for query in [
       "from=2027-03-08",
       "to=2027-03-08",
@@ -110,7 +111,7 @@ test "a lesson that has started isn't swapped, but counts toward a range's 100" 
     (ann, bo, _) = add_school_with_lessons()
     _ = publish(2, "02T09:00", class: 1)
     move_clock(march("02T09:00") - Clock.now())
-    started = bo.get(the_search.replace("/1/", "/4/"))
+    started = bo.get("/lessons/4/swaps?{the_days}")
     expect started.status() == 409 and started.text_at("code") == "lesson_started"
 
     all_month = "/lessons/1/swaps?from=2027-03-02&to=2027-03-31"

@@ -1,6 +1,5 @@
 // Changing a room in a pending swap.
-import json
-import server/scenarios { Reply, TestClient, day, move_clock }
+import server/scenarios { TestClient, day, move_clock }
 import ./scene {
   approve, column, give_room, gym, hall, lab, refused_for, scheduler, slots, studio, write_directly,
 }
@@ -8,13 +7,6 @@ import ./scene {
 with scenarios
 
 const swap: Str = "/proposals/1"
-
-fn propose_trade(teacher: TestClient, first: (Int, Int), second: (Int, Int)) -> Reply {
-  links = [first, second].map(
-    ((lesson, room)) => json.object().put("lesson_id", lesson).put("room_id", room).finish()
-  )
-  teacher.post("/proposals", `{"cycle":[` + links.join(",") + "]}")
-}
 
 // Ann's trade would need the lab at 10:00, when Cy has lesson 3 there. His lesson 4 follows it.
 fn with_lab_booked(steps: fn(TestClient, TestClient, TestClient)) {
@@ -80,7 +72,7 @@ test "the proposer gives any of its lessons any room, and the obstacles go by it
 
 test "the competition report goes by the new room, and other proposals stay as they were" {
   with_lab_booked((ann, _, cy) => {
-    _ = propose_trade(cy, (3, lab), (4, hall))
+    _ = scene.propose(cy, [3, 4], [lab, hall])
     rival = cy.put("/proposals/2/consent", "")
     before = scheduler().get("/competition")
     expect before.json_at("items.0.contests") == "[]" and before.json_at("items.1.contests") == "[]"
@@ -94,7 +86,7 @@ test "the competition report goes by the new room, and other proposals stay as t
     expect cy.get("/proposals/2").body == rival.body
 
     // Nor does one change that moves the same lesson.
-    twin = propose_trade(ann, (1, hall), (2, gym))
+    twin = scene.try_propose(ann, [1, 2], [hall, gym])
     _ = give_room(ann, swap, 1, gym)
     expect ann.get("/proposals/3").body == twin.body
   })

@@ -204,14 +204,26 @@ pub fn hold_up_writes(duration: Duration) {
   }
 }
 
-pub fn try_propose(teacher: TestClient, lesson_ids: [Int]) -> Reply {
-  links = lesson_ids.map(id => json.object().put("lesson_id", id).finish())
-  teacher.post("/proposals", `{"cycle":[` + links.join(",") + "]}")
+// If `rooms` is given, it has each lesson's `room_id`, and a none is sent as null.
+pub fn cycle_json(lesson_ids: [Int], rooms: [Int?] = []) -> Text {
+  links = List.filled_by(lesson_ids.size, at => {
+    link = json.object().put("lesson_id", lesson_ids[at])
+    if rooms.is_empty() { link.finish() } else { link.put("room_id", rooms[at]).finish() }
+  })
+
+  "[{links.join(",")}]"
+}
+
+// `cycle` is JSON, from `cycle_json` or from a search.
+pub fn proposal_json(cycle: Str) -> Text { json.object().raw("cycle", cycle).finish() }
+
+pub fn try_propose(teacher: TestClient, lesson_ids: [Int], rooms: [Int?] = []) -> Reply {
+  teacher.post("/proposals", proposal_json(cycle_json(lesson_ids, rooms)))
 }
 
 // Returns the proposal's path.
-pub fn propose(teacher: TestClient, lesson_ids: [Int]) -> Text {
-  "/proposals/{try_propose(teacher, lesson_ids).int_at("id")}"
+pub fn propose(teacher: TestClient, lesson_ids: [Int], rooms: [Int?] = []) -> Text {
+  "/proposals/{try_propose(teacher, lesson_ids, rooms).int_at("id")}"
 }
 
 pub fn give_room(client: TestClient, proposal: Str, lesson_id: Int, room_id: Int) -> Reply {
@@ -238,8 +250,6 @@ pub fn slots() -> List<Text> {
     .map(row => row[0] else panic("these columns can't be null"))
 }
 
-pub const trade_json: Str = `{"cycle":[{"lesson_id":1,"room_id":1},{"lesson_id":2,"room_id":2}]}`
-
 // The school, with limits of 300 minutes. On 2030-03-04, class 1 has lesson 1 with Ann in the lab
 // at 09:00, and lesson 2 with Bo in the gym at 10:00. In proposal 1, which is Ann's, they trade
 // starts and keep their rooms. The steps are given Ann, Bo and Cy.
@@ -248,7 +258,7 @@ pub fn with_trade(steps: fn(TestClient, TestClient, TestClient)) {
     (ann, bo, cy) = add_school(daily_minutes: 300)
     _ = publish(1, "2030-03-04T09:00:00Z", class: 1, room: lab)
     _ = publish(2, "2030-03-04T10:00:00Z", class: 1, room: gym)
-    expect ann.post("/proposals", trade_json).status() == 201
+    expect try_propose(ann, [1, 2], [lab, gym]).status() == 201
     steps(ann, bo, cy)
   })
 }
