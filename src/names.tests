@@ -60,7 +60,7 @@ test "twins in an old database both still work, and a refusal names the first" {
     "insert into room (name, capacity) values ('Hall', 30), ('hall', 30)",
     "insert into class (name, students) values ('Hall', 25), ('hall', 25)",
   ]
-  scene.with_upgrade_in("UTC", inserts, () => {
+  scene.with_upgrade_from(:before_calendar, inserts, () => {
     kind = each(Kind.all)
     expect listed(kind) == ["Hall", "hall"]
 

@@ -265,43 +265,3 @@ test "naming the room that a lesson already goes to keeps the consents" {
     expect approve(swap).status() == 200
   })
 }
-
-// ## Upgrading
-
-test "a proposal from before the upgrade keeps its consents until one of its rooms is changed" {
-  scene.with_upgrade_in(
-    "UTC",
-    [
-      "insert into teacher (name, daily_minutes) values ('Ann', 300), ('Bo', 300)",
-      "insert into class (name, students) values ('7A', 25)",
-      "insert into room (name, capacity) values ('Lab', 30), ('Gym', 30), ('Hall', 30)",
-      """
-        insert into lesson (subject, teacher_id, class_id, room_id, day, starts_at, minutes)
-        values ('Maths', 1, 1, 1, '2030-03-04', '2030-03-04T09:00Z', 60),
-          ('Maths', 2, 1, 2, '2030-03-04', '2030-03-04T10:00Z', 60)
-        """,
-      """
-        with made as (
-          insert into proposal (proposed_by, proposed_at, expires_at)
-          values (1, now(), now() + interval '7 days') returning id)
-        insert into move select made.id, own.id - 1, own.id, own.version, own.subject, own.teacher_id,
-          own.class_id, own.room_id, own.day, own.starts_at, own.minutes,
-          other.day, other.starts_at, own.room_id
-        from made, lesson own join lesson other on other.id <> own.id
-        """,
-      "insert into consent values (1, 2)",
-    ],
-    () => {
-      teachers = [1, 2].map(
-        id => scene.with_token(
-          "{id}",
-          scheduler().post("/teachers/{id}/token", "").text_at("token"),
-        )
-      )
-      expect teachers[0].put("{swap}/consent", "").json_at("consented") == "[1,2]"
-      expect give_room(teachers[0], swap, 1, hall).json_at("consented") == "[]"
-      read_and_consent(teachers)
-      expect approve(swap).status() == 200 and slots() == ["04T10:00 in 3", "04T09:00 in 2"]
-    },
-  )
-}

@@ -16,14 +16,19 @@ pub fn with_server_in(time_zone: Str, scene: fn()) {
   run_on(database.Migrations.steps, [], time_zone, scene)
 }
 
-// The database is as the last build without a calendar left it, and has these rows.
-pub fn with_upgrade_in(time_zone: Str, inserts: [Sql], scene: fn()) {
-  run_on(database.Migrations.steps[..27], inserts, time_zone, scene)
+// An older build ran every migration until the one whose SQL has these words.
+pub table OldBuild | first_not_run: Str {
+  before_calendar  | "create table calendar"
+  before_versions  | "alter table proposal add column version"
 }
 
-// The database is as the last build without proposals' versions left it, and has these rows.
-pub fn with_upgrade_to_versions(inserts: [Sql], scene: fn()) {
-  run_on(database.Migrations.steps[..38], inserts, "UTC", scene)
+// The server starts on a database that's as that build left it, and has these rows.
+pub fn with_upgrade_from(build: OldBuild, inserts: [Sql], time_zone: Str = "UTC", scene: fn()) {
+  steps = database.Migrations.steps
+  count = steps.find_where(
+    step => step.statement().text_if_constant() is some(text) and text.contains(build.first_not_run)
+  ) else panic("no migration has those words")
+  run_on(steps[..count], inserts, time_zone, scene)
 }
 
 fn run_on(migrations: [db.Step], inserts: [Sql], time_zone: Str, scene: fn()) {

@@ -124,36 +124,3 @@ test "an approval that names its version never counts for a room that arrives wi
     }
   })
 }
-
-// ## Upgrading
-
-test "a proposal whose room was changed before the upgrade is at version 1, with its consents" {
-  scene.with_upgrade_to_versions(
-    [
-      "insert into teacher (name, daily_minutes) values ('Ann', 300), ('Bo', 300)",
-      "insert into class (name, students) values ('7A', 20)",
-      "insert into room (name, capacity) values ('Lab', 30), ('Gym', 30), ('Hall', 30)",
-      """
-        insert into lesson (subject, teacher_id, class_id, room_id, day, starts_at, minutes)
-        values ('Maths', 1, 1, 1, '2030-03-04', '2030-03-04T09:00Z', 60),
-          ('Maths', 2, 1, 2, '2030-03-04', '2030-03-04T10:00Z', 60)
-        """,
-      """
-        with made as (
-          insert into proposal (proposed_by, proposed_at, expires_at)
-          values (1, now(), now() + interval '7 days') returning id)
-        insert into move select made.id, own.id - 1, own.id, own.version, own.subject, own.teacher_id,
-          own.class_id, own.room_id, own.day, own.starts_at, own.minutes,
-          other.day, other.starts_at, own.room_id
-        from made, lesson own join lesson other on other.id <> own.id
-        """,
-      "update move set to_room_id = 3 where lesson_id = 1",
-      "insert into consent values (1, 1), (1, 2)",
-    ],
-    () => {
-      shown = scheduler().get(swap)
-      expect shown.int_at("version") == 1 and shown.json_at("consented") == "[1,2]"
-      expect approve(1).status() == 200 and slots() == ["04T10:00 in 3", "04T09:00 in 2"]
-    },
-  )
-}

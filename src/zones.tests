@@ -1,5 +1,6 @@
 // Copies of the server that are started with different time zones.
 import json
+import sql
 import tasks
 import server/scenarios { Reply, kill, wait }
 import ./scene { lesson_json, scheduler, start_in, with_server }
@@ -108,19 +109,16 @@ test "a change of zone leaves proposals and consents as they were" {
 
 // Its one lesson was dated in UTC.
 fn with_old_database(time_zone: Str, steps: fn()) {
-  scene.with_upgrade_in(
-    time_zone,
-    [
-      "insert into teacher (name, daily_minutes) values ('Ann', 60)",
-      "insert into class (name, students) values ('7A', 25)",
-      "insert into room (name, capacity) values ('Lab', 30)",
-      """
-        insert into lesson (subject, teacher_id, class_id, room_id, day, starts_at, minutes)
-        values ('Maths', 1, 1, 1, '2030-03-04', '2030-03-04T20:00Z', 60)
-        """,
-    ],
-    steps,
-  )
+  inserts: List<Sql> = [
+    "insert into teacher (name, daily_minutes) values ('Ann', 60)",
+    "insert into class (name, students) values ('7A', 25)",
+    "insert into room (name, capacity) values ('Lab', 30)",
+    """
+      insert into lesson (subject, teacher_id, class_id, room_id, day, starts_at, minutes)
+      values ('Maths', 1, 1, 1, '2030-03-04', '2030-03-04T20:00Z', 60)
+      """,
+  ]
+  scene.with_upgrade_from(:before_calendar, inserts, time_zone, steps)
 }
 
 test "an old database keeps the zone of its next start" {
