@@ -1,37 +1,15 @@
 #!/usr/bin/env python3
 """Runs the built server on a term of 9,750 lessons, with the widest search and the most absences."""
-import json
 import os
 import subprocess
 import time
-import urllib.error
-import urllib.request
 from datetime import date, timedelta
 
-SCHEDULER = "the-scheduler-token-for-this-script"
+from harness import call, ok, serving
+
 FIRST_DAY = date.today() + timedelta(days=3)
 TEACHERS = 60
 MAX_ABSENCES = 1000
-
-
-def call(method, path, body=None, token=SCHEDULER):
-    request = urllib.request.Request(
-        os.environ["URL"] + path,
-        method=method,
-        data=None if body is None else json.dumps(body).encode(),
-        headers={"authorization": f"Bearer {token}", "content-type": "application/json"},
-    )
-    try:
-        with urllib.request.urlopen(request, timeout=60) as reply:
-            return reply.status, json.loads(reply.read() or "null")
-    except urllib.error.HTTPError as refusal:
-        return refusal.code, json.load(refusal)
-
-
-def ok(method, path, body=None, token=SCHEDULER):
-    status, reply = call(method, path, body, token)
-    assert status < 300, (method, path, status, reply)
-    return reply
 
 
 def all_pages(path):
@@ -41,15 +19,6 @@ def all_pages(path):
         items += page["items"]
         after = page.get("next")
     return items
-
-
-def wait_for_server():
-    for _ in range(600):
-        try:
-            return urllib.request.urlopen(os.environ["URL"] + "/healthz", timeout=5).close()
-        except OSError:
-            time.sleep(0.1)
-    raise AssertionError("the server didn't start")
 
 
 def write_directly(sql):
@@ -139,11 +108,7 @@ def last_absence_covers_the_term():
 
 
 def main():
-    settings = {**os.environ, "SCHEDULER_TOKEN": SCHEDULER, "TIME_ZONE": "UTC"}
-    with open("server.log", "w") as log:
-        server = subprocess.Popen([os.environ["PROGRAM"]], env=settings, stdout=log, stderr=log)
-    try:
-        wait_for_server()
+    with serving():
         add_term()
         fortnight_takes_under_a_second()
         offers = widest_search()
@@ -152,9 +117,6 @@ def main():
         assert widest_search() == offers
         approve(offers[-1])
         last_absence_covers_the_term()
-    finally:
-        server.terminate()
-        server.wait()
 
 
 main()

@@ -1,49 +1,17 @@
 #!/usr/bin/env python3
 """Runs two copies of the built server on one database, with racing writes and the largest swaps."""
-import json
 import os
 import socket
 import subprocess
 import time
-import urllib.error
-import urllib.request
 from concurrent.futures import ThreadPoolExecutor
 from datetime import datetime, timedelta, timezone
 
-SCHEDULER = "the-scheduler-token-for-this-script"
-PORTS = [int(os.environ["PORT"]), int(os.environ["PORT"]) + 1]
+from harness import SCHEDULER, call, ok, port_of, serving, settings_of
+
 FIRST_DAY = datetime.now(timezone.utc).replace(hour=0, minute=0, second=0, microsecond=0) + timedelta(days=2)
 LONGEST_CYCLE = 20
 WEEKLY_QUOTA = 50
-
-
-def call(method, path, body=None, token=SCHEDULER, copy=0):
-    request = urllib.request.Request(
-        f"http://127.0.0.1:{PORTS[copy]}{path}",
-        method=method,
-        data=None if body is None else json.dumps(body).encode(),
-        headers={"authorization": f"Bearer {token}", "content-type": "application/json"},
-    )
-    try:
-        with urllib.request.urlopen(request, timeout=60) as reply:
-            return reply.status, json.load(reply)
-    except urllib.error.HTTPError as refusal:
-        return refusal.code, json.load(refusal)
-
-
-def ok(method, path, body=None, token=SCHEDULER):
-    status, reply = call(method, path, body, token)
-    assert status < 300, (method, path, status, reply)
-    return reply
-
-
-def wait_for(port):
-    for _ in range(600):
-        try:
-            return urllib.request.urlopen(f"http://127.0.0.1:{port}/healthz", timeout=5).close()
-        except OSError:
-            time.sleep(0.1)
-    raise AssertionError("the server didn't start")
 
 
 def add_teacher(name):
@@ -160,7 +128,7 @@ def change_every_room(teachers):
 
 def slow_client_holds_nobody_up(teacher):
     """Writes take turns, so one mustn't get its turn while its body is still on the way."""
-    with socket.create_connection(("127.0.0.1", PORTS[0])) as slow:
+    with socket.create_connection(("127.0.0.1", port_of(0))) as slow:
         slow.sendall((
             f"POST /proposals HTTP/1.1\r\nhost: 127.0.0.1\r\nauthorization: Bearer {teacher['token']}\r\n"
             "content-type: application/json\r\ncontent-length: 60000\r\n\r\n{"
@@ -200,12 +168,12 @@ def race_for_one_name():
         assert all(f'{added["id"]}, "{added["name"]}"' in reply["error"] for reply in refusals), refusals
 
 
-def another_zone_is_refused(settings, teacher):
+def another_zone_is_refused(teacher):
     """A lesson at 20:00 in UTC is on the next day in Auckland."""
     publish(teacher, 60, 20)
     third = subprocess.run(
         [os.environ["PROGRAM"]],
-        env={**settings, "PORT": str(PORTS[1] + 1), "TIME_ZONE": "Pacific/Auckland"},
+        env=settings_of(copy=2, time_zone="Pacific/Auckland"),
         capture_output=True, text=True, timeout=60,
     )
     assert third.returncode == 2, third
@@ -215,15 +183,7 @@ def another_zone_is_refused(settings, teacher):
 
 
 def main():
-    settings = {**os.environ, "SCHEDULER_TOKEN": SCHEDULER, "TIME_ZONE": "UTC"}
-    with open("servers.log", "w") as log:
-        servers = [
-            subprocess.Popen([os.environ["PROGRAM"]], env={**settings, "PORT": str(port)}, stdout=log, stderr=log)
-            for port in PORTS
-        ]
-    try:
-        for port in PORTS:
-            wait_for(port)
+    with serving(copies=2):
         teachers = [add_teacher(f"Teacher {n}") for n in range(LONGEST_CYCLE)]
         race_for_one_day(teachers)
         largest_swaps(teachers)
@@ -231,11 +191,7 @@ def main():
         slow_client_holds_nobody_up(teachers[0])
         largest_stray_inputs(teachers[0])
         race_for_one_name()
-        another_zone_is_refused(settings, teachers[0])
-    finally:
-        for server in servers:
-            server.terminate()
-            server.wait()
+        another_zone_is_refused(teachers[0])
 
 
 main()
