@@ -47,6 +47,36 @@ test "a misspelled filter doesn't list everything, and a stray parameter doesn't
   })
 }
 
+test "a stray input comes after the 403 for other teachers' lessons, and before an unknown id" {
+  with_trade((ann, _, cy) => {
+    for (query, body, field) in [
+      ("", `{"cycle":[{"lesson_id":1},{"lesson_id":2}],"note":"hi"}`, "note"),
+      ("", `{"cycle":[{"lesson_id":1,"room":3},{"lesson_id":2}]}`, "cycle[0].room"),
+      ("?x=1", `{"cycle":[{"lesson_id":1},{"lesson_id":2}]}`, "x"),
+    ] {
+      (own, others) = (ann.post("/proposals{query}", body), cy.post("/proposals{query}", body))
+      expect own.status() == 400 and own.text_at("field") == field
+      expect others.status() == 403 and others.text_at("code") == "not_your_lesson"
+    }
+
+    // A cycle with a mistake in it gets 400, whoever sends it.
+    for (body, field) in [
+      (`{"cycle":[{"lesson_id":1},{"lesson_id":99}]}`, "cycle[1].lesson_id"),
+      (`{"cycle":[{"lesson_id":1},{"lesson_id":99}],"note":"hi"}`, "note"),
+      (`{"cycle":[{"lesson_id":1},{"lesson_id":2,"room_id":99}]}`, "cycle[1].room_id"),
+      (`{"cycle":[{"lesson_id":1},{"lesson_id":2,"room_id":99}],"note":"hi"}`, "note"),
+      (`{"cycle":[{"lesson_id":1},{"lesson_id":1}],"note":"hi"}`, "note"),
+    ] {
+      for teacher in [ann, cy] {
+        reply = teacher.post("/proposals", body)
+        expect reply.status() == 400 and reply.text_at("field") == field
+      }
+    }
+
+    expect scheduler().get("/proposals").int_at("items.size") == 1
+  })
+}
+
 // ## Every route
 
 // A request that works, and that has every field and parameter that its route takes.

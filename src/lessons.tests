@@ -82,6 +82,24 @@ test "a lesson's bad field is named" {
   })
 }
 
+test "a lesson is refused for its id, its version, its teacher, its class and then its room" {
+  scene.with_trade((_, _, _) => {
+    [stale, current] = [5, 1].map(
+      version => lesson_json(1, "2030-03-04T09:00:00Z", room: 99, version: version)
+    ) else panic("there are two")
+    expect scheduler().put("/lessons/99", current).status() == 404
+    outdated = scheduler().put("/lessons/1", stale)
+    expect outdated.status() == 409 and outdated.text_at("code") == "wrong_version"
+    for (field, reply) in [
+      ("teacher_id", try_publish(99, "02T09:00", class: 99, room: 99)),
+      ("class_id", try_publish(1, "02T09:00", class: 99, room: 99)),
+      ("room_id", scheduler().put("/lessons/1", current)),
+    ] {
+      expect reply.status() == 400 and reply.text_at("field") == field
+    }
+  })
+}
+
 test "of lessons that are published together for one room, one gets it" {
   with_server(() => {
     _ = add_school()

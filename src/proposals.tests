@@ -73,6 +73,32 @@ test "a proposal is outdated by a change to its lesson, and expires after a week
   })
 }
 
+test "a lesson that's saved just as it was outdates a proposal, which only takes withdrawals" {
+  scene.with_trade((ann, bo, _) => {
+    swap = "/proposals/1"
+    for teacher in [ann, bo] { _ = teacher.put("{swap}/consent", "") }
+    same = lesson_json(2, "2030-03-04T10:00:00Z", class: 1, version: 1)
+    expect scheduler().put("/lessons/2", same).int_at("version") == 2
+    shown = ann.get(swap)
+    expect shown.text_at("status") == "outdated" and shown.int_at("version") == 1
+    expect shown.json_at("consented") == "[1,2]"
+
+    for late in [
+      bo.put("{swap}/consent", `{"version":7}`),
+      ann.post("{swap}/cancel", ""),
+      scheduler().post("{swap}/reject", ""),
+    ] {
+      expect scene.refused_for(late) == ["not_pending"]
+    }
+
+    approval = scheduler().post("{swap}/approve", `{"version":7}`)
+    expect approval.status() == 409
+    expect approval.json_at("reasons") == `[{"kind":"lesson_changed","lesson_id":2}]`
+    withdrawn = bo.delete("{swap}/consent")
+    expect withdrawn.status() == 200 and withdrawn.json_at("consented") == "[1]"
+  })
+}
+
 test "a teacher can make 50 proposals in a week" {
   with_server(() => {
     (ann, bo, _) = add_school()

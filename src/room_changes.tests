@@ -116,6 +116,13 @@ test "a room change that's refused changes nothing" {
   })
 }
 
+test "a room change is refused for its body, then for its lesson, and then for its room" {
+  scene.with_trade((ann, _, _) => {
+    expect ann.patch("{swap}/moves/99", `{"room":1}`).status() == 400
+    expect give_room(ann, swap, 99, 99).status() == 404
+  })
+}
+
 test "only a pending proposal's room can change" {
   with_lab_booked((ann, bo, _) => {
     status = each("canceled", "outdated", "rejected", "expired", "approved")

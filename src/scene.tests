@@ -32,28 +32,30 @@ pub fn with_upgrade_from(build: OldBuild, inserts: [Sql], time_zone: Str = "UTC"
 }
 
 fn run_on(migrations: [db.Step], inserts: [Sql], time_zone: Str, scene: fn()) {
-  settings = ["SCHEDULER_TOKEN={scheduler_token}", "TIME_ZONE={time_zone}"]
+  settings = settings_in(time_zone)
   test_db.run(main.main, migrations, settings: settings, inserts: inserts, scene)
 }
 
-fn settings_of_copy(time_zone: Str) -> Text {
-  [
-    "HOST=0.0.0.0 PORT=8090 TIME_ZONE={time_zone} SCHEDULER_TOKEN={scheduler_token}",
-    "DATABASE_URL=postgres://app@server:5432/app?sslmode=disable",
-  ].join(" ")
+fn settings_in(time_zone: Str) -> List<Text> {
+  ["SCHEDULER_TOKEN={scheduler_token}", "TIME_ZONE={time_zone}"]
+}
+
+fn command_of_copy(settings: [Text]) -> Text {
+  addresses = "HOST=0.0.0.0 PORT=8090 DATABASE_URL=postgres://app@server:5432/app?sslmode=disable"
+  "{addresses} {settings.join(" ")}"
 }
 
 // Starts a second copy of the server, on a machine whose clock is this far ahead. Call it by
 // `client.with_host("copy")`.
 pub fn start_copy(clock_ahead: Duration) {
   host("copy").move_clock(clock_ahead)
-  host("copy").start_service(settings_of_copy("UTC"))
+  host("copy").start_service(command_of_copy(settings_in("UTC")))
 }
 
 // Starts another copy on the machine of this name. Returns "serving", or else what it wrote as it
 // exited with an error.
-pub fn start_in(time_zone: Str, machine: Str) -> Text {
-  process = host(machine).start_command(settings_of_copy(time_zone))
+pub fn start_with(settings: [Text], machine: Str) -> Text {
+  process = host(machine).start_command(command_of_copy(settings))
   for _ in 0..100 {
     if process.wait_for_exit(100ms) is some(code) {
       expect code == 2
@@ -64,6 +66,10 @@ pub fn start_in(time_zone: Str, machine: Str) -> Text {
   }
 
   panic("it neither served nor exited")
+}
+
+pub fn start_in(time_zone: Str, machine: Str) -> Text {
+  start_with(settings_in(time_zone), machine)
 }
 
 pub fn with_token(name: Str, token: Str) -> TestClient {

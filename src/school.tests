@@ -37,6 +37,17 @@ test "only the scheduler hands out tokens, and a new token ends the last one" {
   })
 }
 
+test "a token is new even if its request repeats a key" {
+  scene.with_trade((_, _, _) => {
+    retrying = scheduler().with_header("idempotency-key", "a")
+    replies = [retrying.post("/teachers/3/token", ""), retrying.post("/teachers/3/token", "")]
+    expect replies.all(reply => reply.status() == 201)
+    tokens = replies.map(reply => reply.text_at("token"))
+    expect tokens[0] != tokens[1]
+    expect tokens.map(token => with_token("Cy", token).get("/rooms").status()) == [401, 200]
+  })
+}
+
 test "teachers see the classes and rooms that the scheduler adds" {
   with_server(() => {
     ann = scene.add_teacher("Ann")
