@@ -8,7 +8,7 @@ import server/owned
 import server/row
 import server/verbs { Verbs }
 import ./access { AbsenceId, Absences, ForTeacher, LessonId, TeacherId, User }
-import ./inputs { NoQuery, Nothing, Only }
+import ./inputs { BodyOnly, PathOnly, QueryOnly }
 import ./lessons { Start }
 import ./school { Teacher }
 
@@ -48,12 +48,12 @@ fn list_absences(
   user: SignedIn<User>,
   edit tx: Tx,
   id: TeacherId,
-  only: Later<Only<Paging>>,
+  takes: Later<QueryOnly<Paging>>,
   paging: Later<Paging>,
 ) -> Page<Absence> {
   absences = access.absences_of(user, id)
   check_teacher_exists(edit tx, id)
-  _ = only.read()
+  inputs.refuse_stray_input(takes)
   tx.page<Absence>(with_lessons(absences), "starts_at, id", paging.read().page())
 }
 
@@ -64,7 +64,7 @@ data NewAbsence is Json { starts_at: Start, ends_at: Start }
 fn add_absence(
   teacher: ForTeacher,
   edit tx: Tx,
-  _no_query: NoQuery,
+  _takes: BodyOnly,
   new: NewAbsence,
 ) -> Created<Absence> {
   if new.ends_at <= new.starts_at {
@@ -86,6 +86,6 @@ fn add_absence(
   Created(row.required(tx.find<Absence>(with_lessons(teacher.absences().read_only()), id)))
 }
 
-fn remove_absence(teacher: ForTeacher, edit tx: Tx, absence_id: AbsenceId, _rest: Nothing) {
+fn remove_absence(teacher: ForTeacher, edit tx: Tx, absence_id: AbsenceId, _takes: PathOnly) {
   tx.must_change("delete from {teacher.absences()} where id = {absence_id}")
 }

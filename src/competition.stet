@@ -7,7 +7,7 @@ import server/verbs { Verbs }
 import ./access { ProposalId, TeacherId, User }
 import ./contests { Contest }
 import ./database
-import ./inputs { Only }
+import ./inputs { QueryOnly }
 import ./proposal_rows
 
 pub fn add_routes(edit router: http.Router<User>) {
@@ -30,7 +30,7 @@ type Paging = owned.Wanted<20>
 fn report(
   scheduler: Staff<User>,
   request: http.Request,
-  _only: Only<Paging>,
+  _takes: QueryOnly<Paging>,
   paging: Paging,
 ) -> Page<Standing> {
   (pending, bids) = db.snapshot(tx => {

@@ -1,53 +1,58 @@
 // Inputs that refuse whatever their route doesn't take. The library does that for a record that's
 // the body, but it ignores a body that no input reads, and any unknown parameter.
 //
-// Each handler has one of these ahead of its query and its body, so that a misspelled parameter is
-// named before the one that's then missing.
+// A handler has the one that's named for what its route takes, besides its path. That goes ahead of
+// its query and its body, so that a misspelled parameter is named before the one that's then
+// missing. It refuses before the handler begins, unless it's `Later`.
 import error
 import format
 import json { Json }
 import url
-import server/http { InQuery, Input, Query }
+import server/http { InQuery, Input, Later, Query }
 
-pub data NoParameters is Query {}
-pub data NoFields is Json {}
+// The route takes no parameter and no field.
+pub type PathOnly = QueryOnly<EmptyQuery>
 
-// For a route that takes no field, and reads these records from its query as other inputs.
-pub data Only<A, B = NoParameters> {}
+// The route takes the parameters of these records, which the handler has as other inputs.
+pub data QueryOnly<A, B = EmptyQuery> {}
 
-pub Only<A: Query, B: Query> is Input {
+pub QueryOnly<A: Query, B: Query> is Input {
   source = :request
-  fn read(request: http.Request, _name: Str) -> Only<A, B> {
+  fn read(request: http.Request, _name: Str) -> QueryOnly<A, B> {
     refuse_parameters(request, except: names_in<A> + names_in<B>)
-    _ = read_body<NoFields>(request)
-    Only {}
+    _ = read_body<EmptyBody>(request)
+    QueryOnly {}
   }
 }
 
-// For a route that takes only its path.
-pub type Nothing = Only<NoParameters>
+// The route takes a body, which the handler has as another input.
+pub data BodyOnly {}
 
-// For a route that takes no parameter, and reads its body as another input.
-pub data NoQuery {}
-
-pub NoQuery is Input {
+pub BodyOnly is Input {
   source = :request
-  fn read(request: http.Request, _name: Str) -> NoQuery {
+  fn read(request: http.Request, _name: Str) -> BodyOnly {
     refuse_parameters(request, except: [])
-    NoQuery {}
+    BodyOnly {}
   }
 }
 
-// For a route that takes no parameter, and a body whose fields are all optional.
-pub data Fields<B> { value: B }
+// The route takes this body, whose fields are all optional, or none at all.
+pub data OptionalBody<B> { value: B }
 
-pub Fields<B: Json + Input + Owned> is Input {
+pub OptionalBody<B: Json + Input + Owned> is Input {
   source = :request
-  fn read(request: http.Request, _name: Str) -> Fields<B> {
+  fn read(request: http.Request, _name: Str) -> OptionalBody<B> {
     refuse_parameters(request, except: [])
-    Fields { value: read_body<B>(request) }
+    OptionalBody { value: read_body<B>(request) }
   }
 }
+
+// Fails with 400 if the request has something that the route doesn't take. A handler calls this
+// after the refusals that come first.
+pub fn refuse_stray_input<T: Input>(takes: Later<T>) { _ = takes.read() }
+
+pub data EmptyQuery is Query {}
+data EmptyBody is Json {}
 
 const names_in<Q: Query>: List<Str> = format.names_of<Q, InQuery>()
 

@@ -11,7 +11,7 @@ import server/row
 import server/verbs { Verbs }
 import ./access { ClassId, LessonId, RoomId, Scheduler, TeacherId, User }
 import ./calendar
-import ./inputs { NoQuery, Nothing, Only }
+import ./inputs { BodyOnly, PathOnly, QueryOnly }
 import ./reasons { Reason }
 import ./refusal
 import ./school { Class, Name, Room, Teacher }
@@ -36,7 +36,7 @@ type Paging = owned.Wanted<500>
 
 fn list_lessons(
   _: SignedIn<User>,
-  _only: Only<Filter, Paging>,
+  _takes: QueryOnly<Filter, Paging>,
   filter: Filter,
   paging: Paging,
 ) -> Page<Lesson> {
@@ -48,7 +48,7 @@ fn list_lessons(
   db.page<Lesson>(rows, "starts_at, id", paging.page())
 }
 
-fn show_lesson(_: SignedIn<User>, id: LessonId, _rest: Nothing) -> Lesson {
+fn show_lesson(_: SignedIn<User>, id: LessonId, _takes: PathOnly) -> Lesson {
   error.found(db.find<Lesson>(access.lessons(), id))
 }
 
@@ -83,7 +83,7 @@ fn NewLesson.check_ids(self, edit tx: Tx) {
 fn add_lesson(
   scheduler: Scheduler,
   edit tx: Tx,
-  _no_query: NoQuery,
+  _takes: BodyOnly,
   new: NewLesson,
 ) -> Created<Lesson> {
   claim if succeeds {
@@ -112,7 +112,7 @@ fn change_lesson(
   scheduler: Scheduler,
   edit tx: Tx,
   id: LessonId,
-  _no_query: NoQuery,
+  _takes: BodyOnly,
   change: ChangedLesson,
 ) -> Lesson {
   before = error.found(tx.find<Lesson>(access.lessons(), id))
@@ -150,7 +150,7 @@ pub fn save(edit tx: Tx, scheduler: Scheduler, before: Lesson, after: Lesson) {
   tx.save(scheduler.lessons(), before, after)
 }
 
-fn cancel_lesson(scheduler: Scheduler, edit tx: Tx, id: LessonId, _rest: Nothing) {
+fn cancel_lesson(scheduler: Scheduler, edit tx: Tx, id: LessonId, _takes: PathOnly) {
   tx.must_change("delete from {scheduler.lessons()} where id = {id}")
 }
 

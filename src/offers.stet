@@ -9,7 +9,7 @@ import server/owned
 import server/verbs { Verbs }
 import ./access { LessonId, User }
 import ./database
-import ./inputs { Only }
+import ./inputs { QueryOnly }
 import ./lessons
 import ./proposals { NewLink }
 import ./refusal
@@ -36,7 +36,7 @@ fn list_offers(
   user: SignedIn<User>,
   request: http.Request,
   id: LessonId,
-  only: Later<Only<Filter, Paging>>,
+  takes: Later<QueryOnly<Filter, Paging>>,
   filter: Later<Filter>,
   paging: Later<Paging>,
 ) -> Page<Offer> {
@@ -45,7 +45,7 @@ fn list_offers(
     lesson = error.found(tx.find<Lesson>(access.lessons(), id))
     access.refuse_other_teachers(user.id, lesson.teacher_id)
     if lesson.starts_at <= now { fail refusal.lesson_started(id) }
-    _ = only.read()
+    inputs.refuse_stray_input(takes)
     wanted = paging.read().page()
     position = wanted.after.map(
       cursor => error.check_field("after", position_of(cursor), "isn't a page's `next`")

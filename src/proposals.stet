@@ -10,7 +10,7 @@ import server/verbs { Verbs }
 import ./access { ForProposer, LessonId, ProposalId, RoomId, Scheduler, Teacher, User }
 import ./approval { Approval, Refused, Situation }
 import ./database
-import ./inputs { Fields, NoQuery, Nothing, Only }
+import ./inputs { BodyOnly, OptionalBody, PathOnly, QueryOnly }
 import ./lessons
 import ./proposal { Proposal, Status }
 import ./proposal_rows
@@ -41,7 +41,7 @@ type Paging = owned.Wanted<100>
 fn list_proposals(
   user: MaybeStaff<User>,
   edit tx: Tx,
-  _only: Only<Filter, Paging>,
+  _takes: QueryOnly<Filter, Paging>,
   filter: Filter,
   paging: Paging,
 ) -> Page<Proposal> {
@@ -54,7 +54,7 @@ fn show_proposal(
   user: MaybeStaff<User>,
   request: http.Request,
   id: ProposalId,
-  rest: Later<Nothing>,
+  takes: Later<PathOnly>,
 ) -> Proposal {
   (found, is_unread) = db.snapshot(tx => {
     now = database.now(edit tx)
@@ -65,7 +65,7 @@ fn show_proposal(
     )
   })
 
-  _ = rest.read()
+  inputs.refuse_stray_input(takes)
   if not is_unread or request.method == "HEAD" { return found }
 
   // It's loaded again, since another room may have changed before the turn came.
@@ -88,11 +88,11 @@ data NewProposal is Json { cycle: Cycle }
 fn add_proposal(
   teacher: Teacher,
   edit tx: Tx,
-  no_query: Later<NoQuery>,
+  takes: Later<BodyOnly>,
   raw: http.Body,
   body: Later<NewProposal>,
 ) -> Created<Proposal> {
-  (_, new) = (no_query.read(), body.read()) catch malformed {
+  (_, new) = (takes.read(), body.read()) catch malformed {
     // This skips unknown fields, since a cycle of other teachers' lessons gets its 403 first.
     if json.try_decode<NewProposal>(raw.bytes.utf8_lossy()) is some(meant) {
       _ = load_cycle(edit tx, teacher, meant.cycle) catch error.Error { status: 400, .. } { [] }
@@ -166,7 +166,7 @@ fn change_room(
   proposer: ForProposer,
   edit tx: Tx,
   lesson_id: LessonId,
-  _no_query: NoQuery,
+  _takes: BodyOnly,
   new: NewRoom,
 ) -> Proposal {
   now = database.now(edit tx)
@@ -203,7 +203,7 @@ fn give_consent(
   teacher: Teacher,
   edit tx: Tx,
   id: ProposalId,
-  seen: Later<Fields<Seen>>,
+  seen: Later<OptionalBody<Seen>>,
 ) -> Proposal {
   now = database.now(edit tx)
   found = proposal_rows.find(edit tx, teacher.proposals(), id, now)
@@ -225,11 +225,11 @@ fn withdraw_consent(
   teacher: Teacher,
   edit tx: Tx,
   id: ProposalId,
-  rest: Later<Nothing>,
+  takes: Later<PathOnly>,
 ) -> Proposal {
   now = database.now(edit tx)
   status = proposal_rows.find(edit tx, teacher.proposals(), id, now).status
-  _ = rest.read()
+  inputs.refuse_stray_input(takes)
   if status.is_decided() { fail not_pending(status) }
   tx.execute("delete from {teacher.own_consents()} where proposal_id = {id}")
   proposal_rows.find(edit tx, teacher.proposals(), id, now)
@@ -237,20 +237,20 @@ fn withdraw_consent(
 
 // ## Deciding
 
-fn cancel(teacher: Teacher, edit tx: Tx, id: ProposalId, rest: Later<Nothing>) -> Proposal {
+fn cancel(teacher: Teacher, edit tx: Tx, id: ProposalId, takes: Later<PathOnly>) -> Proposal {
   now = database.now(edit tx)
   found = proposal_rows.find(edit tx, teacher.proposals(), id, now)
   if found.proposed_by != teacher.id { fail error.forbidden("Only its proposer can cancel it.") }
-  _ = rest.read()
+  inputs.refuse_stray_input(takes)
   if found.status != :pending { fail not_pending(found.status) }
   proposal_rows.decide(edit tx, teacher.own_proposals(), id, :canceled, now)
   proposal_rows.find(edit tx, teacher.proposals(), id, now)
 }
 
-fn reject(scheduler: Scheduler, edit tx: Tx, id: ProposalId, rest: Later<Nothing>) -> Proposal {
+fn reject(scheduler: Scheduler, edit tx: Tx, id: ProposalId, takes: Later<PathOnly>) -> Proposal {
   now = database.now(edit tx)
   status = proposal_rows.find(edit tx, scheduler.proposals().read_only(), id, now).status
-  _ = rest.read()
+  inputs.refuse_stray_input(takes)
   if status != :pending { fail not_pending(status) }
   proposal_rows.decide(edit tx, scheduler.proposals(), id, :rejected, now)
   proposal_rows.find(edit tx, scheduler.proposals().read_only(), id, now)
@@ -270,11 +270,11 @@ fn show_obstacles(
   user: MaybeStaff<User>,
   edit tx: Tx,
   id: ProposalId,
-  rest: Later<Nothing>,
+  takes: Later<PathOnly>,
 ) -> Obstacles {
   now = database.now(edit tx)
   found = proposal_rows.find(edit tx, access.visible_proposals(user), id, now)
-  _ = rest.read()
+  inputs.refuse_stray_input(takes)
   Obstacles { reasons: load_situation(edit tx, found, now).obstacles() }
 }
 
@@ -283,7 +283,7 @@ fn approve(
   scheduler: Scheduler,
   edit tx: Tx,
   id: ProposalId,
-  seen: Later<Fields<Seen>>,
+  seen: Later<OptionalBody<Seen>>,
 ) -> Proposal {
   // A swap that passes the check isn't turned down, or left half done.
   claim before refusal.because(_) { approval.approve failed _ }

@@ -11,7 +11,7 @@ import server/owned
 import server/row
 import server/verbs { Verbs }
 import ./access { ClassId, RoomId, Scheduler, TeacherId, User }
-import ./inputs { NoQuery, Nothing, Only }
+import ./inputs { BodyOnly, PathOnly, QueryOnly }
 import ./reasons { Resource }
 import ./refusal
 
@@ -45,14 +45,14 @@ type Paging = owned.Wanted<500>
 pub data Teacher is Json, Row { id: TeacherId, name: Text, daily_minutes: Int }
 data NewTeacher is Json { name: Name, daily_minutes: DailyMinutes }
 
-fn list_teachers(_: SignedIn<User>, _only: Only<Paging>, paging: Paging) -> Page<Teacher> {
+fn list_teachers(_: SignedIn<User>, _takes: QueryOnly<Paging>, paging: Paging) -> Page<Teacher> {
   db.page<Teacher>(access.teachers(), "id", paging.page())
 }
 
 fn add_teacher(
   scheduler: Scheduler,
   edit tx: Tx,
-  _no_query: NoQuery,
+  _takes: BodyOnly,
   new: NewTeacher,
 ) -> Created<Teacher> {
   Created(row.required(tx.execute_one<Teacher>("""
@@ -67,7 +67,7 @@ fn set_daily_limit(
   scheduler: Scheduler,
   edit tx: Tx,
   id: TeacherId,
-  _no_query: NoQuery,
+  _takes: BodyOnly,
   new: DailyLimit,
 ) -> Teacher {
   error.found(tx.execute_one<Teacher>("""
@@ -81,7 +81,7 @@ fn replace_token(
   scheduler: Scheduler,
   edit tx: Tx,
   id: TeacherId,
-  _rest: Nothing,
+  _takes: PathOnly,
 ) -> http.Response {
   token = auth.new_token()
   tx.must_change("update {scheduler.teachers()} set token_hash = {token.hash} where id = {id}")
@@ -111,16 +111,11 @@ fn refuse_taken_name(edit tx: Tx, resource: Resource, existing: sql.Rows<Named>,
 pub data Class is Json, Row { id: ClassId, name: Text, students: Int }
 data NewClass is Json { name: Name, students: HeadCount }
 
-fn list_classes(_: SignedIn<User>, _only: Only<Paging>, paging: Paging) -> Page<Class> {
+fn list_classes(_: SignedIn<User>, _takes: QueryOnly<Paging>, paging: Paging) -> Page<Class> {
   db.page<Class>(access.classes(), "id", paging.page())
 }
 
-fn add_class(
-  scheduler: Scheduler,
-  edit tx: Tx,
-  _no_query: NoQuery,
-  new: NewClass,
-) -> Created<Class> {
+fn add_class(scheduler: Scheduler, edit tx: Tx, _takes: BodyOnly, new: NewClass) -> Created<Class> {
   refuse_taken_name(edit tx, :class, "select id, name from {access.classes()}", new.name)
   Created(row.required(tx.execute_one<Class>("""
     insert into {scheduler.classes()} (name, students) values ({new.name}, {new.students})
@@ -134,7 +129,7 @@ fn set_class_size(
   scheduler: Scheduler,
   edit tx: Tx,
   id: ClassId,
-  _no_query: NoQuery,
+  _takes: BodyOnly,
   new: ClassSize,
 ) -> Class {
   error.found(
@@ -149,11 +144,11 @@ fn set_class_size(
 pub data Room is Json, Row { id: RoomId, name: Text, capacity: Int }
 data NewRoom is Json { name: Name, capacity: HeadCount }
 
-fn list_rooms(_: SignedIn<User>, _only: Only<Paging>, paging: Paging) -> Page<Room> {
+fn list_rooms(_: SignedIn<User>, _takes: QueryOnly<Paging>, paging: Paging) -> Page<Room> {
   db.page<Room>(access.rooms(), "id", paging.page())
 }
 
-fn add_room(scheduler: Scheduler, edit tx: Tx, _no_query: NoQuery, new: NewRoom) -> Created<Room> {
+fn add_room(scheduler: Scheduler, edit tx: Tx, _takes: BodyOnly, new: NewRoom) -> Created<Room> {
   refuse_taken_name(edit tx, :room, "select id, name from {access.rooms()}", new.name)
   Created(row.required(tx.execute_one<Room>("""
     insert into {scheduler.rooms()} (name, capacity) values ({new.name}, {new.capacity})
@@ -167,7 +162,7 @@ fn set_capacity(
   scheduler: Scheduler,
   edit tx: Tx,
   id: RoomId,
-  _no_query: NoQuery,
+  _takes: BodyOnly,
   new: Capacity,
 ) -> Room {
   error.found(
