@@ -51,6 +51,28 @@ pub OptionalBody<B: Json + Input + Owned> is Input {
 // after the refusals that come first.
 pub fn refuse_stray_input<T: Input>(takes: Later<T>) { _ = takes.read() }
 
+// What a request's body says, and the 400 that it's still owed if it has any stray input.
+pub type LenientBody<B> { pub readonly value: B, refusal: error.Error? }
+
+// Takes the place of `BodyOnly` where the refusal that comes first depends on the body. It only
+// fails if the body can't be read even with its unknown fields skipped.
+pub fn read_leniently<B: Json + Input + Owned>(
+  request: http.Request,
+  body: Later<B>,
+) -> LenientBody<B> {
+  {
+    refuse_parameters(request, except: [])
+    LenientBody { value: body.read(), refusal: none }
+  } catch refusal {
+    value = json.try_decode<B>(request.any_sent().body().utf8_lossy()) else fail refusal
+    LenientBody { value, refusal }
+  }
+}
+
+pub fn LenientBody.refuse_stray_input(self) {
+  if @refusal is some(refusal) { fail refusal }
+}
+
 pub data EmptyQuery is Query {}
 data EmptyBody is Json {}
 

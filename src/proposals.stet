@@ -88,21 +88,17 @@ data NewProposal is Json { cycle: Cycle }
 fn add_proposal(
   teacher: Teacher,
   edit tx: Tx,
-  takes: Later<BodyOnly>,
-  raw: http.Body,
+  request: http.Request,
   body: Later<NewProposal>,
 ) -> Created<Proposal> {
-  (_, new) = (takes.read(), body.read()) catch malformed {
-    // This skips unknown fields, since a cycle of other teachers' lessons gets its 403 first.
-    if json.try_decode<NewProposal>(raw.bytes.utf8_lossy()) is some(meant) {
-      _ = load_cycle(edit tx, teacher, meant.cycle) catch error.Error { status: 400, .. } { [] }
-    }
-
-    fail malformed
-  }
+  sent = inputs.read_leniently(request, body)
+  links = sent.value.cycle
+  named = load_lessons(edit tx, links.map(link => link.lesson_id))
+  refuse_other_teachers_cycle(edit tx, teacher, links, named)
+  sent.refuse_stray_input()
+  cycle = check_links(edit tx, links, named)
 
   now = database.now(edit tx)
-  cycle = load_cycle(edit tx, teacher, new.cycle)
   if cycle.first_where(link => link.lesson.starts_at <= now) is some(link) {
     fail refusal.lesson_started(link.lesson.id)
   }
@@ -112,14 +108,30 @@ fn add_proposal(
   Created(proposal_rows.find(edit tx, teacher.proposals(), id, now))
 }
 
-fn load_cycle(edit tx: Tx, teacher: Teacher, links: [NewLink]) -> List<Link> {
+// Each lesson comes once, and an unknown id is skipped.
+fn load_lessons(edit tx: Tx, ids: [LessonId]) -> List<Lesson> {
+  tx.all<Lesson>("select * from {access.lessons()} where id = any({ids})")
+}
+
+// A cycle with an unknown or repeated id is left for `check_links` to refuse, whoever sends it.
+fn refuse_other_teachers_cycle(edit tx: Tx, teacher: Teacher, links: [NewLink], named: [Lesson]) {
+  if named.any(lesson => lesson.teacher_id == teacher.id) or named.size < links.size { return }
+  for id in links.filter_map(link => link.room_id) {
+    if tx.find<Room>(access.rooms(), id) is none { return }
+  }
+
+  fail error.forbidden("One of the lessons has to be yours.", code: "not_your_lesson")
+}
+
+// Gives each link its lesson, or fails with 400 at the first unknown or repeated id.
+fn check_links(edit tx: Tx, links: [NewLink], named: [Lesson]) -> List<Link> {
   var cycle = List<Link>()
   for at, NewLink { lesson_id, room_id } in links {
     if cycle.any(link => link.lesson.id == lesson_id) {
       fail error.bad_request("Lesson {lesson_id.value} is in the cycle twice.")
     }
 
-    found = tx.find<Lesson>(access.lessons(), lesson_id)
+    found = named.first_where(lesson => lesson.id == lesson_id)
     lesson = error.check_field("cycle[{at}].lesson_id", found, "isn't a lesson's id")
     if room_id is some(id) {
       _ = error.check_field(
@@ -130,10 +142,6 @@ fn load_cycle(edit tx: Tx, teacher: Teacher, links: [NewLink]) -> List<Link> {
     }
 
     cycle.push(Link { lesson, room_id })
-  }
-
-  if not cycle.any(link => link.lesson.teacher_id == teacher.id) {
-    fail error.forbidden("One of the lessons has to be yours.", code: "not_your_lesson")
   }
 
   cycle
@@ -257,8 +265,7 @@ fn reject(scheduler: Scheduler, edit tx: Tx, id: ProposalId, takes: Later<PathOn
 }
 
 fn load_situation(edit tx: Tx, take proposal: Proposal, now: Moment) -> Situation {
-  ids = proposal.moves.map(move => move.lesson.id)
-  published = tx.all<Lesson>("select * from {access.lessons()} where id = any({ids})")
+  published = load_lessons(edit tx, proposal.moves.map(move => move.lesson.id))
   around = lessons.timetable_around(edit tx, proposal.moves.map(move => move.moved()))
   Situation { proposal, published, around, now }
 }
