@@ -10,7 +10,7 @@ limits src/main.stet
   only src/proposal_rows may use src/access.moves, src/access.consents, src/access.unread_changes
   only src/proposal_rows may use src/access.ForProposer.moves, src/access.ForProposer.consents
   only src/proposal_rows may use src/access.ForProposer.unread_changes, src/access.Teacher.own_unread_changes
-  only src/lessons may use src/access.all_absences
+  only src/timetable_rows may use src/access.all_absences
   nobody may use db.unchecked
 
   // Other modules read a request through typed inputs.

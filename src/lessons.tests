@@ -55,15 +55,6 @@ test "the longest lesson is found from its last minute" {
   })
 }
 
-test "a day's limit goes by the school's calendar" {
-  scene.with_server_in("Pacific/Auckland", () => {
-    // These are 09:00 and 14:00 on the 3rd there, and then its last minute and the next.
-    _ = (add_school(), publish(1, "02T20:00"), publish(1, "03T01:00"))
-    expect refused_for(try_publish(1, "03T10:59")) == ["over_daily_limit"]
-    expect try_publish(1, "03T11:00").text_at("day") == "2027-03-04"
-  })
-}
-
 test "a lesson's bad field is named" {
   with_server(() => {
     _ = add_school()

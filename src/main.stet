@@ -23,6 +23,7 @@ import ./proposals
 import ./refusal
 import ./school
 import ./timetable { Lesson }
+import ./timetable_rows
 
 // A proposal is only marked as approved in a transaction whose check of that proposal has passed,
 // and which has saved each of its lessons just as the terms say.
@@ -63,7 +64,7 @@ claim before approval.approve(situation) inside db.change {
 claim before approval.approve(situation) inside db.change {
   database.now(_) returned situation.now
     and (any proposal_rows.find(_, _, _, _) returned found { identical(found, situation.proposal) })
-    and any lessons.timetable_around(_, placed) returned around {
+    and any timetable_rows.timetable_around(_, placed) returned around {
       placed == situation.proposal.moves.map(move => move.moved())
         and identical(around, situation.around)
     }

@@ -16,6 +16,7 @@ import ./refusal
 import ./search { Position, RoomChoice, Search }
 import ./terms { Move }
 import ./timetable { Lesson }
+import ./timetable_rows
 
 pub fn add_routes(edit router: http.Router<User>) {
   router.read("GET /lessons/:id/swaps", list_offers)
@@ -83,6 +84,6 @@ fn load_search(edit tx: Tx, lesson: Lesson, filter: Filter, now: Moment) -> Sear
     )
   }
 
-  around = lessons.timetable_for_trading(edit tx, in_range + [lesson])
+  around = timetable_rows.timetable_for_trading(edit tx, in_range + [lesson])
   Search { lesson, in_range, around, rooms, now }
 }

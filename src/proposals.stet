@@ -19,6 +19,7 @@ import ./refusal
 import ./school { Room }
 import ./terms { Link }
 import ./timetable { Lesson }
+import ./timetable_rows
 
 pub fn add_routes(edit router: http.Router<User>) {
   router.query("GET /proposals", list_proposals)
@@ -266,7 +267,7 @@ fn reject(scheduler: Scheduler, edit tx: Tx, id: ProposalId, takes: Later<PathOn
 
 fn load_situation(edit tx: Tx, take proposal: Proposal, now: Moment) -> Situation {
   published = load_lessons(edit tx, proposal.moves.map(move => move.lesson.id))
-  around = lessons.timetable_around(edit tx, proposal.moves.map(move => move.moved()))
+  around = timetable_rows.timetable_around(edit tx, proposal.moves.map(move => move.moved()))
   Situation { proposal, published, around, now }
 }
 

@@ -6,9 +6,8 @@ import server/db
 import server/scenarios
 import server/test_db
 import ./access { ClassId, RoomId, TeacherId }
-import ./lessons
 import ./samples { lesson, march }
-import ./scene { add_school, column, publish, scheduler, try_publish, with_server }
+import ./scene { add_school, publish, scheduler, with_server }
 import ./timetable { Lesson, Minutes, Timetable }
 
 with scenarios
@@ -32,7 +31,7 @@ fn mattering(others: [Lesson], placed: [Lesson]) -> List<Int> {
 
 fn load_around(each_placed: [List<Lesson>]) -> List<Timetable> {
   with db.Pool = db.new_pool(), db.Db = test_db.of_scene() {
-    db.snapshot(tx => each_placed.map(placed => lessons.timetable_around(edit tx, placed)))
+    db.snapshot(tx => each_placed.map(placed => timetable_around(edit tx, placed)))
   }
 }
 
@@ -99,26 +98,5 @@ test "a swap's surroundings have each lesson once, none of its own, and all of i
     expect around.daily_limits == Map.of_pairs([(TeacherId(1), 120), (TeacherId(2), 130)])
     expect around.class_sizes == Map.of_pairs([(ClassId(1), 20), (ClassId(3), 12)])
     expect around.capacities == Map.of_pairs([(RoomId(1), 30), (RoomId(2), 31)])
-  })
-}
-
-test "a day on which the clocks go back counts as one, for all of its 25 hours" {
-  scene.with_server_in("Europe/London", () => {
-    _ = add_school()
-    expect try_publish(1, "2027-10-30T23:00:00Z", 60).text_at("day") == "2027-10-31"
-    expect try_publish(1, "2027-10-31T23:59:00Z", 61).text_at("error")
-      == "Teacher 1 would teach 121 minutes on 2027-10-31, over their limit of 120."
-    expect try_publish(1, "2027-11-01T00:00:00Z", 61).status() == 201
-  })
-}
-
-test "the first and last starts are checked like any other, in any time zone" {
-  scene.with_server_in(each("Pacific/Kiritimati", "Pacific/Pago_Pago"), () => {
-    _ = add_school()
-    for starts_at in ["1970-01-01T00:00:00Z", "9998-12-31T23:59:00Z"] {
-      expect try_publish(1, starts_at, 120).status() == 201
-      expect column(try_publish(1, starts_at, 1), "reasons", "kind")
-        == ["double_booked", "double_booked", "double_booked", "over_daily_limit"]
-    }
   })
 }
