@@ -8,8 +8,8 @@ import server/owned
 import server/row
 import server/verbs { Verbs }
 import ./access { AbsenceId, Absences, ForTeacher, LessonId, TeacherId, User }
+import ./calendar { WholeMinute }
 import ./inputs { BodyOnly, PathOnly, QueryOnly }
-import ./lessons { Start }
 import ./school { Teacher }
 
 pub fn add_routes(edit router: http.Router<User>) {
@@ -59,7 +59,7 @@ fn list_absences(
 
 const max_absences = 1000
 
-data NewAbsence is Json { starts_at: Start, ends_at: Start }
+data NewAbsence is Json { starts_at: WholeMinute, ends_at: WholeMinute }
 
 fn add_absence(
   teacher: ForTeacher,

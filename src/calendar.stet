@@ -10,6 +10,15 @@ import server/db { Tx }
 import server/row
 import ./access { LessonId, Startup }
 
+// The range leaves a date that can be written in every time zone.
+const first_minute = Date { year: 1970, month: 1, day: 1 }.start_of_day()
+const end_of_range = Date { year: 9999, month: 1, day: 1 }.start_of_day()
+
+// A lesson's start, or either end of an absence.
+pub type WholeMinute = Moment
+  where first_minute <= it < end_of_range and it == it.round_down(1m),
+    "must be a whole minute in the years 1970 to 9998"
+
 // A wrong zone would count lessons toward the wrong day's limit, so there's no default.
 pub fn zone_setting() -> Zone {
   name = settings.text("TIME_ZONE") else fail config.invalid("TIME_ZONE", "it isn't set")

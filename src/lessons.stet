@@ -9,11 +9,11 @@ import server/owned
 import server/row
 import server/verbs { Verbs }
 import ./access { ClassId, LessonId, RoomId, Scheduler, TeacherId, User }
-import ./calendar
+import ./calendar { WholeMinute }
 import ./inputs { BodyOnly, PathOnly, QueryOnly }
 import ./reasons { Reason }
 import ./refusal
-import ./school { Class, Name, Room, Teacher }
+import ./school { Class, Name, Teacher }
 import ./timetable { Lesson, Minutes }
 import ./timetable_rows
 
@@ -52,20 +52,12 @@ fn show_lesson(_: SignedIn<User>, id: LessonId, _takes: PathOnly) -> Lesson {
   error.found(db.find<Lesson>(access.lessons(), id))
 }
 
-// The range leaves a date that can be written in every time zone.
-const first_start = Date { year: 1970, month: 1, day: 1 }.start_of_day()
-const last_start = Date { year: 9999, month: 1, day: 1 }.start_of_day()
-
-pub type Start = Moment
-  where first_start <= it < last_start and it == it.round_down(1m),
-    "must be a whole minute in the years 1970 to 9998"
-
 data NewLesson is Json {
   subject: Name,
   teacher_id: TeacherId,
   class_id: ClassId,
   room_id: RoomId,
-  starts_at: Start,
+  starts_at: WholeMinute,
   minutes: Minutes,
 }
 
@@ -77,7 +69,7 @@ fn NewLesson.check_ids(self, edit tx: Tx) {
     tx.find<Class>(access.classes(), @class_id),
     "isn't a class's id",
   )
-  _ = error.check_field("room_id", tx.find<Room>(access.rooms(), @room_id), "isn't a room's id")
+  school.check_room_id(edit tx, "room_id", @room_id)
 }
 
 fn add_lesson(

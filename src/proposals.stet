@@ -16,7 +16,7 @@ import ./proposal { Proposal, Status }
 import ./proposal_rows
 import ./reasons { NotPending, Reason }
 import ./refusal
-import ./school { Room }
+import ./school
 import ./terms { Link }
 import ./timetable { Lesson }
 import ./timetable_rows
@@ -118,7 +118,7 @@ fn load_lessons(edit tx: Tx, ids: [LessonId]) -> List<Lesson> {
 fn refuse_other_teachers_cycle(edit tx: Tx, teacher: Teacher, links: [NewLink], named: [Lesson]) {
   if named.any(lesson => lesson.teacher_id == teacher.id) or named.size < links.size { return }
   for id in links.filter_map(link => link.room_id) {
-    if tx.find<Room>(access.rooms(), id) is none { return }
+    if school.find_room(edit tx, id) is none { return }
   }
 
   fail error.forbidden("One of the lessons has to be yours.", code: "not_your_lesson")
@@ -134,14 +134,7 @@ fn check_links(edit tx: Tx, links: [NewLink], named: [Lesson]) -> List<Link> {
 
     found = named.first_where(lesson => lesson.id == lesson_id)
     lesson = error.check_field("cycle[{at}].lesson_id", found, "isn't a lesson's id")
-    if room_id is some(id) {
-      _ = error.check_field(
-        "cycle[{at}].room_id",
-        tx.find<Room>(access.rooms(), id),
-        "isn't a room's id",
-      )
-    }
-
+    if room_id is some(id) { school.check_room_id(edit tx, "cycle[{at}].room_id", id) }
     cycle.push(Link { lesson, room_id })
   }
 
@@ -181,7 +174,7 @@ fn change_room(
   now = database.now(edit tx)
   found = proposal_rows.find(edit tx, proposer.proposal(), proposer.proposal_id, now)
   move = error.found(found.moves.first_where(move => move.lesson.id == lesson_id))
-  _ = error.check_field("room_id", tx.find<Room>(access.rooms(), new.room_id), "isn't a room's id")
+  school.check_room_id(edit tx, "room_id", new.room_id)
   if found.status != :pending { fail not_pending(found.status) }
   if move.to.room_id == new.room_id { return found }
 

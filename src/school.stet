@@ -144,6 +144,13 @@ fn set_class_size(
 pub data Room is Json, Row { id: RoomId, name: Text, capacity: Int }
 data NewRoom is Json { name: Name, capacity: HeadCount }
 
+pub fn find_room(edit tx: Tx, id: RoomId) -> Room? { tx.find<Room>(access.rooms(), id) }
+
+// Fails with a 400 that names the field, unless it has a room's id.
+pub fn check_room_id(edit tx: Tx, field: Str, id: RoomId) {
+  _ = error.check_field(field, find_room(edit tx, id), "isn't a room's id")
+}
+
 fn list_rooms(_: SignedIn<User>, _takes: QueryOnly<Paging>, paging: Paging) -> Page<Room> {
   db.page<Room>(access.rooms(), "id", paging.page())
 }
