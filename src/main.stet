@@ -10,7 +10,7 @@ import server/db { Db }
 import server/http
 import ./absences
 import ./access { Role, User }
-import ./approval
+import ./approval { Situation }
 import ./calendar
 import ./competition
 import ./database
@@ -25,6 +25,69 @@ import ./school
 import ./timetable { Lesson }
 import ./timetable_rows
 
+// ## Taking turns
+// Each claim that says `inside` is about one transaction. `take_turn returned _` says that its turn
+// has come. Where it also matters that something was read once it had, that goes inside
+// `after take_turn returned _ { … }`. Such a claim needs both, since the block by itself holds of a
+// transaction that never takes a turn.
+
+// No route or start writes before its turn has come, apart from the migrations.
+claim before db.Db.write inside db.change, db.transaction { access.take_turn returned _ }
+
+// No route dates a lesson before its turn, since a start could change the zone until then.
+claim before calendar.day_of(_, _) inside db.change { access.take_turn returned _ }
+
+// ## A consent
+
+// If the request names a version, a pending proposal is at that version. An approval needs this
+// too.
+spec fn is_as_seen(found: Proposal) -> Bool {
+  any inputs.read_body<proposals.Seen>(_) returned seen {
+    if found.status == :pending and seen.version is some(named) { named == found.version }
+  }
+}
+
+// A consent is only saved if, once the turn had come, the proposal was loaded as pending at any
+// version that was named, with no change that its teacher has yet to read.
+claim before proposal_rows.add_consent(_, teacher, id) inside db.change {
+  access.take_turn returned _ and after access.take_turn returned _ {
+    proposal_rows.has_unread_change(_, id, teacher.id) returned false
+      and any proposal_rows.find(_, _, sought, _) returned found {
+        sought == id and found.status == :pending and is_as_seen(found)
+      }
+  }
+}
+
+claim never uses access.Teacher.own_consents except [
+  proposal_rows.add_consent,
+  proposals.withdraw_consent,
+]
+
+// ## An approval
+// These say what the check is given, and what's saved once it passes. `approval.approve` claims
+// just when it passes, and `proposals.approve` that the reply follows from it.
+
+// The time and the timetable are just as they were read, and the timetable is the one around the
+// places that the proposal's lessons would move to.
+spec fn is_as_loaded(situation: Situation) -> Bool {
+  (any proposals.load_situation(_, _, _) returned loaded { identical(loaded, situation) })
+    and database.now(_) returned situation.now
+    and any timetable_rows.timetable_around(_, placed) returned around {
+      placed == situation.proposal.moves.map(move => move.moved())
+        and identical(around, situation.around)
+    }
+}
+
+// All that's checked was loaded once the turn had come. That includes the proposal, which is at any
+// version that was named.
+claim before approval.approve(situation) inside db.change {
+  access.take_turn returned _ and after access.take_turn returned _ {
+    is_as_loaded(situation) and any proposal_rows.find(_, _, _, _) returned found {
+      identical(found, situation.proposal) and is_as_seen(found)
+    }
+  }
+}
+
 // A proposal is only marked as approved in a transaction whose check of that proposal has passed,
 // and which has saved each of its lessons just as the terms say.
 claim before proposal_rows.decide(_, _, id, decision, _) inside db.change {
@@ -36,6 +99,8 @@ claim before proposal_rows.decide(_, _, id, decision, _) inside db.change {
     }
   }
 }
+
+// ## A change to a published lesson
 
 // A lesson is only changed by an approved swap's terms, or by the scheduler's edit that was checked
 // or that changes only its subject.
@@ -53,79 +118,26 @@ claim never uses access.Scheduler.lessons except [
   lessons.cancel_lesson,
 ]
 
-// What's checked was loaded in the same transaction, once its turn had come.
-claim before approval.approve(situation) inside db.change {
-  access.take_turn returned _
-    and any proposals.load_situation(_, _, _) returned loaded { identical(loaded, situation) }
-}
-
-// The check is given the proposal and the time just as they were read, and the timetable around the
-// places that its lessons would move to.
-claim before approval.approve(situation) inside db.change {
-  database.now(_) returned situation.now
-    and (any proposal_rows.find(_, _, _, _) returned found { identical(found, situation.proposal) })
-    and any timetable_rows.timetable_around(_, placed) returned around {
-      placed == situation.proposal.moves.map(move => move.moved())
-        and identical(around, situation.around)
-    }
-}
+// ## A change of room in a proposal
 
 // A room is only changed if, once the turn had come, the proposal was loaded as pending with that
 // lesson going to another room.
 claim before proposal_rows.set_room(_, proposer, lesson_id, room_id) inside db.change {
-  after access.take_turn returned _ {
+  access.take_turn returned _ and after access.take_turn returned _ {
     any proposal_rows.find(_, _, id, now) returned found {
       id == proposer.proposal_id
         and database.now(_) returned now
         and found.status == :pending
         and any move in found.moves { move.lesson.id == lesson_id and move.to.room_id != room_id }
     }
-  } and access.take_turn returned _
+  }
 }
 
 claim never uses access.ForProposer.writable_proposal except [proposal_rows.set_room]
 claim never uses access.ForProposer.moves except [proposal_rows.set_room]
 claim never uses access.ForProposer.consents except [proposal_rows.set_room]
 
-// A consent is only saved if its transaction found no change that its teacher has yet to read.
-claim before proposal_rows.add_consent(_, teacher, id) inside db.change {
-  proposal_rows.has_unread_change(_, id, teacher.id) returned false
-}
-
-// If the request names a version, a pending proposal is only consented to or approved at that
-// version.
-spec fn is_as_seen(found: Proposal) -> Bool {
-  any inputs.read_body<proposals.Seen>(_) returned seen {
-    if found.status == :pending and seen.version is some(named) { named == found.version }
-  }
-}
-
-claim before proposal_rows.add_consent(_, _, id) inside db.change {
-  access.take_turn returned _ and after access.take_turn returned _ {
-    any proposal_rows.find(_, _, sought, _) returned found {
-      sought == id and found.status == :pending and is_as_seen(found)
-    }
-  }
-}
-
-claim before approval.approve(situation) inside db.change {
-  after access.take_turn returned _ {
-    any proposal_rows.find(_, _, _, _) returned found {
-      identical(found, situation.proposal) and is_as_seen(found)
-    }
-  }
-}
-
-claim never uses access.Teacher.own_consents except [
-  proposal_rows.add_consent,
-  proposals.withdraw_consent,
-]
-
-// No route or start writes before its turn has come, apart from the migrations.
-claim before db.Db.write inside db.change, db.transaction { access.take_turn returned _ }
-
-// No route dates a lesson before its turn, since a start could change the zone until then.
-claim before calendar.day_of(_, _) inside db.change { access.take_turn returned _ }
+// ## Serving
 
 fn add_routes(edit router: http.Router<User>) {
   school.add_routes(edit router)
