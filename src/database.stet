@@ -12,6 +12,9 @@ pub type Migrations {}
 
 // At startup the server runs any of these that it hasn't run before. To change a table, add a step
 // at the end, and never edit one that has run.
+//
+// Every rule that's written out in this list is in force. One that a later step drops still has to
+// run in its place, so it's only named here, by a constant that begins with `dropped_`.
 pub Migrations is db.Schema {
   steps = [
     db.app_id("919dce3328d40e10"),
@@ -75,7 +78,7 @@ pub Migrations is db.Schema {
         """,
     ),
     db_rules.on_insert("new_lesson_fits", "lesson", lesson_fits),
-    db_rules.on_update("changed_lesson_fits", "lesson", lesson_fits),
+    dropped_changed_lesson_fits,
     db_rules.on_update("lesson_version_rises", "lesson", "new.version > old.version"),
 
     // A limit can't be tightened past what's published. Lessons that are over don't hold it up.
@@ -146,7 +149,7 @@ pub Migrations is db.Schema {
         create index move_by_teacher on move (teacher_id, proposal_id)
         """,
     ),
-    db_rules.on_update("terms_never_change", "move", "false"),
+    dropped_terms_never_change,
     db_rules.on_delete("terms_are_kept", "move", "false"),
     db.step(
       "create_consent",
@@ -198,6 +201,9 @@ pub Migrations is db.Schema {
         """,
       message: "The proposal is expired.",
     ),
+
+    // Despite its name, this only keeps the proposer and these two times fixed. The version changes
+    // too, as `version_rises_until_decided` says.
     db_rules.on_update(
       "only_the_decision_changes",
       "proposal",
@@ -369,7 +375,8 @@ pub Migrations is db.Schema {
         """,
     ),
 
-    // A lesson that's over may no longer fit, and its subject can still be corrected.
+    // This stands in for `changed_lesson_fits`. A lesson that's over may no longer fit, and its
+    // subject can still be corrected.
     db_rules.on_update(
       "moved_lesson_fits",
       "lesson",
@@ -394,3 +401,13 @@ const lesson_fits: Literal = """
   and (select sum(minutes) from lesson where teacher_id = new.teacher_id and day = new.day)
     <= (select daily_minutes from teacher where id = new.teacher_id)
   """
+
+// ## Rules that are no longer in force
+// These are still migrations, so they mustn't be edited or removed.
+
+// It refused even a change of subject. `moved_lesson_fits` took its place.
+const dropped_changed_lesson_fits = db_rules.on_update("changed_lesson_fits", "lesson", lesson_fits)
+
+// It refused even a change of room. `only_the_room_changes` and the three rules after that took its
+// place.
+const dropped_terms_never_change = db_rules.on_update("terms_never_change", "move", "false")
