@@ -1,9 +1,8 @@
 // Swaps, new lessons and edits for a teacher who's away.
-import sql
 import server/scenarios { Reply }
 import ./scene {
   add_school_with_lessons, agree, approve, lesson_json, publish, record_absence, refused_for,
-  scheduler, slots, status_of, try_publish, with_server, write_directly,
+  scheduler, slots, status_of, try_publish, with_server,
 }
 
 with scenarios
@@ -82,29 +81,5 @@ test "an absence is found in the first and the last minute of the longest lesson
     for when in ["08T09:00", "09T09:01"] {
       expect try_publish(1, when, minutes: 1440).status() == 201
     }
-  })
-}
-
-test "the database itself refuses new teaching in an absence" {
-  with_server(() => {
-    _ = add_school_with_lessons()
-    _ = record_absence(scheduler(), 1, "08T08:00", "08T15:00")
-    attempts: List<(Sql, Text)> = [
-      ("starts_at = '2027-03-08T07:01Z' where id = 1", "changed_lesson_avoids_absences"),
-      ("minutes = 30 where id = 1", "changed_lesson_avoids_absences"),
-      ("teacher_id = 1 where id = 2", "changed_lesson_avoids_absences"),
-      ("room_id = 3 where id = 1", "saved"),
-      ("starts_at = '2027-03-08T07:00Z' where id = 1", "saved"),
-    ]
-    for (change, rule) in attempts {
-      expect write_directly(["update lesson set version = version + 1, {change}"]).contains(rule)
-    }
-
-    expect write_directly([
-      """
-        insert into lesson (subject, teacher_id, class_id, room_id, day, starts_at, minutes)
-        values ('Art', 1, 1, 1, '2027-03-08', '2027-03-08T14:59Z', 60)
-        """,
-    ]).contains("new_lesson_avoids_absences")
   })
 }

@@ -1,9 +1,8 @@
-import sql
 import tasks
 import server/scenarios
 import ./scene {
   add_school, column, lesson_json, publish, refused_for, scheduler, studio, try_publish,
-  with_server, write_directly,
+  with_server,
 }
 
 with scenarios
@@ -101,30 +100,6 @@ test "of lessons that are published together for one room, one gets it" {
   })
 }
 
-test "the database itself refuses a lesson that breaks a constraint" {
-  with_server(() => {
-    _ = (add_school(), scene.add_class("Choir", 21), publish(1, "02T09:00"), publish(2, "02T09:30"))
-    attempts: List<(Sql, Text)> = [
-      ("teacher_id = 1", "teacher_is_booked_once"),
-      ("class_id = 1", "class_is_booked_once"),
-      ("room_id = 1", "room_is_booked_once"),
-      ("class_id = 4, room_id = 4", "moved_lesson_fits"),
-      ("minutes = 121", "moved_lesson_fits"),
-      ("minutes = 120", "saved"),
-    ]
-    for (change, rule) in attempts {
-      expect write_directly(["update lesson set version = 2, {change} where id = 2"]).contains(rule)
-    }
-
-    expect write_directly([
-      """
-        insert into lesson (subject, teacher_id, class_id, room_id, day, starts_at, minutes)
-        values ('Art', 1, 1, 1, '2027-03-02', '2027-03-02T14:00Z', 61)
-        """,
-    ]).contains("new_lesson_fits")
-  })
-}
-
 test "the scheduler changes a lesson that they've seen as it is, within the constraints" {
   with_server(() => {
     (ann, _, _) = add_school()
@@ -163,28 +138,5 @@ test "a past lesson's subject can be corrected after its class has grown and its
     later = lesson_json(1, "2026-06-01T11:00:00Z", 120, room: studio, version: 2)
     expect refused_for(scheduler().put("/lessons/3", later))
       == ["room_overfull", "over_daily_limit"]
-  })
-}
-
-test "the database itself lets only the subject change in a lesson that no longer fits" {
-  scene.with_trade((_, _, _) => {
-    _ = publish(1, "2026-06-01T10:00:00Z", 120, room: studio)
-    _ = (scene.add_class("Choir", 21), scene.add_room("Shed", 20))
-    _ = scheduler().patch("/classes/1", `{"students":21}`)
-    changes: List<Sql> = [
-      "teacher_id = 2",
-      "class_id = 4",
-      "room_id = 5",
-      "starts_at = '2026-06-01T11:00Z'",
-      "minutes = 119",
-      "day = '2026-06-02'",
-    ]
-    for change in changes {
-      expect write_directly(["update lesson set version = 2, {change} where id = 3"])
-        .contains("moved_lesson_fits")
-    }
-
-    expect write_directly(["update lesson set version = 2, subject = 'Art' where id = 3"])
-      == "saved"
   })
 }

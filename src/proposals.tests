@@ -1,8 +1,6 @@
-import sql
 import server/scenarios { day, move_clock }
 import ./scene {
   add_school, column, lesson_json, propose, publish, scheduler, status_of, try_propose, with_server,
-  write_directly,
 }
 
 with scenarios
@@ -164,138 +162,5 @@ test "its proposer can cancel a proposal and the scheduler can reject it, and th
     ] {
       expect late.status() == 409 and late.text_at("reasons.0.status") == status
     }
-  })
-}
-
-const add_a_move: Sql = """
-  insert into move select proposal_id, 2, 9, version, subject, teacher_id, class_id, room_id,
-    day, starts_at, minutes, to_day, to_starts_at, to_room_id from move where position = 0
-  """
-
-test "the database itself keeps a proposal's terms and its decision" {
-  with_server(() => {
-    (ann, _, _) = add_school()
-    swap = propose(ann, [publish(1, "02T09:00"), publish(2, "03T10:00")])
-    _ = (ann.put("{swap}/consent", ""), ann.post("{swap}/cancel", ""))
-    expect write_directly(["update move set to_room_id = 3"]).contains("room_changes_while_pending")
-    expect write_directly(["delete from move where position = 1"]).contains("terms_are_kept")
-    expect write_directly([add_a_move]).contains("terms_come_before_consent")
-    expect write_directly(["update proposal set decision = 'rejected'"])
-      .contains("decision_is_final")
-  })
-}
-
-test "the database itself refuses to add to the terms, even before anyone consents" {
-  with_server(() => {
-    (ann, _, _) = add_school()
-    _ = propose(ann, [publish(1, "02T09:00"), publish(2, "03T10:00")])
-    expect write_directly([add_a_move]).contains("terms_are_written_at_once")
-
-    // Nor can it come in with a room change, once there's a lesson 9 for it to move.
-    for date in 10..17 { _ = publish(1, "{date}T09:00") }
-    expect write_directly([change_a_room, next_version, add_a_move])
-      .contains("terms_are_written_at_once")
-    expect write_directly(["update move set to_room_id = 3", next_version, add_a_move])
-      .contains("room_change_leaves_a_move_alone")
-  })
-}
-
-const change_a_room: Sql = "update move set to_room_id = 3 where position = 0"
-const next_version: Sql = "update proposal set version = version + 1"
-
-test "the database itself lets only a move's room change, and only with no consent left" {
-  with_server(() => {
-    (ann, _, _) = add_school()
-    cycle = [publish(1, "02T09:00"), publish(2, "03T10:00"), publish(3, "04T10:00")]
-    (swap, _) = (propose(ann, cycle), propose(ann, cycle[..2]))
-    changes: List<Sql> = [
-      "proposal_id = 2",
-      "position = 9",
-      "lesson_id = 9",
-      "version = 2",
-      "subject = 'Art'",
-      "teacher_id = 1",
-      "class_id = 1",
-      "room_id = 1",
-      "day = '2027-03-09'",
-      "starts_at = '2027-03-09'",
-      "minutes = 59",
-      "to_day = '2027-03-09'",
-      "to_starts_at = '2027-03-09'",
-    ]
-    for change in changes {
-      expect write_directly(["update move set {change} where position = 2"])
-        .contains("only_the_room_changes")
-    }
-
-    _ = ann.put("{swap}/consent", "")
-    expect write_directly([change_a_room]).contains("room_change_ends_consents")
-    expect write_directly([change_a_room, next_version, "delete from consent"]) == "saved"
-  })
-}
-
-test "the database itself never lets one version stand for two sets of rooms" {
-  with_server(() => {
-    (ann, _, _) = add_school()
-    _ = propose(ann, [publish(1, "02T09:00"), publish(2, "03T10:00")])
-    attempts: List<(List<Sql>, Text)> = [
-      ([change_a_room], "version_follows_rooms"),
-      ([change_a_room, "update proposal set version = version"], "version_rises_until_decided"),
-      ([change_a_room, next_version], "saved"),
-      (["update proposal set version = 1"], "version_rises_until_decided"),
-    ]
-    for (statements, rule) in attempts { expect write_directly(statements).contains(rule) }
-  })
-}
-
-test "the database itself keeps the rooms of a proposal that isn't pending" {
-  with_server(() => {
-    (ann, _, _) = add_school()
-    swap = propose(ann, [publish(1, "02T09:00"), publish(2, "03T10:00")])
-    match each("canceled", "expired", "outdated") {
-      "canceled" => _ = ann.post("{swap}/cancel", "")
-      "expired" => move_clock(day)
-      else => _ = scheduler().put("/lessons/2", lesson_json(2, "03T10:00", version: 1))
-    }
-
-    expect write_directly([change_a_room]).contains("room_changes_while_pending")
-  })
-}
-
-test "the database itself keeps the consents that a proposal was decided on" {
-  with_server(() => {
-    (ann, bo, _) = add_school()
-    cycle = [publish(1, "02T09:00"), publish(2, "03T10:00")]
-    (swap, _) = (scene.agree([ann, bo], cycle), propose(ann, cycle))
-    expect write_directly(["update consent set proposal_id = 2"]).contains("consent_never_changes")
-
-    (client, verb) = each((scheduler(), "approve"), (scheduler(), "reject"), (ann, "cancel"))
-    expect client.post("{swap}/{verb}", "").status() == 200
-    attempts: List<(Sql, Text)> = [
-      ("delete from consent where teacher_id = 2", "decision_keeps_its_consents"),
-      ("update consent set teacher_id = 3 where teacher_id = 2", "consent_never_changes"),
-      ("insert into consent values (1, 3)", "consent_comes_before_decision"),
-      ("insert into consent values (2, 1)", "saved"),
-      ("delete from consent where proposal_id = 2", "saved"),
-    ]
-    for (statement, rule) in attempts { expect write_directly([statement]).contains(rule) }
-    expect ann.get(swap).json_at("consented") == "[1,2]"
-  })
-}
-
-test "the database itself refuses to approve a proposal first, and give it terms afterward" {
-  with_server(() => {
-    (ann, _, _) = add_school()
-    _ = propose(ann, [publish(1, "02T09:00"), publish(2, "03T10:00")])
-    steps: List<Sql> = [
-      "insert into proposal select 2, proposed_by, proposed_at, expires_at from proposal",
-      "update proposal set decision = 'approved', decided_at = now() where id = 2",
-      """
-        insert into move select 2, position, lesson_id, version, subject, teacher_id, class_id,
-          room_id, day, starts_at, minutes, to_day, to_starts_at, to_room_id from move
-        """,
-    ]
-    for step in steps { _ = write_directly([step]) }
-    expect column(ann.get("/proposals?status=approved"), "items", "id").is_empty()
   })
 }

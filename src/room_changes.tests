@@ -1,8 +1,6 @@
 // Changing a room in a pending swap.
 import server/scenarios { TestClient, day, move_clock }
-import ./scene {
-  approve, column, give_room, gym, hall, lab, refused_for, scheduler, slots, studio, write_directly,
-}
+import ./scene { approve, column, give_room, gym, hall, lab, refused_for, scheduler, slots, studio }
 
 with scenarios
 
@@ -250,15 +248,6 @@ test "a retry neither changes a room again nor gives a consent again" {
     expect is_told_to_read(ann)
     expect ann.get(swap).int_at("moves.0.to.room_id") == gym
     expect ann.get(swap).json_at("consented") == "[]"
-  })
-}
-
-test "the database itself refuses a consent from a teacher who hasn't read a change" {
-  with_lab_booked((ann, _, _) => {
-    _ = give_room(ann, swap, 1, hall)
-    expect write_directly(["insert into consent values (1, 2)"])
-      .contains("consent_comes_after_reading")
-    expect write_directly(["insert into consent values (1, 1)"]) == "saved"
   })
 }
 

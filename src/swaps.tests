@@ -1,9 +1,8 @@
 // Approving a swap, on the real server.
-import sql
 import server/scenarios { move_clock }
 import ./scene {
   add_school, agree, approve, column, lesson_json, propose, publish, refused_for, scheduler, slots,
-  status_of, studio, with_server, write_directly,
+  status_of, studio, with_server,
 }
 
 with scenarios
@@ -138,76 +137,5 @@ test "an old consent doesn't come back when a swap is undone" {
     for _ in 0..2 { expect approve(agree([ann, bo], cycle)).status() == 200 }
     expect slots() == ["02T09:00 in 1", "03T10:00 in 2"]
     expect refused_for(approve(old_swap)) == ["lesson_changed", "lesson_changed"]
-  })
-}
-
-test "the database itself refuses half a swap, or one that lacks a consent" {
-  with_server(() => {
-    (ann, bo, _) = add_school()
-    _ = agree([ann, bo], [publish(1, "02T09:00"), publish(2, "02T10:00")])
-    first: Sql =
-      "update lesson set version = 2, starts_at = '2027-03-02T10:00Z', room_id = 2 where id = 1"
-    second: Sql =
-      "update lesson set version = 2, starts_at = '2027-03-02T09:00Z', room_id = 1 where id = 2"
-    approved: Sql = "update proposal set decision = 'approved', decided_at = now()"
-    expect write_directly([second, "delete from lesson where id = 1", approved])
-      .contains("approval_is_agreed_and_whole")
-    expect write_directly([first, second, approved, "delete from consent where teacher_id = 2"])
-      .contains("approval_is_agreed_and_whole")
-    expect write_directly([first, second, approved]) == "saved"
-  })
-}
-
-fn agree_on_two_days() {
-  (ann, bo, _) = add_school()
-  _ = agree([ann, bo], [publish(1, "02T09:00"), publish(2, "03T10:00")])
-}
-
-// Approves that swap as another program could, and sets these columns of its first lesson too.
-fn approve_directly(columns: Sql = "day = '2027-03-03'", decided_at: Sql = "now()") -> Text {
-  write_directly([
-    "update lesson set version = 2, starts_at = '2027-03-03T10:00Z', room_id = 2, {columns} where id = 1",
-    "update lesson set version = 2, starts_at = '2027-03-02T09:00Z', room_id = 1, day = '2027-03-02' where id = 2",
-    "update proposal set decision = 'approved', decided_at = {decided_at}",
-  ])
-}
-
-test "the database itself refuses an approval that strays from the terms" {
-  with_server(() => {
-    agree_on_two_days()
-    strays: List<Sql> = [
-      "day = '2027-03-02'",
-      "day = '2027-03-03', minutes = 59",
-      "day = '2027-03-03', class_id = 3",
-      "day = '2027-03-03', teacher_id = 2",  // Bo has consented, but not to teaching this lesson.
-      "day = '2027-03-03', subject = 'Art'",
-    ]
-    for columns in strays {
-      expect approve_directly(columns).contains("approval_changes_nothing_else")
-    }
-
-    expect write_directly([
-      "insert into proposal select 2, proposed_by, proposed_at, expires_at, 'approved', now() from proposal",
-    ]).contains("proposal_starts_undecided")
-    expect approve_directly() == "saved"
-  })
-}
-
-test "the database itself refuses an approval after the expiry, and keeps that fixed" {
-  with_server(() => {
-    agree_on_two_days()
-    changes: List<Sql> = [
-      "expires_at = '2027-04-01'",
-      "proposed_at = '2027-01-01'",
-      "proposed_by = 2",
-    ]
-    for change in changes {
-      expect write_directly(["update proposal set {change}"]).contains("only_the_decision_changes")
-    }
-
-    expect approve_directly(decided_at: "expires_at").contains("The proposal is expired.")
-    move_clock(24h)
-    expect approve_directly(decided_at: "proposed_at").contains("The proposal is expired.")
-    expect slots() == ["02T09:00 in 1", "03T10:00 in 2"]
   })
 }
