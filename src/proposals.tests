@@ -82,14 +82,14 @@ test "a lesson that's saved just as it was outdates a proposal, which only takes
     expect shown.json_at("consented") == "[1,2]"
 
     for late in [
-      bo.put("{swap}/consent", `{"version":7}`),
+      scene.consent_at(bo, swap, 7),
       ann.post("{swap}/cancel", ""),
       scheduler().post("{swap}/reject", ""),
     ] {
       expect scene.refused_for(late) == ["not_pending"]
     }
 
-    approval = scheduler().post("{swap}/approve", `{"version":7}`)
+    approval = scene.approve_at(swap, 7)
     expect approval.status() == 409
     expect approval.json_at("reasons") == `[{"kind":"lesson_changed","lesson_id":2}]`
     withdrawn = bo.delete("{swap}/consent")

@@ -1,10 +1,10 @@
 // Requests that arrive together, and failures in the middle of an approval.
 import tasks
-import server/scenarios { move_clock, wait }
+import server/scenarios { Reply, TestClient, move_clock, wait }
 import ./samples
 import ./scene {
-  add_school, agree, approve, hold_up_writes, publish, refused_for, scheduler, slots, status_of,
-  with_server,
+  add_school, agree, approve, approve_at, conflict_code, consent_at, hold_up_writes, publish,
+  refused_for, scheduler, slots, status_of, with_server,
 }
 
 with scenarios
@@ -351,5 +351,61 @@ test "a room change that waits for its turn until after the expiry, or a lockout
 
     expect late.status() == if is_locked_out { 401 } else { 409 }
     expect scheduler().get(swap).int_at("moves.0.to.room_id") == 2
+  })
+}
+
+// ## Naming a version while a room changes
+
+const trade: Str = "/proposals/1"
+
+// Sends this together with a room change, or soon after, while both teachers' apps fetch the new
+// room. Ann consents to it, and so does Bo if he's to agree too.
+fn race_a_room_change(
+  ann: TestClient,
+  bo: TestClient,
+  bo_agrees: Bool,
+  send: fn() -> Reply,
+) -> Reply {
+  delay = each(0ms, 20ms, 10s)
+  (reply, _) = simulate(
+    only: [],
+    () => tasks.all(
+      () => {
+        wait(delay)
+        send()
+      },
+      () => {
+        _ = (scene.give_room(ann, trade, 2, scene.hall), bo.get(trade), consent_at(ann, trade, 2))
+        if bo_agrees { _ = consent_at(bo, trade, 2) }
+      },
+    ),
+  )
+  reply
+}
+
+test "a consent that names its version never counts for a room that arrives with it" {
+  scene.with_trade((ann, bo, _) => {
+    reply = race_a_room_change(ann, bo, false, () => consent_at(bo, trade, 1))
+    expect if reply.status() == 200 {
+      reply.int_at("version") == 1
+    } else {
+      conflict_code(reply) == "wrong_version"
+    }
+
+    now = ann.get(trade)
+    expect now.int_at("version") == 2 and now.json_at("consented") == "[1]"
+  })
+}
+
+test "an approval that names its version never counts for a room that arrives with it" {
+  scene.with_trade((ann, bo, _) => {
+    for teacher in [ann, bo] { expect consent_at(teacher, trade, 1).status() == 200 }
+    reply = race_a_room_change(ann, bo, true, () => approve_at(trade, 1))
+    if reply.status() == 200 {
+      expect slots() == ["04T10:00 in 1", "04T09:00 in 2"]
+    } else {
+      expect conflict_code(reply) == "wrong_version"
+        and slots() == ["04T09:00 in 1", "04T10:00 in 2"]
+    }
   })
 }

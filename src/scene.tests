@@ -190,6 +190,11 @@ pub fn refused_for(reply: Reply) -> List<Text> {
   column(reply, "reasons", "kind")
 }
 
+pub fn conflict_code(reply: Reply) -> Text {
+  expect reply.status() == 409
+  reply.text_at("code")
+}
+
 // Writes to the database as another program could, with none of the handlers' checks. Returns the
 // database's objection, or "saved".
 pub fn write_directly(statements: [Sql]) -> Text {
@@ -251,6 +256,16 @@ pub fn agree(teachers: [TestClient], lesson_ids: [Int]) -> Text {
 }
 
 pub fn approve(proposal: Str) -> Reply { scheduler().post("{proposal}/approve", "") }
+
+fn naming(version: Int) -> Text { json.object().put("version", version).finish() }
+
+pub fn consent_at(teacher: TestClient, proposal: Str, version: Int) -> Reply {
+  teacher.put("{proposal}/consent", naming(version))
+}
+
+pub fn approve_at(proposal: Str, version: Int) -> Reply {
+  scheduler().post("{proposal}/approve", naming(version))
+}
 
 // Each lesson's time and room, in order of id, as in "02T09:00 in 1".
 pub fn slots() -> List<Text> {

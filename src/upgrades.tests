@@ -1,7 +1,9 @@
 // Proposals that are pending when the server is upgraded or restarted.
 import sql
 import server/scenarios { kill, start }
-import ./scene { approve, give_room, hall, scheduler, slots, with_upgrade_from }
+import ./scene {
+  approve, approve_at, consent_at, give_room, hall, scheduler, slots, with_upgrade_from,
+}
 
 with scenarios
 
@@ -54,23 +56,21 @@ test "a proposal whose room was changed before the upgrade is at version 1, with
   with_upgrade_from(:before_versions, inserts, () => {
     shown = scheduler().get(swap)
     expect shown.int_at("version") == 1 and shown.json_at("consented") == "[1,2]"
-    expect scheduler().post("{swap}/approve", `{"version":1}`).status() == 200
+    expect approve_at(swap, 1).status() == 200
     expect slots() == ["04T10:00 in 3", "04T09:00 in 2"]
   })
 }
 
 test "a room change that a teacher has yet to read outlasts a restart" {
   scene.with_trade((ann, bo, _) => {
-    named = `{"version":2}`
-    _ = (give_room(ann, swap, 2, hall), ann.put("{swap}/consent", named))
+    _ = (give_room(ann, swap, 2, hall), consent_at(ann, swap, 2))
     kill()
     start([])
 
-    unread = bo.put("{swap}/consent", named)
-    expect unread.status() == 409 and unread.text_at("code") == "room_changed"
+    expect scene.conflict_code(consent_at(bo, swap, 2)) == "room_changed"
     _ = bo.get(swap)
-    expect bo.put("{swap}/consent", named).status() == 200
-    expect scheduler().post("{swap}/approve", named).status() == 200
+    expect consent_at(bo, swap, 2).status() == 200
+    expect approve_at(swap, 2).status() == 200
     expect slots()[1] == "04T09:00 in 3"
   })
 }
