@@ -6,7 +6,7 @@ import server/db
 import server/scenarios
 import server/test_db
 import ./access { ClassId, RoomId, TeacherId }
-import ./samples { lesson, march }
+import ./samples { lesson }
 import ./scene { add_school, publish, scheduler, with_server }
 import ./timetable { Lesson, Minutes, Timetable }
 
