@@ -36,6 +36,19 @@ test "a consent doesn't count for a room that only my other screen has fetched" 
   })
 }
 
+test "a consent that names no version counts for a room that only my other screen has fetched" {
+  with_trade((ann, bo, _) => {
+    expect bo.get(swap).int_at("version") == 1
+    _ = give_room(ann, swap, 2, hall)
+    expect conflict_code(bo.put("{swap}/consent", "")) == "room_changed"
+
+    _ = bo.get(swap)
+    consented = bo.put("{swap}/consent", "")
+    expect consented.int_at("version") == 2
+    expect consented.json_at("consented") == "[2]"
+  })
+}
+
 test "an approval doesn't count for a room that the scheduler never saw" {
   with_trade((ann, bo, _) => {
     _ = (give_room(scheduler(), swap, 1, hall), give_room(ann, swap, 1, gym))

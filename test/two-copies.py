@@ -86,23 +86,31 @@ def change_every_room(teachers):
     """Each room of the longest cycle is changed on one copy, while its teachers read and consent on the other."""
     lessons = [publish(teacher, 70 + at, 9) for at, teacher in enumerate(teachers)]
     swap = agree(teachers, lessons)
+    reads, unversioned_consents = [], []
+
+    def read(teacher):
+        asked_at = time.monotonic()
+        _, shown = call("GET", swap, token=teacher["token"], copy=1)
+        reads.append((teacher["id"], asked_at, shown))
+        return shown
 
     def keep_room(lesson):
         ok("PATCH", f"{swap}/moves/{lesson['id']}", {"room_id": lesson["room_id"]})
 
     def read_and_consent(teacher):
-        _, shown = call("GET", swap, token=teacher["token"], copy=1)
+        shown = read(teacher)
         status, reply = call("PUT", f"{swap}/consent", token=teacher["token"], copy=1)
         if status == 200:
-            assert reply["moves"] == shown["moves"], (shown, reply)
+            assert reply["version"] >= shown["version"], (shown["version"], reply["version"])
+            unversioned_consents.append((teacher["id"], time.monotonic(), reply))
         else:
             assert (status, reply["code"]) == (409, "room_changed"), reply
 
     def consent_on_first_of_two_screens(teacher):
-        shown, _ = [call("GET", swap, token=teacher["token"], copy=1)[1] for _ in range(2)]
+        shown, _ = read(teacher), read(teacher)
         status, reply = call("PUT", f"{swap}/consent", {"version": shown["version"]}, teacher["token"], copy=1)
         if status == 200:
-            assert reply["moves"] == shown["moves"], (shown, reply)
+            assert reply["moves"] == shown["moves"], (shown["version"], reply["version"])
         else:
             assert (status, reply["code"]) == (409, "wrong_version"), reply
 
@@ -119,6 +127,12 @@ def change_every_room(teachers):
 
     for teacher in teachers:
         read_and_consent(teacher)
+
+    # A consent that names no version is for rooms that its teacher has fetched, on either screen.
+    for teacher_id, answered_at, reply in unversioned_consents:
+        fetched = [shown["moves"] for reader, asked_at, shown in reads if reader == teacher_id and asked_at < answered_at]
+        assert reply["moves"] in fetched, (teacher_id, reply["version"])
+
     assert call("POST", f"{swap}/approve", {"version": LONGEST_CYCLE})[1]["code"] == "wrong_version"
     ok("POST", f"{swap}/approve", {"version": LONGEST_CYCLE + 1})
     for lesson, slot in zip(lessons, lessons[1:] + lessons[:1]):
